@@ -1,0 +1,26 @@
+// What a console can say about the game.
+
+// A console's quota. A busy game takes about a fifth of it.
+pub const max_events = 5_000
+
+// Each console numbers its own events, from 1.
+pub type Number = Int where 1 <= it <= max_events
+
+pub type Team = home | away
+
+// A shirt number. It's text because 0 and 00 are different players.
+pub type Player = Text where 1 <= it.size <= 2 and it.bytes.all(byte => byte is '0'..='9')
+
+// Period 0 is the time before the game.
+pub type Period = Int where 0 <= it <= 99
+
+// Time left in a period, up to 99:59.9.
+pub type Tenths = Int where 0 <= it < 60_000
+
+// What a console's clock showed when an event happened. The server gives the clock a new version
+// each time that it's changed.
+pub data Stamp { period: Period, left: Tenths, version: Size }
+
+pub type Action = foul(Team, Player)
+
+pub data Event { stamp: Stamp, action: Action }

@@ -1,0 +1,75 @@
+// These tests run the real main on a simulated network, disk and clock.
+import server/scenarios { close, power_loss, start, wait, write_bytes }
+
+with scenarios
+
+const tokens =
+  "TOKENS=referee:referee-0123456789abcdef,ann:ann-0123456789abcdef,bo:bo-0123456789abcdef"
+
+fn with_server(scenario: fn()) {
+  scenarios.run(main, settings: ["--listen", "127.0.0.1:8090", tokens], scenario)
+}
+
+// Sends a line on the named connection, which stays open, and returns the lines that arrive.
+fn send(connection: Str, line: Str) -> List<Text> {
+  write_bytes(connection, "{line}\n", 5s).bytes().utf8_lossy().lines().map(each => copy each)
+}
+
+// Signs a console in, on a connection with the same name.
+fn sign_in(console: Str) -> List<Text> { send(console, "HELLO {console}-0123456789abcdef") }
+
+fn reconnect(console: Str) -> List<Text> {
+  close(console)
+  sign_in(console)
+}
+
+test "a connection without a valid token is closed, and its events are ignored" {
+  with_server(() => {
+    (first_line, error) = each(("HELLO guess", "token"), ("1 p1 9:00 v0 FOUL home 4", "syntax"))
+    reply = write_bytes("stranger", "{first_line}\n1 p1 9:00 v0 FOUL home 4\n", 1s)
+    expect reply.bytes() == "ERR {error}\n"
+    expect reply.is_closed()
+    expect sign_in("ann") == ["WELCOME ann next 1"]
+  })
+}
+
+test "a silent stranger is dropped, but a silent console isn't" {
+  with_server(() => {
+    _ = sign_in("ann")
+    expect write_bytes("stranger", "", 20s).is_closed()
+    wait(5m)
+    expect send("ann", "1 p1 9:00 v0 FOUL home 4") == ["ACK 1"]
+  })
+}
+
+test "a bad line closes the connection, and doesn't use up its number" {
+  with_server(() => {
+    _ = sign_in("ann")
+    reply = write_bytes("ann", each("1 p1 9:00 v0 FOUL home\n", "1".repeat(2_000)), 1s)
+    expect reply.bytes() == "ERR syntax\n"
+    expect reply.is_closed()
+    expect reconnect("ann") == ["WELCOME ann next 1"]
+  })
+}
+
+test "an event that's resent after a power failure counts once" {
+  with_server(() => {
+    _ = sign_in("ann")
+    expect send("ann", "1 p1 9:00 v0 FOUL home 4") == ["ACK 1"]
+
+    power_loss()
+    start([])
+    expect reconnect("ann") == ["WELCOME ann next 2"]
+    expect send("ann", "1 p1 9:00 v0 FOUL home 4") == ["ACK 1"]
+    expect send("ann", "1 p1 9:00 v0 FOUL home 5") == ["CONFLICT 1"]
+    expect reconnect("ann") == ["WELCOME ann next 2"]
+    expect sign_in("bo") == ["WELCOME bo next 1"]
+  })
+}
+
+test "a skipped number is asked for" {
+  with_server(() => {
+    _ = sign_in("ann")
+    expect send("ann", "2 p1 8:00 v0 FOUL home 5") == ["RESEND 1"]
+  })
+}

@@ -1,0 +1,73 @@
+// Reads the lines that consoles send. README.md describes them.
+import ./event { Action, Event, Number, Period, Player, Stamp, Team, Tenths }
+
+pub type Request = event(Number, Event)
+
+// Returns the token in a connection's first line.
+pub fn parse_hello(line: [u8]) -> Str? { (try line.utf8()).strip_prefix("HELLO ") }
+
+pub fn parse_request(line: [u8]) -> Request? {
+  words = (try line.utf8()).words().list()
+  [number, period, left, version, ..] = words else return none
+  stamp = Stamp {
+    period: try Period.of(try parse_tagged("p", period)),
+    left: try parse_time(left),
+    version: try Size.of(try parse_tagged("v", version)),
+  }
+
+  event = Event { stamp, action: try parse_action(words[4..]) }
+  :event(try Number.of(try number.parse_digits(10)), event)
+}
+
+fn parse_action(words: [Str]) -> Action? {
+  match words {
+    ["FOUL", team, player] => :foul(try Team.from_name(team), try Player.of(player))
+    else => none
+  }
+}
+
+fn parse_tagged(tag: Str, word: Str) -> Int? {
+  Int.of(try (try word.strip_prefix(tag)).parse_digits(10))
+}
+
+// Reads a time such as 4:58 or 4:58.3.
+fn parse_time(word: Str) -> Tenths? {
+  (minutes, rest) = word.cut(':')
+  (seconds, fraction) = (try rest).cut('.')
+  tenths = fraction else "0"
+  if minutes.size > 2 or seconds.size != 2 or tenths.size != 1 { return none }
+
+  whole_seconds = try seconds.parse_digits(10)
+  if whole_seconds >= 60 { return none }
+  Tenths.of(
+    (try minutes.parse_digits(10)) * 600 + whole_seconds * 10 + (try tenths.parse_digits(10))
+  )
+}
+
+expect parse_time("4:58.3") == 2983
+expect parse_time("99:59.9") == 59_999
+expect parse_time("0:00") == 0
+
+test "a malformed time is refused" {
+  word = each("", "4", "4:5", "4:60", "100:00", ":30", "4:58.", "4:58.33", "-1:00", "4:+5")
+  expect parse_time(word) is none
+}
+
+test "a malformed event is refused" {
+  line = each(
+    "",
+    "1 p1 9:00 v2",
+    "0 p1 9:00 v2 FOUL home 4",
+    "5001 p1 9:00 v2 FOUL home 4",
+    "1 1 9:00 v2 FOUL home 4",
+    "1 p100 9:00 v2 FOUL home 4",
+    "1 p1 9:00 v99999999999999999999 FOUL home 4",
+    "1 p1 9:00 v2 FOUL guests 4",
+    "1 p1 9:00 v2 FOUL home 123",
+    "1 p1 9:00 v2 FOUL home x",
+    "1 p1 9:00 v2 FOUL home 4 5",
+  )
+  expect parse_request(line) is none
+}
+
+test "no line makes the parser panic" (line: List<u8>) { _ = parse_request(line) }
