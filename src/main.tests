@@ -67,9 +67,28 @@ test "an event that's resent after a power failure counts once" {
   })
 }
 
-test "a skipped number is asked for" {
+test "each skipped number is asked for, and later events wait for it" {
   with_server(() => {
     _ = sign_in("ann")
-    expect send("ann", "2 p1 8:00 v0 FOUL home 5") == ["RESEND 1"]
+    expect send("ann", "2 p1 8:00 v0 FOUL home 5") == ["WAIT 2", "RESEND 1"]
+    expect send("ann", "4 p1 6:00 v0 FOUL home 7") == ["WAIT 4", "RESEND 1"]
+    expect send("ann", "4 p1 6:00 v0 FOUL home 7") == ["WAIT 4"]
+    expect send("ann", "4 p1 6:00 v0 FOUL home 8") == ["CONFLICT 4"]
+    expect send("ann", "1 p1 9:00 v0 FOUL home 4") == ["ACK 1", "ACK 2", "RESEND 3"]
+    expect send("ann", "3 p1 7:00 v0 FOUL home 6") == ["ACK 3", "ACK 4"]
+  })
+}
+
+test "a skipped number is asked for again after a restart, and holds up no other console" {
+  with_server(() => {
+    _ = sign_in("ann")
+    _ = send("ann", "2 p1 8:00 v0 FOUL home 5")
+
+    power_loss()
+    start([])
+    expect sign_in("bo") == ["WELCOME bo next 1"]
+    expect send("bo", "1 p1 7:00 v0 FOUL away 9") == ["ACK 1"]
+    expect reconnect("ann") == ["WELCOME ann next 1", "RESEND 1"]
+    expect send("ann", "1 p1 9:00 v0 FOUL home 4") == ["ACK 1", "ACK 2"]
   })
 }

@@ -1,12 +1,16 @@
 // The saved state. It takes each console's events once each, in the order of their numbers.
 import server/saved_state
 import server/store
-import ./event { Event, Number }
+import ./event { Event, max_events, Number }
 
 // A console's name, and its number for an event.
 type EventKey = (Text, Int)
 
-pub type State { applied: store.Table<EventKey, Event> = store.Table() }
+pub type State {
+  applied: store.Table<EventKey, Event> = store.Table(),
+  waiting: store.Table<EventKey, Event> = store.Table(),  // These came after a skipped number.
+}
+
 pub State is store.Tables
 
 pub const database = saved_state.Database<State>.new()
@@ -27,21 +31,43 @@ pub State is saved_state.Stored {
 
 pub type Reply =
   | ack(Int)       // The event has been applied, either now or earlier.
+  | wait(Int)      // The event is saved, and will be applied after those before it.
   | resend(Int)    // This number was skipped.
   | conflict(Int)  // The console has already used this number for a different event.
 
 // The number of the next event to apply from this console.
 pub fn State.next_number(self, console: Str) -> Int { @applied.count_under(console) + 1 }
 
-pub fn State.receive(edit self, console: Str, number: Number, event: Event) -> Reply {
+// Asks for the first number that this console skipped, if there is one.
+pub fn State.ask_for_skipped(self, console: Str) -> List<Reply> {
+  if @waiting.count_under(console) == 0 { [] } else { [:resend(@next_number(console))] }
+}
+
+// A repeated event gets no `:resend`. Otherwise a console that answers each one would never stop.
+pub fn State.receive(edit self, console: Str, number: Number, event: Event) -> List<Reply> {
   if @applied.get((console, number)) is some(earlier) {
-    return if earlier == event { :ack(number) } else { :conflict(number) }
+    return [if earlier == event { :ack(number) } else { :conflict(number) }]
   }
 
-  if number > 1 and not @applied.has((console, number - 1)) {
-    return :resend(@next_number(console))
+  if @waiting.get((console, number)) is some(earlier) {
+    return [if earlier == event { :wait(number) } else { :conflict(number) }]
   }
 
-  @applied.insert((console, number), event)
-  :ack(number)
+  @waiting.insert((console, number), event)
+  is_next = number == 1 or @applied.has((console, number - 1))
+  replies: List<Reply> = if is_next { @apply_from(console, number) } else { [:wait(number)] }
+  replies + @ask_for_skipped(console)
+}
+
+// Applies a console's waiting events, from `first` until the next skipped number.
+fn State.apply_from(edit self, console: Str, first: Number) -> List<Reply> {
+  var replies = List<Reply>()
+  for number in first..=max_events {
+    event = @waiting.get((console, number)) else break
+    @waiting.remove((console, number))
+    @applied.insert((console, number), event)
+    replies.push(:ack(number))
+  }
+
+  replies
 }

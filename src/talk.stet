@@ -5,6 +5,7 @@ import server/config
 import server/listener
 import server/rules
 import ./event { Event, Number }
+import ./output
 import ./protocol
 import ./state { database, Reply }
 
@@ -29,34 +30,26 @@ pub fn handle_connection(edit connection: listener.Connection, tokens: config.To
 
 fn serve_console(edit connection: listener.Connection, console: Str) {
   connection.idle_timeout = forever  // A console may only listen. TCP keepalive drops a dead one.
-  connection.send("WELCOME {console} next {database.state().next_number(console)}\n")
+  connection.send(output.welcome(database.state(), console))
   loop {
     connection.mark_idle()
     line = connection.read_line(max_line_size)
     request = protocol.parse_request(line) else return connection.send("ERR syntax\n")
     match request {
       :event(number, event) => {
-        reply = save_event(console, number, event) catch e {
+        replies = save_event(console, number, event) catch e {
           Log.line("can't save an event: {e}")
           return connection.send("ERR down\n")
         }
 
-        connection.send(reply_line(reply))
+        connection.send(output.replies(replies))
       }
     }
   }
 }
 
-fn save_event(console: Str, number: Number, event: Event) -> Reply {
+fn save_event(console: Str, number: Number, event: Event) -> List<Reply> {
   database.change(rules.no_caller(), (state, _) => state.receive(console, number, event))
-}
-
-fn reply_line(reply: Reply) -> Text {
-  match reply {
-    :ack(number) => "ACK {number}\n"
-    :resend(number) => "RESEND {number}\n"
-    :conflict(number) => "CONFLICT {number}\n"
-  }
 }
 
 pub fn send_goodbye(socket: net.Conn, reason: listener.EndReason) {
