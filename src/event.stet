@@ -21,6 +21,11 @@ pub type Tenths = Int where 0 <= it < 60_000
 // each time that it's changed.
 pub data Stamp { period: Period, left: Tenths, version: Size }
 
-pub type Action = foul(Team, Player)
+pub type Points = Int where 1 <= it <= 3
+
+// What a console saw a team do.
+pub type Call = basket(Player, Points) | foul(Player)
+
+pub type Action = play(Team, Call)
 
 pub data Event { stamp: Stamp, action: Action }

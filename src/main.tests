@@ -1,4 +1,5 @@
 // These tests run the real main on a simulated network, disk and clock.
+import tasks
 import server/scenarios { close, power_loss, start, wait, write_bytes }
 
 with scenarios
@@ -10,9 +11,14 @@ fn with_server(scenario: fn()) {
   scenarios.run(main, settings: ["--listen", "127.0.0.1:8090", tokens], scenario)
 }
 
-// Sends a line on the named connection, which stays open, and returns the lines that arrive.
+// Sends text on the named connection, which stays open, and returns the lines that arrive.
+fn exchange(connection: Str, text: Str) -> List<Text> {
+  write_bytes(connection, text, 5s).bytes().utf8_lossy().lines().map(line => copy line)
+}
+
+// Sends a line, and returns the replies without the scoreboards.
 fn send(connection: Str, line: Str) -> List<Text> {
-  write_bytes(connection, "{line}\n", 5s).bytes().utf8_lossy().lines().map(each => copy each)
+  exchange(connection, "{line}\n").filter(reply => not reply.starts_with("STATE"))
 }
 
 // Signs a console in, on a connection with the same name.
@@ -38,7 +44,7 @@ test "a silent stranger is dropped, but a silent console isn't" {
     _ = sign_in("ann")
     expect write_bytes("stranger", "", 20s).is_closed()
     wait(5m)
-    expect send("ann", "1 p1 9:00 v0 FOUL home 4") == ["ACK 1"]
+    expect send("ann", "1 p1 9:00 v0 FOUL home 4") == ["ACK 1 recorded 1"]
   })
 }
 
@@ -55,12 +61,12 @@ test "a bad line closes the connection, and doesn't use up its number" {
 test "an event that's resent after a power failure counts once" {
   with_server(() => {
     _ = sign_in("ann")
-    expect send("ann", "1 p1 9:00 v0 FOUL home 4") == ["ACK 1"]
+    expect send("ann", "1 p1 9:00 v0 FOUL home 4") == ["ACK 1 recorded 1"]
 
     power_loss()
     start([])
     expect reconnect("ann") == ["WELCOME ann next 2"]
-    expect send("ann", "1 p1 9:00 v0 FOUL home 4") == ["ACK 1"]
+    expect send("ann", "1 p1 9:00 v0 FOUL home 4") == ["ACK 1 recorded 1"]
     expect send("ann", "1 p1 9:00 v0 FOUL home 5") == ["CONFLICT 1"]
     expect reconnect("ann") == ["WELCOME ann next 2"]
     expect sign_in("bo") == ["WELCOME bo next 1"]
@@ -74,8 +80,9 @@ test "each skipped number is asked for, and later events wait for it" {
     expect send("ann", "4 p1 6:00 v0 FOUL home 7") == ["WAIT 4", "RESEND 1"]
     expect send("ann", "4 p1 6:00 v0 FOUL home 7") == ["WAIT 4"]
     expect send("ann", "4 p1 6:00 v0 FOUL home 8") == ["CONFLICT 4"]
-    expect send("ann", "1 p1 9:00 v0 FOUL home 4") == ["ACK 1", "ACK 2", "RESEND 3"]
-    expect send("ann", "3 p1 7:00 v0 FOUL home 6") == ["ACK 3", "ACK 4"]
+    expect send("ann", "1 p1 9:00 v0 FOUL home 4")
+      == ["ACK 1 recorded 1", "ACK 2 recorded 2", "RESEND 3"]
+    expect send("ann", "3 p1 7:00 v0 FOUL home 6") == ["ACK 3 recorded 3", "ACK 4 recorded 4"]
   })
 }
 
@@ -87,8 +94,40 @@ test "a skipped number is asked for again after a restart, and holds up no other
     power_loss()
     start([])
     expect sign_in("bo") == ["WELCOME bo next 1"]
-    expect send("bo", "1 p1 7:00 v0 FOUL away 9") == ["ACK 1"]
+    expect send("bo", "1 p1 7:00 v0 FOUL away 9") == ["ACK 1 recorded 1"]
     expect reconnect("ann") == ["WELCOME ann next 1", "RESEND 1"]
-    expect send("ann", "1 p1 9:00 v0 FOUL home 4") == ["ACK 1", "ACK 2"]
+    expect send("ann", "1 p1 9:00 v0 FOUL home 4") == ["ACK 1 recorded 2", "ACK 2 recorded 3"]
+  })
+}
+
+test "every console is sent the score, and can read the record" {
+  with_server(() => {
+    expect exchange("bo", "HELLO bo-0123456789abcdef\n")
+      == ["WELCOME bo next 1", "STATE score 0-0 fouls 0-0"]
+    _ = sign_in("ann")
+    expect exchange("ann", "1 p1 9:07.5 v0 BASKET away 00 3\n")
+      == ["ACK 1 recorded 1", "STATE score 0-3 fouls 0-0"]
+    expect exchange("bo", "") == ["STATE score 0-3 fouls 0-0"]
+
+    _ = send("ann", "2 p1 8:00 v0 FOUL home 4")
+    expect exchange("bo", "") == ["STATE score 0-3 fouls 1-0"]
+    expect send("bo", "RECORD") == [
+      "PLAY 1 away | ann p1 9:07.5 v0 BASKET 00 3",
+      "PLAY 2 home | ann p1 8:00.0 v0 FOUL 4",
+      "END",
+    ]
+  })
+}
+
+test "an event that's sent on several connections at once counts once" {
+  with_server(() => {
+    for i in 0..3 { _ = send("ann-{i}", "HELLO ann-0123456789abcdef") }
+
+    replies = simulate(
+      only: [],
+      () => tasks.map_index(3, i => send("ann-{i}", "1 p1 9:00 v0 BASKET home 4 2")),
+    )
+    expect replies.all(reply => reply == ["ACK 1 recorded 1"])
+    expect send("ann-0", "RECORD") == ["PLAY 1 home | ann p1 9:00.0 v0 BASKET 4 2", "END"]
   })
 }

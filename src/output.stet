@@ -1,4 +1,7 @@
 // Writes the lines that the server sends. README.md describes them.
+import ./event { Call, Stamp, Tenths }
+import ./game { Game, Outcome }
+import ./play { Play, PlayId, Report }
 import ./state { Reply, State }
 
 pub fn welcome(state: State, console: Str) -> Text {
@@ -9,9 +12,45 @@ pub fn replies(all: [Reply]) -> Text { all.map(reply => "{reply_text(reply)}\n")
 
 fn reply_text(reply: Reply) -> Text {
   match reply {
-    :ack(number) => "ACK {number}"
+    :ack(number, outcome) => "ACK {number} {outcome_text(outcome)}"
     :wait(number) => "WAIT {number}"
     :resend(number) => "RESEND {number}"
     :conflict(number) => "CONFLICT {number}"
   }
 }
+
+pub fn outcome_text(outcome: Outcome) -> Text {
+  match outcome {
+    :recorded(id) => "recorded {id}"
+  }
+}
+
+// What every console is sent when the game changes.
+pub fn scoreboard(game: Game) -> Text {
+  "STATE score {game.home.points}-{game.away.points} fouls {game.home.fouls}-{game.away.fouls}\n"
+}
+
+// Everything that has been recorded.
+pub fn record(game: Game) -> Text {
+  var text = ""
+  for row in game.plays.all() { text.add("PLAY {play_text(row.key(), row.value())}\n") }
+
+  text + "END\n"
+}
+
+fn play_text(id: PlayId, play: Play) -> Text { "{id} {play.team.name} | {report_text(play.first)}" }
+
+fn report_text(report: Report) -> Text {
+  "{report.console} {stamp_text(report.stamp)} {call_text(report.call)}"
+}
+
+fn call_text(call: Call) -> Text {
+  match call {
+    :basket(player, points) => "BASKET {player} {points}"
+    :foul(player) => "FOUL {player}"
+  }
+}
+
+fn stamp_text(stamp: Stamp) -> Text { "p{stamp.period} {time_text(stamp.left)} v{stamp.version}" }
+
+fn time_text(left: Tenths) -> Text { "{left / 600}:{(left / 10 % 60).zero_pad(2)}.{left % 10}" }

@@ -1,27 +1,38 @@
 // Reads the lines that consoles send. README.md describes them.
-import ./event { Action, Event, Number, Period, Player, Stamp, Team, Tenths }
+import ./event { Action, Event, Number, Period, Player, Points, Stamp, Team, Tenths }
 
-pub type Request = event(Number, Event)
+pub type Request = event(Number, Event) | record
 
 // Returns the token in a connection's first line.
 pub fn parse_hello(line: [u8]) -> Str? { (try line.utf8()).strip_prefix("HELLO ") }
 
 pub fn parse_request(line: [u8]) -> Request? {
-  words = (try line.utf8()).words().list()
-  [number, period, left, version, ..] = words else return none
+  text = try line.utf8()
+  if text == "RECORD" { return :record }
+
+  (number, event) = text.cut(' ')
+  :event(try Number.of(try number.parse_digits(10)), try parse_event(try event))
+}
+
+pub fn parse_event(text: Str) -> Event? {
+  words = text.words().list()
+  [period, left, version, ..] = words else return none
   stamp = Stamp {
     period: try Period.of(try parse_tagged("p", period)),
     left: try parse_time(left),
     version: try Size.of(try parse_tagged("v", version)),
   }
 
-  event = Event { stamp, action: try parse_action(words[4..]) }
-  :event(try Number.of(try number.parse_digits(10)), event)
+  Event { stamp, action: try parse_action(words[3..]) }
 }
 
 fn parse_action(words: [Str]) -> Action? {
   match words {
-    ["FOUL", team, player] => :foul(try Team.from_name(team), try Player.of(player))
+    ["BASKET", team, player, points] => :play(
+      try Team.from_name(team),
+      :basket(try Player.of(player), try Points.of(try points.parse_digits(10))),
+    )
+    ["FOUL", team, player] => :play(try Team.from_name(team), :foul(try Player.of(player)))
     else => none
   }
 }
@@ -66,6 +77,8 @@ test "a malformed event is refused" {
     "1 p1 9:00 v2 FOUL home 123",
     "1 p1 9:00 v2 FOUL home x",
     "1 p1 9:00 v2 FOUL home 4 5",
+    "1 p1 9:00 v2 BASKET home 4 0",
+    "1 p1 9:00 v2 BASKET home 4 4",
   )
   expect parse_request(line) is none
 }

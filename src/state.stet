@@ -1,13 +1,18 @@
 // The saved state. It takes each console's events once each, in the order of their numbers.
 import server/saved_state
 import server/store
-import ./event { Event, max_events, Number }
+import ./event { Event, max_events, Number, Team }
+import ./game { Game, Outcome }
 
 // A console's name, and its number for an event.
 type EventKey = (Text, Int)
 
+// The outcome is kept so that a resent event gets the same answer.
+data Receipt { event: Event, outcome: Outcome }
+
 pub type State {
-  applied: store.Table<EventKey, Event> = store.Table(),
+  pub readonly game: Game = Game.new(),
+  applied: store.Table<EventKey, Receipt> = store.Table(),
   waiting: store.Table<EventKey, Event> = store.Table(),  // These came after a skipped number.
 }
 
@@ -26,14 +31,35 @@ pub State is saved_state.Stored {
       (key, _, _) => key.1 == 1 or (key.1 > 1 and after.applied.has((key.0, key.1 - 1))),
     )
     tx.guard_rule("an event is applied only after the one before it", in_order)
+
+    plays = after.game.plays
+    plays_stay = plays.all_changes(before.game.plays, (_, was, now) => {
+      was is none or (now?.team == was?.team and now?.first == was?.first)
+    })
+
+    tx.guard_rule("a recorded play is never removed or replaced", plays_stay)
+
+    tallies_add_up = tally_adds_up(before.game, after.game, :home)
+      and tally_adds_up(before.game, after.game, :away)
+    tx.guard_rule("the score and the fouls are the sums of the plays", tallies_add_up)
   }
 }
 
+fn tally_adds_up(before: Game, after: Game, team: Team) -> Bool {
+  (was, now) = if team is :home { (before.home, after.home) } else { (before.away, after.away) }
+  points = after.plays.total_change(before.plays, play => play.points_for(team))
+  fouls = after.plays.total_change(before.plays, play => play.fouls_by(team))
+  points == i128(now.points) - was.points and fouls == i128(now.fouls) - was.fouls
+}
+
 pub type Reply =
-  | ack(Int)       // The event has been applied, either now or earlier.
-  | wait(Int)      // The event is saved, and will be applied after those before it.
-  | resend(Int)    // This number was skipped.
-  | conflict(Int)  // The console has already used this number for a different event.
+  | ack(Int, Outcome)  // The event has been applied, either now or earlier.
+  | wait(Int)          // The event is saved, and will be applied after those before it.
+  | resend(Int)        // This number was skipped.
+  | conflict(Int)      // The console has already used this number for a different event.
+
+// This goes up whenever the game may have changed.
+pub fn State.revision(self) -> Int { @applied.size() }
 
 // The number of the next event to apply from this console.
 pub fn State.next_number(self, console: Str) -> Int { @applied.count_under(console) + 1 }
@@ -46,7 +72,7 @@ pub fn State.ask_for_skipped(self, console: Str) -> List<Reply> {
 // A repeated event gets no `:resend`. Otherwise a console that answers each one would never stop.
 pub fn State.receive(edit self, console: Str, number: Number, event: Event) -> List<Reply> {
   if @applied.get((console, number)) is some(earlier) {
-    return [if earlier == event { :ack(number) } else { :conflict(number) }]
+    return [if earlier.event == event { :ack(number, earlier.outcome) } else { :conflict(number) }]
   }
 
   if @waiting.get((console, number)) is some(earlier) {
@@ -65,8 +91,9 @@ fn State.apply_from(edit self, console: Str, first: Number) -> List<Reply> {
   for number in first..=max_events {
     event = @waiting.get((console, number)) else break
     @waiting.remove((console, number))
-    @applied.insert((console, number), event)
-    replies.push(:ack(number))
+    outcome = @game.apply(console, event)
+    @applied.insert((console, number), Receipt { event, outcome })
+    replies.push(:ack(number, outcome))
   }
 
   replies

@@ -1,5 +1,6 @@
 // Handles one console's connection. Nothing is sent about an event until it's safely on disk.
 import net
+import tasks
 import server/auth_throttle
 import server/config
 import server/listener
@@ -10,6 +11,7 @@ import ./protocol
 import ./state { database, Reply }
 
 const max_line_size = 1_024
+const game_changed = tasks.Notify.new()
 
 pub const options: listener.Options = listener.Options {
   idle_timeout: 10s,  // This is how long a console has to sign in.
@@ -31,11 +33,25 @@ pub fn handle_connection(edit connection: listener.Connection, tokens: config.To
 fn serve_console(edit connection: listener.Connection, console: Str) {
   connection.idle_timeout = forever  // A console may only listen. TCP keepalive drops a dead one.
   connection.send(output.welcome(database.state(), console))
+  var shown: Int? = none
   loop {
+    // A console that falls behind skips to the latest state, so nothing piles up for it.
+    latest = database.state()
+    if shown != latest.revision() {
+      shown = latest.revision()
+      connection.send(output.scoreboard(latest.game))
+    }
+
     connection.mark_idle()
-    line = connection.read_line(max_line_size)
+    line = connection.read_line_or(
+      max_line_size,
+      game_changed,
+      () => shown != database.state().revision(),
+    ) else continue
+
     request = protocol.parse_request(line) else return connection.send("ERR syntax\n")
     match request {
+      :record => connection.send(output.record(database.state().game))
       :event(number, event) => {
         replies = save_event(console, number, event) catch e {
           Log.line("can't save an event: {e}")
@@ -49,7 +65,9 @@ fn serve_console(edit connection: listener.Connection, console: Str) {
 }
 
 fn save_event(console: Str, number: Number, event: Event) -> List<Reply> {
-  database.change(rules.no_caller(), (state, _) => state.receive(console, number, event))
+  replies = database.change(rules.no_caller(), (state, _) => state.receive(console, number, event))
+  game_changed.wake_all()
+  replies
 }
 
 pub fn send_goodbye(socket: net.Conn, reason: listener.EndReason) {

@@ -23,14 +23,14 @@ exchange() {
 }
 
 start_server
-exchange 'HELLO ann-0123456789abcdef' 'WELCOME ann next 1'
-exchange '1 p1 9:00 v0 FOUL home 4' 'ACK 1'
+exchange 'HELLO ann-0123456789abcdef' 'WELCOME ann next 1' 'STATE score 0-0 fouls 0-0'
+exchange '1 p1 9:00 v0 FOUL home 4' 'ACK 1 recorded 1' 'STATE score 0-0 fouls 1-0'
 
 kill -9 "$pid"
 wait "$pid" 2> /dev/null || true
 start_server
-exchange 'HELLO ann-0123456789abcdef' 'WELCOME ann next 2'
-exchange '1 p1 9:00 v0 FOUL home 4' 'ACK 1'
+exchange 'HELLO ann-0123456789abcdef' 'WELCOME ann next 2' 'STATE score 0-0 fouls 1-0'
+exchange '1 p1 9:00 v0 FOUL home 4' 'ACK 1 recorded 1'
 
 kill "$pid"
 wait "$pid"
