@@ -26,6 +26,17 @@ pub type Points = Int where 1 <= it <= 3
 // What a console saw a team do.
 pub type Call = basket(Player, Points) | foul(Player)
 
-pub type Action = play(Team, Call)
+pub type ClockChange = start | stop | next_period(length: Tenths)
+
+pub type Action = clock(ClockChange) | play(Team, Call)
 
 pub data Event { stamp: Stamp, action: Action }
+
+// Why an event had no effect. It still uses up its number, so that later events can apply.
+pub type Refusal =
+  | stale      // The console hadn't seen the clock's latest change.
+  | running    // The clock is already running.
+  | stopped    // The clock is already stopped.
+  | expired    // The period has no time left.
+  | time_left  // The period isn't over.
+  | range      // The time or the period is out of range.

@@ -1,14 +1,16 @@
 // The game record, and what each event does to it.
 import server/store
-import ./event { Event, Team }
+import ./clock { GameClock }
+import ./event { Event, Refusal, Team }
 import ./play { Play, PlayId, Report }
 
 // What came of an event.
-pub type Outcome = recorded(PlayId)
+pub type Outcome = done | recorded(PlayId) | refused(Refusal)
 
 pub data Tally { points: Int = 0, fouls: Int = 0 }
 
 pub type Game {
+  pub readonly clock: GameClock = GameClock.new(),
   pub readonly plays: store.Table<PlayId, Play> = store.Table(),
   pub readonly home: Tally = Tally {},
   pub readonly away: Tally = Tally {},
@@ -18,8 +20,12 @@ pub Game is store.Tables
 
 pub fn Game.new() -> Game { Game {} }
 
-pub fn Game.apply(edit self, console: Str, event: Event) -> Outcome {
+pub fn Game.apply(edit self, console: Str, event: Event, now: Moment) -> Outcome {
   match event.action {
+    :clock(change) => {
+      @clock.change(console, event.stamp, change, now) catch reason { return :refused(reason) }
+      :done
+    }
     :play(team, call) => @add_play(team, Report { console, stamp: event.stamp, call })
   }
 }

@@ -24,6 +24,7 @@ fn run_listener(address: net.Address, tokens: config.Tokens) {
     port => Console.line("listening on {address.line_with_port(port)}"),
     connection => talk.handle_connection(edit connection, tokens),
     talk.send_goodbye,
+    background: talk.tick,
   )
   if not has_listened { tasks.quit(1) }
 }

@@ -1,4 +1,5 @@
 // Writes the lines that the server sends. README.md describes them.
+import ./clock { GameClock }
 import ./event { Call, Stamp, Tenths }
 import ./game { Game, Outcome }
 import ./play { Play, PlayId, Report }
@@ -21,13 +22,21 @@ fn reply_text(reply: Reply) -> Text {
 
 pub fn outcome_text(outcome: Outcome) -> Text {
   match outcome {
+    :done => "done"
     :recorded(id) => "recorded {id}"
+    :refused(reason) => "refused {reason.name}"
   }
 }
 
-// What every console is sent when the game changes.
-pub fn scoreboard(game: Game) -> Text {
-  "STATE score {game.home.points}-{game.away.points} fouls {game.home.fouls}-{game.away.fouls}\n"
+// What every console is sent when the game changes, and each second while the clock runs.
+pub fn scoreboard(game: Game, now: Moment) -> Text {
+  score = "score {game.home.points}-{game.away.points} fouls {game.home.fouls}-{game.away.fouls}"
+  "STATE {clock_text(game.clock, now)} {score}\n"
+}
+
+pub fn clock_text(clock: GameClock, now: Moment) -> Text {
+  stamp = Stamp { period: clock.period, left: clock.left(now), version: clock.version }
+  "{stamp_text(stamp)} {if clock.is_running(now) { "running" } else { "stopped" }}"
 }
 
 // Everything that has been recorded.

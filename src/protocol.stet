@@ -28,6 +28,9 @@ pub fn parse_event(text: Str) -> Event? {
 
 fn parse_action(words: [Str]) -> Action? {
   match words {
+    ["START"] => :clock(:start)
+    ["STOP"] => :clock(:stop)
+    ["PERIOD", length] => :clock(:next_period(try parse_time(length)))
     ["BASKET", team, player, points] => :play(
       try Team.from_name(team),
       :basket(try Player.of(player), try Points.of(try points.parse_digits(10))),

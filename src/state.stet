@@ -70,7 +70,13 @@ pub fn State.ask_for_skipped(self, console: Str) -> List<Reply> {
 }
 
 // A repeated event gets no `:resend`. Otherwise a console that answers each one would never stop.
-pub fn State.receive(edit self, console: Str, number: Number, event: Event) -> List<Reply> {
+pub fn State.receive(
+  edit self,
+  console: Str,
+  number: Number,
+  event: Event,
+  now: Moment,
+) -> List<Reply> {
   if @applied.get((console, number)) is some(earlier) {
     return [if earlier.event == event { :ack(number, earlier.outcome) } else { :conflict(number) }]
   }
@@ -81,17 +87,17 @@ pub fn State.receive(edit self, console: Str, number: Number, event: Event) -> L
 
   @waiting.insert((console, number), event)
   is_next = number == 1 or @applied.has((console, number - 1))
-  replies: List<Reply> = if is_next { @apply_from(console, number) } else { [:wait(number)] }
+  replies: List<Reply> = if is_next { @apply_from(console, number, now) } else { [:wait(number)] }
   replies + @ask_for_skipped(console)
 }
 
 // Applies a console's waiting events, from `first` until the next skipped number.
-fn State.apply_from(edit self, console: Str, first: Number) -> List<Reply> {
+fn State.apply_from(edit self, console: Str, first: Number, now: Moment) -> List<Reply> {
   var replies = List<Reply>()
   for number in first..=max_events {
     event = @waiting.get((console, number)) else break
     @waiting.remove((console, number))
-    outcome = @game.apply(console, event)
+    outcome = @game.apply(console, event, now)
     @applied.insert((console, number), Receipt { event, outcome })
     replies.push(:ack(number, outcome))
   }

@@ -8,15 +8,27 @@ import server/rules
 import ./event { Event, Number }
 import ./output
 import ./protocol
-import ./state { database, Reply }
+import ./state { database, Reply, State }
 
 const max_line_size = 1_024
-const game_changed = tasks.Notify.new()
+const scoreboard_due = tasks.Notify.new()
 
 pub const options: listener.Options = listener.Options {
   idle_timeout: 10s,  // This is how long a console has to sign in.
   request_read_timeout: 10s,
   shutdown_timeout: 4s,
+}
+
+// A console is sent a new scoreboard whenever this differs from the last one's.
+data Edition { revision: Int, seconds_left: Int }
+
+fn edition(state: State, now: Moment) -> Edition {
+  Edition { revision: state.revision(), seconds_left: state.game.clock.left(now).ceil_div(10) }
+}
+
+// Has every connection look at the clock, ten times a second.
+pub fn tick() {
+  while tasks.sleep(100ms) is :woke { scoreboard_due.wake_all() }
 }
 
 pub fn handle_connection(edit connection: listener.Connection, tokens: config.Tokens) {
@@ -33,20 +45,21 @@ pub fn handle_connection(edit connection: listener.Connection, tokens: config.To
 fn serve_console(edit connection: listener.Connection, console: Str) {
   connection.idle_timeout = forever  // A console may only listen. TCP keepalive drops a dead one.
   connection.send(output.welcome(database.state(), console))
-  var shown: Int? = none
+  var shown: Edition? = none
   loop {
     // A console that falls behind skips to the latest state, so nothing piles up for it.
     latest = database.state()
-    if shown != latest.revision() {
-      shown = latest.revision()
-      connection.send(output.scoreboard(latest.game))
+    now = Clock.now()
+    if shown != edition(latest, now) {
+      shown = edition(latest, now)
+      connection.send(output.scoreboard(latest.game, now))
     }
 
     connection.mark_idle()
     line = connection.read_line_or(
       max_line_size,
-      game_changed,
-      () => shown != database.state().revision(),
+      scoreboard_due,
+      () => shown != edition(database.state(), Clock.now()),
     ) else continue
 
     request = protocol.parse_request(line) else return connection.send("ERR syntax\n")
@@ -65,8 +78,9 @@ fn serve_console(edit connection: listener.Connection, console: Str) {
 }
 
 fn save_event(console: Str, number: Number, event: Event) -> List<Reply> {
-  replies = database.change(rules.no_caller(), (state, _) => state.receive(console, number, event))
-  game_changed.wake_all()
+  replies =
+    database.change(rules.no_caller(), (state, tx) => state.receive(console, number, event, tx.now))
+  scoreboard_due.wake_all()
   replies
 }
 

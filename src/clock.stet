@@ -1,0 +1,70 @@
+// The game clock.
+//
+// Events can arrive long after they happened, so a console may only change the clock if it had seen
+// every change that other consoles made. Its own changes don't count against it, which lets a
+// timekeeper who was offline catch the clock up.
+import server/store
+import ./event { ClockChange, Period, Refusal, Stamp, Tenths }
+
+pub type GameClock {
+  pub readonly period: Period = 0,
+  pub readonly version: Size = 0,
+  set_to: Tenths = 0,        // The time left at the latest change.
+  started: Moment? = none,   // This stays set if the time runs out.
+  changed_by: Text = "",     // The console that made the latest change.
+  others_version: Size = 0,  // The version after the latest change by any other console.
+}
+
+pub GameClock is store.Row
+
+pub fn GameClock.new() -> GameClock { GameClock {} }
+
+pub fn GameClock.left(self, now: Moment) -> Tenths {
+  started = @started else return @set_to
+  elapsed = max(now - started, 0s) / 100ms  // The machine's clock may have been set back.
+  if elapsed >= @set_to { 0 } else { @set_to - elapsed }
+}
+
+pub fn GameClock.is_running(self, now: Moment) -> Bool { @started is not none and @left(now) > 0 }
+
+// The oldest version that this console may have seen, and still change the clock.
+fn GameClock.must_have_seen(self, console: Str) -> Size {
+  if console == @changed_by { @others_version } else { @version }
+}
+
+// The time left when an event happened. While the clock runs, only its console knows that.
+fn GameClock.left_at(self, stamp: Stamp) -> Tenths {
+  if @started is none { @set_to } else { min(stamp.left, @set_to) }
+}
+
+pub fn GameClock.change(edit self, console: Str, stamp: Stamp, change: ClockChange, now: Moment) {
+  oldest = @must_have_seen(console)
+  if stamp.period != @period or not (oldest <= stamp.version <= @version) { fail Refusal.stale }
+
+  match change {
+    :start => {
+      if @started is not none { fail Refusal.running }
+      if @set_to == 0 { fail Refusal.expired }
+      @started = now
+    }
+    :stop => {
+      if @started is none { fail Refusal.stopped }
+      @stop_at(@left_at(stamp))
+    }
+    :next_period(length) => {
+      if @left_at(stamp) > 0 { fail Refusal.time_left }
+      if length == 0 { fail Refusal.range }
+      @period = Period.of(@period + 1) else fail Refusal.range
+      @stop_at(length)
+    }
+  }
+
+  @version += 1
+  @changed_by = console
+  @others_version = oldest
+}
+
+fn GameClock.stop_at(edit self, left: Tenths) {
+  @set_to = left
+  @started = none
+}

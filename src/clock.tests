@@ -1,0 +1,60 @@
+import ./game { Game }
+import ./helpers { clock_after, running_game, say }
+
+test "a running clock counts down to zero, and never up" {
+  game = running_game()
+  expect clock_after(game, 61.25s) == "p1 8:58.8 v2 running"
+  expect clock_after(game, 10m) == "p1 0:00.0 v2 stopped"
+  expect clock_after(game, 24h * 365_000) == "p1 0:00.0 v2 stopped"
+  expect clock_after(game, -1h) == "p1 10:00.0 v2 running"
+}
+
+test "the clock stops at the console's time, however late the event arrives" {
+  var game = running_game()
+  expect say(edit game, "bo", "p1 9:41.3 v2 STOP") == "done"
+  expect clock_after(game, 1h) == "p1 9:41.3 v3 stopped"
+}
+
+test "a stop can't put time back" {
+  var game = running_game()
+  expect say(edit game, "ann", "p1 11:00 v2 STOP") == "done"
+  expect clock_after(game, 0s) == "p1 10:00.0 v3 stopped"
+}
+
+test "a second scorer's late stop doesn't stop the restarted clock" {
+  var game = running_game()
+  _ = say(edit game, "ann", "p1 9:00 v2 STOP")
+  _ = say(edit game, "ann", "p1 9:00 v3 START")
+  expect say(edit game, "bo", "p1 8:59.8 v2 STOP") == "refused stale"
+  expect clock_after(game, 1s) == "p1 8:59.0 v4 running"
+}
+
+test "a timekeeper who was offline catches the clock up" {
+  var game = running_game()
+  for text in [
+    "p1 5:00 v2 STOP",
+    "p1 5:00 v2 START",
+    "p1 0:00 v2 PERIOD 12:00",
+    "p2 12:00 v2 START",
+  ] {
+    expect say(edit game, "bo", text) == "done"
+  }
+
+  expect clock_after(game, 1s) == "p2 11:59.0 v6 running"
+  expect say(edit game, "bo", "p2 11:00 v1 STOP") == "refused stale"
+}
+
+test "a change that doesn't fit the clock is refused" {
+  var game = running_game()
+  expect say(edit game, "ann", "p1 9:00 v2 START") == "refused running"
+  expect say(edit game, "ann", "p1 9:00 v2 PERIOD 10:00") == "refused time_left"
+  expect say(edit game, "ann", "p1 0:00 v2 PERIOD 0:00") == "refused range"
+  expect say(edit game, "ann", "p2 9:00 v2 STOP") == "refused stale"
+  expect say(edit game, "ann", "p1 9:00 v3 STOP") == "refused stale"
+  expect say(edit game, "ann", "p1 9:00 v2 STOP") == "done"
+  expect say(edit game, "ann", "p1 9:00 v3 STOP") == "refused stopped"
+  expect say(edit game, "ann", "p1 0:00 v3 PERIOD 10:00") == "refused time_left"
+
+  var unstarted = Game.new()
+  expect say(edit unstarted, "ann", "p0 0:00 v0 START") == "refused expired"
+}

@@ -1,0 +1,22 @@
+// Lets tests play a game in the protocol's own words.
+import ./game { Game }
+import ./output
+import ./protocol
+
+// Applies an event at the epoch, and returns its outcome.
+pub fn say(edit game: Game, console: Str, text: Str) -> Text {
+  event = protocol.parse_event(text) else panic("that isn't an event")
+  output.outcome_text(game.apply(console, event, Moment.epoch()))
+}
+
+// A game whose first period started at the epoch, so that its clock is at version 2.
+pub fn running_game() -> Game {
+  var game = Game.new()
+  _ = say(edit game, "ann", "p0 0:00 v0 PERIOD 10:00")
+  _ = say(edit game, "ann", "p1 10:00 v1 START")
+  game
+}
+
+pub fn clock_after(game: Game, elapsed: Duration) -> Text {
+  output.clock_text(game.clock, Moment.epoch() + elapsed)
+}
