@@ -1,17 +1,29 @@
 // The game record, and what each event does to it.
 import server/store
 import ./clock { GameClock }
-import ./event { Event, Refusal, Team }
-import ./play { Play, PlayId, Report }
+import ./event { Event, Refusal, Stamp, Team }
+import ./play { Play, PlayId, Report, same_play_window }
 
 // What came of an event.
-pub type Outcome = done | recorded(PlayId) | refused(Refusal)
+pub type Outcome =
+  | done
+  | recorded(PlayId)  // It's a new play.
+  | merged(PlayId)    // Another console has already reported this play.
+  | refused(Refusal)
 
 pub data Tally { points: Int = 0, fouls: Int = 0 }
 
+pub data PlayIndexes { time: store.Index<(Int, Int)> }
+
+pub PlayIndexes is store.Indexes<PlayId, Play> {
+  fn add_keys(edit self, _id: PlayId, play: Play) {
+    @time.add((play.first.stamp.period, play.first.stamp.left))
+  }
+}
+
 pub type Game {
   pub readonly clock: GameClock = GameClock.new(),
-  pub readonly plays: store.Table<PlayId, Play> = store.Table(),
+  pub readonly plays: store.Table<PlayId, Play, store.InMemory, PlayIndexes> = store.Table(),
   pub readonly home: Tally = Tally {},
   pub readonly away: Tally = Tally {},
 }
@@ -26,8 +38,26 @@ pub fn Game.apply(edit self, console: Str, event: Event, now: Moment) -> Outcome
       @clock.change(console, event.stamp, change, now) catch reason { return :refused(reason) }
       :done
     }
-    :play(team, call) => @add_play(team, Report { console, stamp: event.stamp, call })
+    :play(team, call) => @report_play(team, Report { console, stamp: event.stamp, call })
   }
+}
+
+fn Game.report_play(edit self, team: Team, report: Report) -> Outcome {
+  (id, play) = @find_same_play(team, report) else return @add_play(team, report)
+  @plays.put(id, Play { ..play, others: play.others + [report] })
+  :merged(id)
+}
+
+// Of the plays that a report could be, prefers one with just the same call, and then the oldest.
+fn Game.find_same_play(self, team: Team, report: Report) -> (PlayId, Play)? {
+  Stamp { period, left, .. } = report.stamp
+  nearby = @plays
+    .all_by(it => it.time)
+    .from((period, left - same_play_window))
+    .through((period, left + same_play_window))
+  nearby.to_list()
+    .filter(((_, play)) => play.could_be(team, report))
+    .min_by(((id, play)) => (play.first.call != report.call, id))
 }
 
 fn Game.add_play(edit self, team: Team, report: Report) -> Outcome {

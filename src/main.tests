@@ -159,3 +159,16 @@ test "the clock runs on while the server is down" {
     expect exchange("bo", "HELLO bo-0123456789abcdef\n")[1].starts_with("STATE p1 9:29.")
   })
 }
+
+test "a basket that two scorers report at once counts once" {
+  with_server(() => {
+    for console in ["ann", "bo"] { _ = sign_in(console) }
+
+    replies = simulate(
+      only: [],
+      () => tasks.map(["ann", "bo"], console => send(console, "1 p1 9:00 v0 BASKET home 4 2")),
+    )
+    expect replies.sorted() == [["ACK 1 merged 1"], ["ACK 1 recorded 1"]]
+    expect exchange("referee", "HELLO referee-0123456789abcdef\n")[1].contains("score 2-0")
+  })
+}

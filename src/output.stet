@@ -24,6 +24,7 @@ pub fn outcome_text(outcome: Outcome) -> Text {
   match outcome {
     :done => "done"
     :recorded(id) => "recorded {id}"
+    :merged(id) => "merged {id}"
     :refused(reason) => "refused {reason.name}"
   }
 }
@@ -47,7 +48,10 @@ pub fn record(game: Game) -> Text {
   text + "END\n"
 }
 
-fn play_text(id: PlayId, play: Play) -> Text { "{id} {play.team.name} | {report_text(play.first)}" }
+fn play_text(id: PlayId, play: Play) -> Text {
+  reports = ([play.first] + play.others).map(report => report_text(report))
+  "{id} {play.team.name} | {reports.join(" | ")}"
+}
 
 fn report_text(report: Report) -> Text {
   "{report.console} {stamp_text(report.stamp)} {call_text(report.call)}"

@@ -1,12 +1,37 @@
 // One line of the game record: a play, and who reported it.
 import ./event { Call, Stamp, Team }
 
+// How far apart two scorers' times for the same play may be, in tenths of a second.
+pub const same_play_window = 30
+
 // Plays are numbered from 1, in the order that they reach the server.
 pub type PlayId = Int
 
 pub data Report { console: Text, stamp: Stamp, call: Call }
 
-pub data Play { team: Team, first: Report }
+// A basket or a foul counts as it was first reported.
+pub data Play { team: Team, first: Report, others: List<Report> = [] }
+
+pub fn Play.is_reported_by(self, console: Str) -> Bool {
+  @first.console == console or @others.any(report => report.console == console)
+}
+
+// Whether a report could be another console's account of this play. No console reports a play
+// twice, so two free throws at the same time stay two.
+pub fn Play.could_be(self, team: Team, report: Report) -> Bool {
+  team == @team
+    and report.stamp.period == @first.stamp.period
+    and (report.stamp.left - @first.stamp.left).abs() <= same_play_window
+    and are_alike(report.call, @first.call)
+    and not @is_reported_by(report.console)
+}
+
+// Scorers may differ on who scored, or on whether it was a three. But two players can foul at once.
+table are_alike(one: Call, other: Call) -> Bool {
+  :basket(_, points) | :basket(_, other_points) => (points == 1) == (other_points == 1)
+  :foul(player)      | :foul(other_player)      => player == other_player
+  _                  | _                        => false
+}
 
 pub fn Play.points_for(self, team: Team) -> Int {
   if @team == team and @first.call is :basket(_, points) { points } else { 0 }
