@@ -4,11 +4,12 @@
 // every change that other consoles made. Its own changes don't count against it, which lets a
 // timekeeper who was offline catch the clock up.
 import server/store
-import ./event { ClockChange, Period, Refusal, Stamp, Tenths }
+import ./event { ClockChange, Period, referee, Refusal, Stamp, Tenths }
 
 pub type GameClock {
   pub readonly period: Period = 0,
   pub readonly version: Size = 0,
+  length: Tenths = 0,        // The length of this period.
   set_to: Tenths = 0,        // The time left at the latest change.
   started: Moment? = none,   // This stays set if the time runs out.
   changed_by: Text = "",     // The console that made the latest change.
@@ -33,11 +34,12 @@ fn GameClock.must_have_seen(self, console: Str) -> Size {
 }
 
 // The time left when an event happened. While the clock runs, only its console knows that.
-fn GameClock.left_at(self, stamp: Stamp) -> Tenths {
+pub fn GameClock.left_at(self, stamp: Stamp) -> Tenths {
   if @started is none { @set_to } else { min(stamp.left, @set_to) }
 }
 
 pub fn GameClock.change(edit self, console: Str, stamp: Stamp, change: ClockChange, now: Moment) {
+  if change is :rewind(_) and console != referee { fail Refusal.not_referee }
   oldest = @must_have_seen(console)
   if stamp.period != @period or not (oldest <= stamp.version <= @version) { fail Refusal.stale }
 
@@ -55,7 +57,12 @@ pub fn GameClock.change(edit self, console: Str, stamp: Stamp, change: ClockChan
       if @left_at(stamp) > 0 { fail Refusal.time_left }
       if length == 0 { fail Refusal.range }
       @period = Period.of(@period + 1) else fail Refusal.range
+      @length = length
       @stop_at(length)
+    }
+    :rewind(to) => {
+      if not (@left_at(stamp) < to <= @length) { fail Refusal.range }
+      @stop_at(to)
     }
   }
 

@@ -3,6 +3,9 @@
 // A console's quota. A busy game takes about a fifth of it.
 pub const max_events = 5_000
 
+// The referee's console has this name. Any other is a scorer's.
+pub const referee = "referee"
+
 // Each console numbers its own events, from 1.
 pub type Number = Int where 1 <= it <= max_events
 
@@ -26,7 +29,7 @@ pub type Points = Int where 1 <= it <= 3
 // What a console saw a team do.
 pub type Call = basket(Player, Points) | foul(Player)
 
-pub type ClockChange = start | stop | next_period(length: Tenths)
+pub type ClockChange = start | stop | next_period(length: Tenths) | rewind(to: Tenths)
 
 pub type Action = clock(ClockChange) | play(Team, Call)
 
@@ -34,9 +37,10 @@ pub data Event { stamp: Stamp, action: Action }
 
 // Why an event had no effect. It still uses up its number, so that later events can apply.
 pub type Refusal =
-  | stale      // The console hadn't seen the clock's latest change.
-  | running    // The clock is already running.
-  | stopped    // The clock is already stopped.
-  | expired    // The period has no time left.
-  | time_left  // The period isn't over.
-  | range      // The time or the period is out of range.
+  | not_referee  // Only the referee may do that.
+  | stale        // The console hadn't seen the clock's latest change.
+  | running      // The clock is already running.
+  | stopped      // The clock is already stopped.
+  | expired      // The period has no time left.
+  | time_left    // The period isn't over.
+  | range        // The time or the period is out of range.

@@ -1,8 +1,8 @@
 // The game record, and what each event does to it.
 import server/store
 import ./clock { GameClock }
-import ./event { Event, Refusal, Stamp, Team }
-import ./play { Play, PlayId, Report, same_play_window }
+import ./event { ClockChange, Event, Refusal, Stamp, Team }
+import ./play { Play, PlayId, Report, Rewind, same_play_window }
 
 // What came of an event.
 pub type Outcome =
@@ -24,6 +24,7 @@ pub PlayIndexes is store.Indexes<PlayId, Play> {
 pub type Game {
   pub readonly clock: GameClock = GameClock.new(),
   pub readonly plays: store.Table<PlayId, Play, store.InMemory, PlayIndexes> = store.Table(),
+  pub readonly rewinds: store.Table<Size, Rewind> = store.Table(),  // by the clock's new version
   pub readonly home: Tally = Tally {},
   pub readonly away: Tally = Tally {},
 }
@@ -35,10 +36,18 @@ pub fn Game.new() -> Game { Game {} }
 pub fn Game.apply(edit self, console: Str, event: Event, now: Moment) -> Outcome {
   match event.action {
     :clock(change) => {
-      @clock.change(console, event.stamp, change, now) catch reason { return :refused(reason) }
+      @change_clock(console, event.stamp, change, now) catch reason { return :refused(reason) }
       :done
     }
     :play(team, call) => @report_play(team, Report { console, stamp: event.stamp, call })
+  }
+}
+
+fn Game.change_clock(edit self, console: Str, stamp: Stamp, change: ClockChange, now: Moment) {
+  from = @clock.left_at(stamp)
+  @clock.change(console, stamp, change, now)
+  if change is :rewind(to) {
+    @rewinds.insert(@clock.version, Rewind { period: @clock.period, from, to })
   }
 }
 
@@ -57,7 +66,17 @@ fn Game.find_same_play(self, team: Team, report: Report) -> (PlayId, Play)? {
     .through((period, left + same_play_window))
   nearby.to_list()
     .filter(((_, play)) => play.could_be(team, report))
+    .filter(((_, play)) => not @has_rewind_between(play.first.stamp, report.stamp))
     .min_by(((id, play)) => (play.first.call != report.call, id))
+}
+
+fn Game.has_rewind_between(self, one: Stamp, other: Stamp) -> Bool {
+  (earlier, later) = if one.version <= other.version { (one, other) } else { (other, one) }
+  for row in @rewinds.all().after(earlier.version).through(later.version) {
+    if row.value().separates(earlier, later) { return true }
+  }
+
+  false
 }
 
 fn Game.add_play(edit self, team: Team, report: Report) -> Outcome {

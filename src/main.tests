@@ -1,6 +1,6 @@
 // These tests run the real main on a simulated network, disk and clock.
 import tasks
-import server/scenarios { close, power_loss, start, wait, write_bytes }
+import server/scenarios { checkpoint, close, power_loss, start, wait, write_bytes }
 
 with scenarios
 
@@ -170,5 +170,26 @@ test "a basket that two scorers report at once counts once" {
     )
     expect replies.sorted() == [["ACK 1 merged 1"], ["ACK 1 recorded 1"]]
     expect exchange("referee", "HELLO referee-0123456789abcdef\n")[1].contains("score 2-0")
+  })
+}
+
+test "the server won't start without a referee, or with a name that isn't a word" {
+  setting = each("TOKENS=ann:ann-0123456789abcdef", "{tokens},c|y:cy-0123456789abcdef")
+  scenarios.run(main, autostart: false, settings: ["--listen", "127.0.0.1:8090", setting], () => {
+    since = checkpoint()
+    start([])
+    expect since.exit_codes() == [2]
+  })
+}
+
+test "a rewind that's resent doesn't set the clock back again" {
+  with_server(() => {
+    _ = sign_in("referee")
+    rewind = "3 p1 9:50 v2 REWIND 9:55"
+    _ = send("referee", "1 p0 0:00 v0 PERIOD 10:00\n2 p1 10:00 v1 START\n{rewind}")
+    _ = send("referee", "4 p1 9:55 v3 START\n5 p1 9:00 v4 STOP")
+    _ = reconnect("referee")
+    expect exchange("referee", "{rewind}\n") == ["ACK 3 done"]
+    expect exchange("bo", "HELLO bo-0123456789abcdef\n")[1].starts_with("STATE p1 9:00.0 v5")
   })
 }

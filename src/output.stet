@@ -2,7 +2,7 @@
 import ./clock { GameClock }
 import ./event { Call, Stamp, Tenths }
 import ./game { Game, Outcome }
-import ./play { Play, PlayId, Report }
+import ./play { Play, PlayId, Report, Rewind }
 import ./state { Reply, State }
 
 pub fn welcome(state: State, console: Str) -> Text {
@@ -44,6 +44,13 @@ pub fn clock_text(clock: GameClock, now: Moment) -> Text {
 pub fn record(game: Game) -> Text {
   var text = ""
   for row in game.plays.all() { text.add("PLAY {play_text(row.key(), row.value())}\n") }
+
+  for row in game.rewinds.all() {
+    Rewind { period, from, to } = row.value()
+    text.add(
+      "REWIND {stamp_text(Stamp { period, left: to, version: row.key() })} from {time_text(from)}\n"
+    )
+  }
 
   text + "END\n"
 }

@@ -1,5 +1,5 @@
 // One line of the game record: a play, and who reported it.
-import ./event { Call, Stamp, Team }
+import ./event { Call, Period, Stamp, Team, Tenths }
 
 // How far apart two scorers' times for the same play may be, in tenths of a second.
 pub const same_play_window = 30
@@ -39,4 +39,16 @@ pub fn Play.points_for(self, team: Team) -> Int {
 
 pub fn Play.fouls_by(self, team: Team) -> Int {
   if @team == team and @first.call is :foul(_) { 1 } else { 0 }
+}
+
+// The clock showed `from`, and the referee set it back to `to`.
+pub data Rewind { period: Period, from: Tenths, to: Tenths }
+
+// Restored time is played twice, so the same time on the clock can mean two different plays. Given
+// a stamp from before this rewind and one from after it, returns whether they're one from each.
+//
+// They aren't if the later one is from before the clock restarted. Nor are they if the earlier one
+// is well past where the clock had got to, since its console must have missed the rewind.
+pub fn Rewind.separates(self, earlier: Stamp, later: Stamp) -> Bool {
+  later.period == @period and later.left < @to and earlier.left >= @from - same_play_window
 }

@@ -31,6 +31,7 @@ fn parse_action(words: [Str]) -> Action? {
     ["START"] => :clock(:start)
     ["STOP"] => :clock(:stop)
     ["PERIOD", length] => :clock(:next_period(try parse_time(length)))
+    ["REWIND", to] => :clock(:rewind(try parse_time(to)))
     ["BASKET", team, player, points] => :play(
       try Team.from_name(team),
       :basket(try Player.of(player), try Points.of(try points.parse_digits(10))),

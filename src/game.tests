@@ -1,0 +1,69 @@
+import ./helpers { clock_after, running_game, say }
+import ./output
+
+// The clock ran on from 5:00 to 4:50 by mistake, and ann reported a foul in that time.
+fn rewound_game() -> Game {
+  var game = running_game()
+  _ = say(edit game, "ann", "p1 4:55 v2 FOUL home 4")
+  _ = say(edit game, "referee", "p1 4:50 v2 REWIND 5:00")
+  game
+}
+
+test "a rewind stops the clock at the restored time, and keeps the foul that was called in it" {
+  game = rewound_game()
+  expect clock_after(game, 1m) == "p1 5:00.0 v3 stopped"
+  expect game.home.fouls == 1
+  expect output.record(game)
+    == "PLAY 1 home | ann p1 4:55.0 v2 FOUL 4\nREWIND p1 5:00.0 v3 from 4:50.0\nEND\n"
+}
+
+test "only the referee rewinds, and only to an earlier time in this period" {
+  var game = rewound_game()
+  expect say(edit game, "ann", "p1 5:00 v3 REWIND 6:00") == "refused not_referee"
+  for to in ["4:59", "5:00", "10:00.1"] {
+    expect say(edit game, "referee", "p1 5:00 v3 REWIND {to}") == "refused range"
+  }
+
+  expect say(edit game, "referee", "p1 5:00 v3 REWIND 10:00") == "done"
+}
+
+test "time can be restored after the period has run out" {
+  var game = running_game()
+  expect say(edit game, "referee", "p1 0:00 v2 REWIND 0:00.4") == "done"
+  expect clock_after(game, 1h) == "p1 0:00.4 v3 stopped"
+}
+
+test "a clock event from before a rewind doesn't undo it" {
+  var game = rewound_game()
+  expect say(edit game, "ann", "p1 4:51 v2 START") == "refused stale"
+  expect say(edit game, "ann", "p1 5:00 v3 START") == "done"
+  expect say(edit game, "ann", "p1 4:51 v2 STOP") == "refused stale"
+  expect clock_after(game, 0s) == "p1 5:00.0 v4 running"
+}
+
+test "a foul from the restored time counts once, even if it arrives after the rewind" {
+  var game = rewound_game()
+  expect say(edit game, "bo", "p1 4:56 v2 FOUL home 4") == "merged 1"
+  expect say(edit game, "bo", "p1 4:52 v2 FOUL away 9") == "recorded 2"
+}
+
+test "a second foul at the same time on the clock counts, when that time is played again" {
+  var game = rewound_game()
+  _ = say(edit game, "ann", "p1 5:00 v3 START")
+  expect say(edit game, "bo", "p1 4:55 v4 FOUL home 4") == "recorded 2"
+  expect say(edit game, "ann", "p1 4:55 v4 FOUL home 4") == "merged 2"
+  expect game.home.fouls == 2
+}
+
+test "a foul that's entered just after the rewind is the one from just before it" {
+  var game = running_game()
+  _ = say(edit game, "ann", "p1 4:59 v2 FOUL home 4")
+  _ = say(edit game, "referee", "p1 4:50 v2 REWIND 5:00")
+  expect say(edit game, "bo", "p1 5:00 v3 FOUL home 4") == "merged 1"
+}
+
+test "a scorer who missed the rewind doesn't double the plays after the restored time" {
+  var game = rewound_game()
+  _ = say(edit game, "ann", "p1 4:30 v4 BASKET home 5 2")
+  expect say(edit game, "bo", "p1 4:30 v2 BASKET home 5 2") == "merged 2"
+}
