@@ -26,21 +26,32 @@ pub data Stamp { period: Period, left: Tenths, version: Size }
 
 pub type Points = Int where 1 <= it <= 3
 
+pub type Lineup = List<Player> where are_five_players(it)
+
+pub fn are_five_players(players: [Player]) -> Bool {
+  players.size == 5 and every i in 0..5 {
+    every j in 0..i { players[i] != players[j] }
+  }
+}
+
+pub data Swap { leaving: Player, entering: Player }
+
 // What a console saw a team do.
-pub type Call = basket(Player, Points) | foul(Player)
+pub type Call = basket(Player, Points) | foul(Player) | substitution(Swap)
 
 pub type ClockChange = start | stop | next_period(length: Tenths) | rewind(to: Tenths)
 
-pub type Action = clock(ClockChange) | play(Team, Call)
+pub type Action = clock(ClockChange) | play(Team, Call) | starters(Team, Lineup)
 
 pub data Event { stamp: Stamp, action: Action }
 
 // Why an event had no effect. It still uses up its number, so that later events can apply.
 pub type Refusal =
-  | not_referee  // Only the referee may do that.
-  | stale        // The console hadn't seen the clock's latest change.
-  | running      // The clock is already running.
-  | stopped      // The clock is already stopped.
-  | expired      // The period has no time left.
-  | time_left    // The period isn't over.
-  | range        // The time or the period is out of range.
+  | not_referee     // Only the referee may do that.
+  | stale           // The console hadn't seen the clock's latest change.
+  | running         // The clock is already running.
+  | stopped         // The clock is already stopped.
+  | expired         // The period has no time left.
+  | time_left       // The period isn't over.
+  | range           // The time or the period is out of range.
+  | other_starters  // The team's starters have been named, and they're different.

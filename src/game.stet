@@ -1,23 +1,26 @@
 // The game record, and what each event does to it.
 import server/store
 import ./clock { GameClock }
-import ./event { ClockChange, Event, Refusal, Stamp, Team }
-import ./play { Play, PlayId, Report, Rewind, same_play_window }
+import ./court { Court }
+import ./event { ClockChange, Event, Lineup, Refusal, Stamp, Swap, Team }
+import ./play { Doubt, Play, PlayId, Report, Rewind, same_play_window }
 
 // What came of an event.
 pub type Outcome =
   | done
   | recorded(PlayId)  // It's a new play.
   | merged(PlayId)    // Another console has already reported this play.
+  | held(PlayId)      // It's a substitution that waits for the referee.
   | refused(Refusal)
 
 pub data Tally { points: Int = 0, fouls: Int = 0 }
 
-pub data PlayIndexes { time: store.Index<(Int, Int)> }
+pub data PlayIndexes { time: store.Index<(Int, Int)>, held: store.Index<Text> }
 
 pub PlayIndexes is store.Indexes<PlayId, Play> {
   fn add_keys(edit self, _id: PlayId, play: Play) {
     @time.add((play.first.stamp.period, play.first.stamp.left))
+    if play.status is :held(_) { @held.add("") }
   }
 }
 
@@ -25,6 +28,7 @@ pub type Game {
   pub readonly clock: GameClock = GameClock.new(),
   pub readonly plays: store.Table<PlayId, Play, store.InMemory, PlayIndexes> = store.Table(),
   pub readonly rewinds: store.Table<Size, Rewind> = store.Table(),  // by the clock's new version
+  pub readonly courts: store.Table<Text, Court> = store.Table(),    // by team, once it has starters
   pub readonly home: Tally = Tally {},
   pub readonly away: Tally = Tally {},
 }
@@ -33,6 +37,13 @@ pub Game is store.Tables
 
 pub fn Game.new() -> Game { Game {} }
 
+pub fn Game.held_count(self) -> Int { @plays.count_by(it => it.held, "") }
+
+// The oldest substitutions that wait for the referee.
+pub fn Game.oldest_held(self, limit: Size) -> List<(PlayId, Play)> {
+  @plays.all_with_key(it => it.held, "").limit(limit).to_list()
+}
+
 pub fn Game.apply(edit self, console: Str, event: Event, now: Moment) -> Outcome {
   match event.action {
     :clock(change) => {
@@ -40,7 +51,21 @@ pub fn Game.apply(edit self, console: Str, event: Event, now: Moment) -> Outcome
       :done
     }
     :play(team, call) => @report_play(team, Report { console, stamp: event.stamp, call })
+    :starters(team, starters) => @name_starters(team, starters)
   }
+}
+
+fn Game.name_starters(edit self, team: Team, starters: Lineup) -> Outcome {
+  if @courts.get(team.name) is some(court) {
+    return if court.starters.sorted() == starters.sorted() {
+      :done
+    } else {
+      :refused(:other_starters)
+    }
+  }
+
+  @courts.insert(team.name, Court(starters))
+  :done
 }
 
 fn Game.change_clock(edit self, console: Str, stamp: Stamp, change: ClockChange, now: Moment) {
@@ -54,7 +79,7 @@ fn Game.change_clock(edit self, console: Str, stamp: Stamp, change: ClockChange,
 fn Game.report_play(edit self, team: Team, report: Report) -> Outcome {
   (id, play) = @find_same_play(team, report) else return @add_play(team, report)
   @plays.put(id, Play { ..play, others: play.others + [report] })
-  :merged(id)
+  if play.status is :held(_) { :held(id) } else { :merged(id) }
 }
 
 // Of the plays that a report could be, prefers one with just the same call, and then the oldest.
@@ -81,10 +106,21 @@ fn Game.has_rewind_between(self, one: Stamp, other: Stamp) -> Bool {
 
 fn Game.add_play(edit self, team: Team, report: Report) -> Outcome {
   id = @plays.size() + 1
-  play = Play { team, first: report }
+  var play = Play { team, first: report }
+  if report.call is :substitution(swap) and @substitute(team, swap) is some(doubt) {
+    play.status = :held(doubt)
+  }
+
   @plays.insert(id, play)
   edit tally = if team is :home { @home } else { @away }
   tally.points += play.points_for(team)
   tally.fouls += play.fouls_by(team)
-  :recorded(id)
+  if play.status is :held(_) { :held(id) } else { :recorded(id) }
+}
+
+fn Game.substitute(edit self, team: Team, swap: Swap) -> Doubt? {
+  var court = @courts.get(team.name) else return :not_on_court
+  if court.substitute(swap) is some(doubt) { return doubt }
+  @courts.put(team.name, court)
+  none
 }

@@ -14,7 +14,7 @@ test "a rewind stops the clock at the restored time, and keeps the foul that was
   expect clock_after(game, 1m) == "p1 5:00.0 v3 stopped"
   expect game.home.fouls == 1
   expect output.record(game)
-    == "PLAY 1 home | ann p1 4:55.0 v2 FOUL 4\nREWIND p1 5:00.0 v3 from 4:50.0\nEND\n"
+    == "PLAY 1 home counted | ann p1 4:55.0 v2 FOUL 4\nREWIND p1 5:00.0 v3 from 4:50.0\nEND\n"
 }
 
 test "only the referee rewinds, and only to an earlier time in this period" {

@@ -18,7 +18,8 @@ fn exchange(connection: Str, text: Str) -> List<Text> {
 
 // Sends a line, and returns the replies without the scoreboards.
 fn send(connection: Str, line: Str) -> List<Text> {
-  exchange(connection, "{line}\n").filter(reply => not reply.starts_with("STATE"))
+  exchange(connection, "{line}\n")
+    .filter(reply => not reply.starts_with("STATE") and not reply.starts_with("HELD"))
 }
 
 // Signs a console in, on a connection with the same name.
@@ -102,18 +103,22 @@ test "a skipped number is asked for again after a restart, and holds up no other
 
 test "every console is sent the score, and can read the record" {
   with_server(() => {
-    expect exchange("bo", "HELLO bo-0123456789abcdef\n")
-      == ["WELCOME bo next 1", "STATE p0 0:00.0 v0 stopped score 0-0 fouls 0-0"]
+    expect exchange("bo", "HELLO bo-0123456789abcdef\n") == [
+      "WELCOME bo next 1",
+      "STATE p0 0:00.0 v0 stopped score 0-0 fouls 0-0 home - away - held 0",
+    ]
     _ = sign_in("ann")
     expect exchange("ann", "1 p1 9:07.5 v0 BASKET away 00 3\n")
-      == ["ACK 1 recorded 1", "STATE p0 0:00.0 v0 stopped score 0-3 fouls 0-0"]
-    expect exchange("bo", "") == ["STATE p0 0:00.0 v0 stopped score 0-3 fouls 0-0"]
+      == ["ACK 1 recorded 1", "STATE p0 0:00.0 v0 stopped score 0-3 fouls 0-0 home - away - held 0"]
+    expect exchange("bo", "")
+      == ["STATE p0 0:00.0 v0 stopped score 0-3 fouls 0-0 home - away - held 0"]
 
     _ = send("ann", "2 p1 8:00 v0 FOUL home 4")
-    expect exchange("bo", "") == ["STATE p0 0:00.0 v0 stopped score 0-3 fouls 1-0"]
+    expect exchange("bo", "")
+      == ["STATE p0 0:00.0 v0 stopped score 0-3 fouls 1-0 home - away - held 0"]
     expect send("bo", "RECORD") == [
-      "PLAY 1 away | ann p1 9:07.5 v0 BASKET 00 3",
-      "PLAY 2 home | ann p1 8:00.0 v0 FOUL 4",
+      "PLAY 1 away counted | ann p1 9:07.5 v0 BASKET 00 3",
+      "PLAY 2 home counted | ann p1 8:00.0 v0 FOUL 4",
       "END",
     ]
   })
@@ -128,7 +133,7 @@ test "an event that's sent on several connections at once counts once" {
       () => tasks.map_index(3, i => send("ann-{i}", "1 p1 9:00 v0 BASKET home 4 2")),
     )
     expect replies.all(reply => reply == ["ACK 1 recorded 1"])
-    expect send("ann-0", "RECORD") == ["PLAY 1 home | ann p1 9:00.0 v0 BASKET 4 2", "END"]
+    expect send("ann-0", "RECORD") == ["PLAY 1 home counted | ann p1 9:00.0 v0 BASKET 4 2", "END"]
   })
 }
 
@@ -137,13 +142,13 @@ test "a running clock is sent each second, and stops by itself at zero" {
     _ = sign_in("ann")
     expect send("ann", "1 p0 0:00 v0 PERIOD 0:03") == ["ACK 1 done"]
     expect exchange("ann", "2 p1 0:03 v1 START\n")
-      == ["ACK 2 done", "STATE p1 0:03.0 v2 running score 0-0 fouls 0-0"]
+      == ["ACK 2 done", "STATE p1 0:03.0 v2 running score 0-0 fouls 0-0 home - away - held 0"]
 
     wait(10s)
     expect exchange("ann", "") == [
-      "STATE p1 0:02.0 v2 running score 0-0 fouls 0-0",
-      "STATE p1 0:01.0 v2 running score 0-0 fouls 0-0",
-      "STATE p1 0:00.0 v2 stopped score 0-0 fouls 0-0",
+      "STATE p1 0:02.0 v2 running score 0-0 fouls 0-0 home - away - held 0",
+      "STATE p1 0:01.0 v2 running score 0-0 fouls 0-0 home - away - held 0",
+      "STATE p1 0:00.0 v2 stopped score 0-0 fouls 0-0 home - away - held 0",
     ]
   })
 }

@@ -1,9 +1,12 @@
 // Writes the lines that the server sends. README.md describes them.
 import ./clock { GameClock }
-import ./event { Call, Stamp, Tenths }
+import ./event { Call, Stamp, Swap, Team, Tenths }
 import ./game { Game, Outcome }
-import ./play { Play, PlayId, Report, Rewind }
+import ./play { Play, PlayId, Report, Rewind, Status }
 import ./state { Reply, State }
+
+// A scoreboard lists only this many held substitutions, so that it stays small.
+const max_held_shown = 20
 
 pub fn welcome(state: State, console: Str) -> Text {
   "WELCOME {console} next {state.next_number(console)}\n" + replies(state.ask_for_skipped(console))
@@ -25,6 +28,7 @@ pub fn outcome_text(outcome: Outcome) -> Text {
     :done => "done"
     :recorded(id) => "recorded {id}"
     :merged(id) => "merged {id}"
+    :held(id) => "held {id}"
     :refused(reason) => "refused {reason.name}"
   }
 }
@@ -32,7 +36,16 @@ pub fn outcome_text(outcome: Outcome) -> Text {
 // What every console is sent when the game changes, and each second while the clock runs.
 pub fn scoreboard(game: Game, now: Moment) -> Text {
   score = "score {game.home.points}-{game.away.points} fouls {game.home.fouls}-{game.away.fouls}"
-  "STATE {clock_text(game.clock, now)} {score}\n"
+  lineups = "home {lineup_text(game, :home)} away {lineup_text(game, :away)}"
+  var text = "STATE {clock_text(game.clock, now)} {score} {lineups} held {game.held_count()}\n"
+  for (id, play) in game.oldest_held(max_held_shown) { text.add("HELD {play_text(id, play)}\n") }
+
+  text
+}
+
+pub fn lineup_text(game: Game, team: Team) -> Text {
+  court = game.courts.get(team.name) else return "-"
+  court.players.join(",")
 }
 
 pub fn clock_text(clock: GameClock, now: Moment) -> Text {
@@ -57,7 +70,14 @@ pub fn record(game: Game) -> Text {
 
 fn play_text(id: PlayId, play: Play) -> Text {
   reports = ([play.first] + play.others).map(report => report_text(report))
-  "{id} {play.team.name} | {reports.join(" | ")}"
+  "{id} {play.team.name} {status_text(play.status)} | {reports.join(" | ")}"
+}
+
+fn status_text(status: Status) -> Text {
+  match status {
+    :counted => "counted"
+    :held(doubt) => "held {doubt.name}"
+  }
 }
 
 fn report_text(report: Report) -> Text {
@@ -68,8 +88,11 @@ fn call_text(call: Call) -> Text {
   match call {
     :basket(player, points) => "BASKET {player} {points}"
     :foul(player) => "FOUL {player}"
+    :substitution(swap) => "SUB {swap_text(swap)}"
   }
 }
+
+fn swap_text(swap: Swap) -> Text { "{swap.leaving} {swap.entering}" }
 
 fn stamp_text(stamp: Stamp) -> Text { "p{stamp.period} {time_text(stamp.left)} v{stamp.version}" }
 

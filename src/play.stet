@@ -9,8 +9,16 @@ pub type PlayId = Int
 
 pub data Report { console: Text, stamp: Stamp, call: Call }
 
-// A basket or a foul counts as it was first reported.
-pub data Play { team: Team, first: Report, others: List<Report> = [] }
+// Why a substitution is held for the referee.
+pub type Doubt =
+  | not_on_court      // The departing player isn't on court.
+  | already_on_court  // The entering player is.
+
+// Only a substitution can be anything but `:counted`.
+pub type Status = counted | held(Doubt)
+
+// A play that's `:counted` counts as it was first reported.
+pub data Play { team: Team, first: Report, others: List<Report> = [], status: Status = :counted }
 
 pub fn Play.is_reported_by(self, console: Str) -> Bool {
   @first.console == console or @others.any(report => report.console == console)
@@ -28,9 +36,10 @@ pub fn Play.could_be(self, team: Team, report: Report) -> Bool {
 
 // Scorers may differ on who scored, or on whether it was a three. But two players can foul at once.
 table are_alike(one: Call, other: Call) -> Bool {
-  :basket(_, points) | :basket(_, other_points) => (points == 1) == (other_points == 1)
-  :foul(player)      | :foul(other_player)      => player == other_player
-  _                  | _                        => false
+  :basket(_, points)  | :basket(_, other_points)  => (points == 1) == (other_points == 1)
+  :foul(player)       | :foul(other_player)       => player == other_player
+  :substitution(swap) | :substitution(other_swap) => swap == other_swap
+  _                   | _                         => false
 }
 
 pub fn Play.points_for(self, team: Team) -> Int {

@@ -1,5 +1,5 @@
 // Reads the lines that consoles send. README.md describes them.
-import ./event { Action, Event, Number, Period, Player, Points, Stamp, Team, Tenths }
+import ./event { Action, Event, Lineup, Number, Period, Player, Points, Stamp, Swap, Team, Tenths }
 
 pub type Request = event(Number, Event) | record
 
@@ -37,8 +37,22 @@ fn parse_action(words: [Str]) -> Action? {
       :basket(try Player.of(player), try Points.of(try points.parse_digits(10))),
     )
     ["FOUL", team, player] => :play(try Team.from_name(team), :foul(try Player.of(player)))
+    ["SUB", team, leaving, entering] =>
+      :play(try Team.from_name(team), :substitution(try parse_swap(leaving, entering)))
+    ["STARTERS", team, players] => :starters(try Team.from_name(team), try parse_lineup(players))
     else => none
   }
+}
+
+fn parse_swap(leaving: Str, entering: Str) -> Swap? {
+  Swap { leaving: try Player.of(leaving), entering: try Player.of(entering) }
+}
+
+fn parse_lineup(word: Str) -> Lineup? {
+  var players = List<Player>()
+  for player in word.split(',') { players.push(try Player.of(player)) }
+
+  Lineup.of(players)
 }
 
 fn parse_tagged(tag: Str, word: Str) -> Int? {
@@ -83,6 +97,10 @@ test "a malformed event is refused" {
     "1 p1 9:00 v2 FOUL home 4 5",
     "1 p1 9:00 v2 BASKET home 4 0",
     "1 p1 9:00 v2 BASKET home 4 4",
+    "1 p1 9:00 v2 SUB home 4",
+    "1 p0 0:00 v0 STARTERS home 1,2,3,4",
+    "1 p0 0:00 v0 STARTERS home 1,2,3,4,1",
+    "1 p0 0:00 v0 STARTERS home 1,2,3,4,5,6",
   )
   expect parse_request(line) is none
 }

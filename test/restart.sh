@@ -23,13 +23,13 @@ exchange() {
 }
 
 start_server
-exchange 'HELLO ann-0123456789abcdef' 'WELCOME ann next 1' 'STATE p0 0:00.0 v0 stopped score 0-0 fouls 0-0'
-exchange '1 p1 9:00 v0 FOUL home 4' 'ACK 1 recorded 1' 'STATE p0 0:00.0 v0 stopped score 0-0 fouls 1-0'
+exchange 'HELLO ann-0123456789abcdef' 'WELCOME ann next 1' 'STATE p0 0:00.0 v0 stopped score 0-0 fouls 0-0 home - away - held 0'
+exchange '1 p1 9:00 v0 FOUL home 4' 'ACK 1 recorded 1' 'STATE p0 0:00.0 v0 stopped score 0-0 fouls 1-0 home - away - held 0'
 
 kill -9 "$pid"
 wait "$pid" 2> /dev/null || true
 start_server
-exchange 'HELLO ann-0123456789abcdef' 'WELCOME ann next 2' 'STATE p0 0:00.0 v0 stopped score 0-0 fouls 1-0'
+exchange 'HELLO ann-0123456789abcdef' 'WELCOME ann next 2' 'STATE p0 0:00.0 v0 stopped score 0-0 fouls 1-0 home - away - held 0'
 exchange '1 p1 9:00 v0 FOUL home 4' 'ACK 1 recorded 1'
 
 kill "$pid"

@@ -1,0 +1,67 @@
+import ./game { Game }
+import ./helpers { running_game, say }
+import ./output
+
+fn game_with_starters() -> Game {
+  var game = running_game()
+  _ = say(edit game, "ann", "p0 0:00 v0 STARTERS home 1,2,3,4,5")
+  game
+}
+
+fn home(game: Game) -> Text { output.lineup_text(game, :home) }
+
+fn held(game: Game) -> List<Text> {
+  output.scoreboard(game, Moment.epoch()).lines()[1..].map(line => copy line)
+}
+
+test "a team's first starters stand" {
+  var game = game_with_starters()
+  expect say(edit game, "bo", "p0 0:00 v0 STARTERS home 1,2,3,4,6") == "refused other_starters"
+  expect say(edit game, "ann", "p1 9:00 v2 SUB home 4 12") == "recorded 1"
+  expect say(edit game, "bo", "p0 0:00 v0 STARTERS home 5,4,3,2,1") == "done"
+  expect home(game) == "1,2,3,12,5"
+  expect output.lineup_text(game, :away) == "-"
+}
+
+test "substitutions that two scorers agree on are made once" {
+  var game = game_with_starters()
+  expect say(edit game, "ann", "p1 9:00 v2 SUB home 4 12") == "recorded 1"
+  expect say(edit game, "ann", "p1 9:00 v2 SUB home 5 13") == "recorded 2"
+  expect say(edit game, "bo", "p1 9:00 v2 SUB home 5 13") == "merged 2"
+  expect say(edit game, "bo", "p1 9:00 v2 SUB home 4 12") == "merged 1"
+  expect home(game) == "1,2,3,12,13"
+  expect held(game).is_empty()
+}
+
+test "a substitution that doesn't fit the lineup is held, even if the scorers agree" {
+  (team, swap, doubt) = each(
+    ("home", "9 12", "not_on_court"),
+    ("home", "4 5", "already_on_court"),
+    ("home", "4 4", "already_on_court"),
+    ("away", "4 12", "not_on_court"),
+  )
+  var game = game_with_starters()
+  for console in ["ann", "bo"] {
+    expect say(edit game, console, "p1 9:00 v2 SUB {team} {swap}") == "held 1"
+  }
+
+  expect home(game) == "1,2,3,4,5"
+  report = "p1 9:00.0 v2 SUB {swap}"
+  expect held(game) == ["HELD 1 {team} held {doubt} | ann {report} | bo {report}"]
+}
+
+test "a held substitution stays held when the lineup later comes to fit it" {
+  var game = game_with_starters()
+  _ = say(edit game, "ann", "p1 9:00 v2 SUB home 9 12")
+  expect say(edit game, "ann", "p1 8:00 v2 SUB home 4 9") == "recorded 2"
+  expect home(game) == "1,2,3,9,5"
+  expect game.held_count() == 1
+}
+
+test "a scoreboard counts every held substitution, and lists the oldest twenty" {
+  var game = game_with_starters()
+  for _ in 0..25 { _ = say(edit game, "ann", "p1 9:00 v2 SUB home 9 12") }
+
+  expect game.held_count() == 25
+  expect held(game).size == 20 and held(game)[19].starts_with("HELD 20 ")
+}
