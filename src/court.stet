@@ -1,18 +1,41 @@
 // Who is on court for one team.
 import server/store
 import ./event { Lineup, Player, Swap }
-import ./play { Doubt }
+import ./play { Doubt, PlayId }
 
-pub type Court { pub readonly starters: Lineup, pub readonly players: List<Player> }
+pub data Substitution { play: PlayId, swap: Swap }
+
+pub type Court {
+  pub readonly starters: Lineup,
+  pub readonly made: List<Substitution> = [],  // What led from the starters to the players.
+  pub readonly players: List<Player>,
+}
 
 pub Court is store.Row
 
 pub fn Court.new(starters: Lineup) -> Court { Court { starters, players: starters } }
 
 // Makes a substitution, or returns why it can't be made.
-pub fn Court.substitute(edit self, swap: Swap) -> Doubt? {
-  position = @players.find(swap.leaving) else return :not_on_court
-  if @players.has(swap.entering) { return :already_on_court }
-  @players[position] = swap.entering
+pub fn Court.substitute(edit self, substitution: Substitution) -> Doubt? {
+  Swap { leaving, entering } = substitution.swap
+  position = @players.find(leaving) else return :not_on_court
+  if @players.has(entering) { return :already_on_court }
+  @players[position] = entering
+  @made.push(substitution)
   none
+}
+
+// Takes a substitution back, as if it had never been made. Later ones that depended on it are taken
+// back too, and are returned with the reason that each no longer fits.
+pub fn Court.take_back(edit self, play: PlayId) -> List<(PlayId, Doubt)> {
+  var replayed = Court(@starters), dependents = List<(PlayId, Doubt)>()
+  for substitution in @made {
+    if substitution.play == play { continue }
+    if replayed.substitute(substitution) is some(doubt) {
+      dependents.push((substitution.play, doubt))
+    }
+  }
+
+  self = replayed
+  dependents
 }

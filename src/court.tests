@@ -65,3 +65,38 @@ test "a scoreboard counts every held substitution, and lists the oldest twenty" 
   expect game.held_count() == 25
   expect held(game).size == 20 and held(game)[19].starts_with("HELD 20 ")
 }
+
+test "when scorers disagree about who left, the lineup is as it was, whoever reports first" {
+  (first, second) = each(("4", "5"), ("5", "4"), ("4", "9"), ("9", "4"))
+  var game = game_with_starters()
+  _ = say(edit game, "ann", "p1 9:00 v2 SUB home {first} 12")
+  expect say(edit game, "bo", "p1 9:01 v2 SUB home {second} 12") == "held 1"
+  expect home(game) == "1,2,3,4,5"
+  reports = "ann p1 9:00.0 v2 SUB {first} 12 | bo p1 9:01.0 v2 SUB {second} 12"
+  expect held(game) == ["HELD 1 home held disagreement | {reports}"]
+}
+
+test "a third scorer doesn't settle a disagreement" {
+  var game = game_with_starters()
+  _ = say(edit game, "ann", "p1 9:00 v2 SUB home 4 12")
+  _ = say(edit game, "bo", "p1 9:00 v2 SUB home 5 12")
+  expect say(edit game, "cy", "p1 9:00 v2 SUB home 4 12") == "held 1"
+  expect home(game) == "1,2,3,4,5"
+}
+
+test "a late disagreement holds the substitutions that depended on it, and no others" {
+  var game = game_with_starters()
+  _ = say(edit game, "ann", "p1 9:00 v2 SUB home 4 12")
+  _ = say(edit game, "ann", "p1 8:00 v2 SUB home 12 13")
+  _ = say(edit game, "ann", "p1 7:00 v2 SUB home 1 14")
+  _ = say(edit game, "ann", "p1 6:00 v2 SUB home 2 4")
+  expect home(game) == "14,4,3,13,5"
+
+  expect say(edit game, "bo", "p1 9:00 v2 SUB home 5 12") == "held 1"
+  expect home(game) == "14,2,3,4,5"
+  expect held(game).map(line => copy line.cut_text(" |").0) == [
+    "HELD 1 home held disagreement",
+    "HELD 2 home held not_on_court",
+    "HELD 4 home held already_on_court",
+  ]
+}

@@ -1,9 +1,9 @@
 // The game record, and what each event does to it.
 import server/store
 import ./clock { GameClock }
-import ./court { Court }
-import ./event { ClockChange, Event, Lineup, Refusal, Stamp, Swap, Team }
-import ./play { Doubt, Play, PlayId, Report, Rewind, same_play_window }
+import ./court { Court, Substitution }
+import ./event { ClockChange, Event, Lineup, Refusal, Stamp, Team }
+import ./play { Doubt, Play, PlayId, Report, Rewind, same_play_window, Status }
 
 // What came of an event.
 pub type Outcome =
@@ -79,6 +79,11 @@ fn Game.change_clock(edit self, console: Str, stamp: Stamp, change: ClockChange,
 fn Game.report_play(edit self, team: Team, report: Report) -> Outcome {
   (id, play) = @find_same_play(team, report) else return @add_play(team, report)
   @plays.put(id, Play { ..play, others: play.others + [report] })
+  if report.call is :substitution(_) and report.call != play.first.call {
+    @dispute(team, id)
+    return :held(id)
+  }
+
   if play.status is :held(_) { :held(id) } else { :merged(id) }
 }
 
@@ -107,7 +112,8 @@ fn Game.has_rewind_between(self, one: Stamp, other: Stamp) -> Bool {
 fn Game.add_play(edit self, team: Team, report: Report) -> Outcome {
   id = @plays.size() + 1
   var play = Play { team, first: report }
-  if report.call is :substitution(swap) and @substitute(team, swap) is some(doubt) {
+  if report.call is :substitution(swap)
+      and @substitute(team, Substitution { play: id, swap }) is some(doubt) {
     play.status = :held(doubt)
   }
 
@@ -118,9 +124,24 @@ fn Game.add_play(edit self, team: Team, report: Report) -> Outcome {
   if play.status is :held(_) { :held(id) } else { :recorded(id) }
 }
 
-fn Game.substitute(edit self, team: Team, swap: Swap) -> Doubt? {
+fn Game.substitute(edit self, team: Team, substitution: Substitution) -> Doubt? {
   var court = @courts.get(team.name) else return :not_on_court
-  if court.substitute(swap) is some(doubt) { return doubt }
+  if court.substitute(substitution) is some(doubt) { return doubt }
   @courts.put(team.name, court)
   none
+}
+
+// The first report of a substitution is acted on at once, since a second may never come. If one
+// does and it disagrees, the lineup goes back to what it was.
+fn Game.dispute(edit self, team: Team, id: PlayId) {
+  @set_status(id, :held(:disagreement))
+  var court = @courts.get(team.name) else return
+  for (dependent, doubt) in court.take_back(id) { @set_status(dependent, :held(doubt)) }
+
+  @courts.put(team.name, court)
+}
+
+fn Game.set_status(edit self, id: PlayId, status: Status) {
+  play = @plays.get(id) else panic("a play is never removed")
+  @plays.put(id, Play { ..play, status })
 }

@@ -11,6 +11,7 @@ pub data Report { console: Text, stamp: Stamp, call: Call }
 
 // Why a substitution is held for the referee.
 pub type Doubt =
+  | disagreement      // Consoles disagree about who left.
   | not_on_court      // The departing player isn't on court.
   | already_on_court  // The entering player is.
 
@@ -34,11 +35,12 @@ pub fn Play.could_be(self, team: Team, report: Report) -> Bool {
     and not @is_reported_by(report.console)
 }
 
-// Scorers may differ on who scored, or on whether it was a three. But two players can foul at once.
+// Scorers may differ on who scored, on whether it was a three, or on who left the court. But two
+// players can foul at once.
 table are_alike(one: Call, other: Call) -> Bool {
   :basket(_, points)  | :basket(_, other_points)  => (points == 1) == (other_points == 1)
   :foul(player)       | :foul(other_player)       => player == other_player
-  :substitution(swap) | :substitution(other_swap) => swap == other_swap
+  :substitution(swap) | :substitution(other_swap) => swap.entering == other_swap.entering
   _                   | _                         => false
 }
 
