@@ -1,7 +1,7 @@
 // Who is on court for one team.
 import server/store
-import ./event { Lineup, Player, Swap }
-import ./play { Doubt, PlayId }
+import ./event { Lineup, Player, PlayId, Swap }
+import ./play { Doubt }
 
 pub data Substitution { play: PlayId, swap: Swap }
 

@@ -100,3 +100,67 @@ test "a late disagreement holds the substitutions that depended on it, and no ot
     "HELD 4 home held already_on_court",
   ]
 }
+
+fn disputed_game() -> Game {
+  var game = game_with_starters()
+  _ = say(edit game, "ann", "p1 9:00 v2 SUB home 4 12")
+  _ = say(edit game, "bo", "p1 9:00 v2 SUB home 5 12")
+  game
+}
+
+test "the referee's ruling settles a held substitution for good" {
+  (ruling, lineup, status) = each(
+    ("RULE 1 5 12", "1,2,3,4,12", "ruled 5 12"),
+    ("RULE 1 3 13", "1,2,13,4,5", "ruled 3 13"),
+    ("DISMISS 1", "1,2,3,4,5", "dismissed"),
+  )
+  var game = disputed_game()
+  expect say(edit game, "referee", "p1 9:00 v2 {ruling}") == "done"
+  expect say(edit game, "cy", "p1 9:00 v2 SUB home 5 12") == "merged 1"
+  expect say(edit game, "referee", "p1 9:00 v2 RULE 1 1 14") == "refused not_held"
+  expect home(game) == lineup
+  expect held(game).is_empty()
+  expect output.record(game).starts_with("PLAY 1 home {status} |")
+}
+
+test "a ruling that's refused leaves the substitution held" {
+  (console, ruling, reason) = each(
+    ("ann", "RULE 1 4 12", "not_referee"),
+    ("ann", "DISMISS 1", "not_referee"),
+    ("referee", "RULE 1 9 12", "not_on_court"),
+    ("referee", "RULE 1 4 5", "already_on_court"),
+    ("referee", "DISMISS 2", "not_held"),
+    ("referee", "DISMISS 3", "not_held"),
+  )
+  var game = disputed_game()
+  expect say(edit game, "ann", "p1 9:00 v2 FOUL home 4") == "recorded 2"
+  expect say(edit game, console, "p1 9:00 v2 {ruling}") == "refused {reason}"
+  expect home(game) == "1,2,3,4,5"
+  expect game.held_count() == 1
+}
+
+test "a ruling comes back to the referee if a substitution that it depended on is disputed" {
+  var game = game_with_starters()
+  _ = say(edit game, "ann", "p1 9:00 v2 SUB home 4 12")
+  _ = say(edit game, "ann", "p1 8:00 v2 SUB home 21 13")
+  expect say(edit game, "referee", "p1 8:00 v2 RULE 2 12 13") == "done"
+  _ = say(edit game, "bo", "p1 9:00 v2 SUB home 5 12")
+  expect home(game) == "1,2,3,4,5"
+  expect game.held_count() == 2
+
+  expect say(edit game, "referee", "p1 7:00 v2 RULE 1 5 12") == "done"
+  expect say(edit game, "referee", "p1 7:00 v2 RULE 2 12 13") == "done"
+  expect home(game) == "1,2,3,4,13"
+}
+
+test "a new account of a substitution isn't dropped because of an earlier ruling" {
+  (ruling, outcome, lineup) = each(
+    ("DISMISS 1", "recorded 2", "1,12,3,4,5"),
+    ("RULE 1 5 12", "held 2", "1,2,3,4,12"),
+    ("RULE 1 2 12", "merged 1", "1,12,3,4,5"),
+  )
+  var game = disputed_game()
+  _ = say(edit game, "referee", "p1 9:00 v2 {ruling}")
+  expect say(edit game, "cy", "p1 9:00 v2 SUB home 2 12") == outcome
+  expect home(game) == lineup
+}

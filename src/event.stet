@@ -41,17 +41,30 @@ pub type Call = basket(Player, Points) | foul(Player) | substitution(Swap)
 
 pub type ClockChange = start | stop | next_period(length: Tenths) | rewind(to: Tenths)
 
-pub type Action = clock(ClockChange) | play(Team, Call) | starters(Team, Lineup)
+// Plays are numbered from 1, in the order that they reach the server.
+pub type PlayId = Int
+
+// The referee either says what a held substitution really was, or drops it.
+pub type Ruling = make(Swap) | dismiss
+
+pub type Action =
+  | clock(ClockChange)
+  | play(Team, Call)
+  | starters(Team, Lineup)
+  | rule(PlayId, Ruling)
 
 pub data Event { stamp: Stamp, action: Action }
 
 // Why an event had no effect. It still uses up its number, so that later events can apply.
 pub type Refusal =
-  | not_referee     // Only the referee may do that.
-  | stale           // The console hadn't seen the clock's latest change.
-  | running         // The clock is already running.
-  | stopped         // The clock is already stopped.
-  | expired         // The period has no time left.
-  | time_left       // The period isn't over.
-  | range           // The time or the period is out of range.
-  | other_starters  // The team's starters have been named, and they're different.
+  | not_referee       // Only the referee may do that.
+  | stale             // The console hadn't seen the clock's latest change.
+  | running           // The clock is already running.
+  | stopped           // The clock is already stopped.
+  | expired           // The period has no time left.
+  | time_left         // The period isn't over.
+  | range             // The time or the period is out of range.
+  | other_starters    // The team's starters have been named, and they're different.
+  | not_held          // That play isn't waiting for a ruling.
+  | not_on_court      // The ruling's departing player isn't on court.
+  | already_on_court  // Its entering player is.

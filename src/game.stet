@@ -2,8 +2,8 @@
 import server/store
 import ./clock { GameClock }
 import ./court { Court, Substitution }
-import ./event { ClockChange, Event, Lineup, Refusal, Stamp, Team }
-import ./play { Doubt, Play, PlayId, Report, Rewind, same_play_window, Status }
+import ./event { ClockChange, Event, Lineup, PlayId, referee, Refusal, Ruling, Stamp, Team }
+import ./play { Doubt, Play, Report, Rewind, same_play_window, Status }
 
 // What came of an event.
 pub type Outcome =
@@ -52,6 +52,7 @@ pub fn Game.apply(edit self, console: Str, event: Event, now: Moment) -> Outcome
     }
     :play(team, call) => @report_play(team, Report { console, stamp: event.stamp, call })
     :starters(team, starters) => @name_starters(team, starters)
+    :rule(id, ruling) => @rule(console, id, ruling)
   }
 }
 
@@ -79,7 +80,8 @@ fn Game.change_clock(edit self, console: Str, stamp: Stamp, change: ClockChange,
 fn Game.report_play(edit self, team: Team, report: Report) -> Outcome {
   (id, play) = @find_same_play(team, report) else return @add_play(team, report)
   @plays.put(id, Play { ..play, others: play.others + [report] })
-  if report.call is :substitution(_) and report.call != play.first.call {
+  disagrees = report.call is :substitution(_) and report.call != play.first.call
+  if disagrees and play.status is not :ruled(_) {
     @dispute(team, id)
     return :held(id)
   }
@@ -139,6 +141,21 @@ fn Game.dispute(edit self, team: Team, id: PlayId) {
   for (dependent, doubt) in court.take_back(id) { @set_status(dependent, :held(doubt)) }
 
   @courts.put(team.name, court)
+}
+
+// A ruling applies to the lineup as it is now, which is the one that the referee can see.
+fn Game.rule(edit self, console: Str, id: PlayId, ruling: Ruling) -> Outcome {
+  if console != referee { return :refused(:not_referee) }
+  play = @plays.get(id) else return :refused(:not_held)
+  if play.status is not :held(_) { return :refused(:not_held) }
+
+  if ruling is :make(swap)
+      and @substitute(play.team, Substitution { play: id, swap }) is some(doubt) {
+    return :refused(if doubt is :not_on_court { :not_on_court } else { :already_on_court })
+  }
+
+  @set_status(id, :ruled(ruling))
+  :done
 }
 
 fn Game.set_status(edit self, id: PlayId, status: Status) {

@@ -198,3 +198,24 @@ test "a rewind that's resent doesn't set the clock back again" {
     expect exchange("bo", "HELLO bo-0123456789abcdef\n")[1].starts_with("STATE p1 9:00.0 v5")
   })
 }
+
+test "the referee is shown a disputed substitution, even after a restart, and rules on it" {
+  with_server(() => {
+    for console in ["ann", "bo"] { _ = sign_in(console) }
+
+    _ = send("ann", "1 p0 0:00 v0 STARTERS home 1,2,3,4,5")
+    _ = send("ann", "2 p0 0:00 v0 SUB home 4 12")
+    expect send("bo", "1 p0 0:00 v0 SUB home 5 12") == ["ACK 1 held 1"]
+
+    power_loss()
+    start([])
+    state = "STATE p0 0:00.0 v0 stopped score 0-0 fouls 0-0"
+    expect exchange("referee", "HELLO referee-0123456789abcdef\n") == [
+      "WELCOME referee next 1",
+      "{state} home 1,2,3,4,5 away - held 1",
+      "HELD 1 home held disagreement | ann p0 0:00.0 v0 SUB 4 12 | bo p0 0:00.0 v0 SUB 5 12",
+    ]
+    expect exchange("referee", "1 p0 0:00 v0 RULE 1 5 12\n")
+      == ["ACK 1 done", "{state} home 1,2,3,4,12 away - held 0"]
+  })
+}

@@ -1,8 +1,8 @@
 // Writes the lines that the server sends. README.md describes them.
 import ./clock { GameClock }
-import ./event { Call, Stamp, Swap, Team, Tenths }
+import ./event { Call, PlayId, Stamp, Swap, Team, Tenths }
 import ./game { Game, Outcome }
-import ./play { Play, PlayId, Report, Rewind, Status }
+import ./play { Play, Report, Rewind, Status }
 import ./state { Reply, State }
 
 // A scoreboard lists only this many held substitutions, so that it stays small.
@@ -77,6 +77,8 @@ fn status_text(status: Status) -> Text {
   match status {
     :counted => "counted"
     :held(doubt) => "held {doubt.name}"
+    :ruled(:make(swap)) => "ruled {swap_text(swap)}"
+    :ruled(:dismiss) => "dismissed"
   }
 }
 

@@ -1,11 +1,8 @@
 // One line of the game record: a play, and who reported it.
-import ./event { Call, Period, Stamp, Team, Tenths }
+import ./event { Call, Period, Ruling, Stamp, Team, Tenths }
 
 // How far apart two scorers' times for the same play may be, in tenths of a second.
 pub const same_play_window = 30
-
-// Plays are numbered from 1, in the order that they reach the server.
-pub type PlayId = Int
 
 pub data Report { console: Text, stamp: Stamp, call: Call }
 
@@ -16,7 +13,7 @@ pub type Doubt =
   | already_on_court  // The entering player is.
 
 // Only a substitution can be anything but `:counted`.
-pub type Status = counted | held(Doubt)
+pub type Status = counted | held(Doubt) | ruled(Ruling)
 
 // A play that's `:counted` counts as it was first reported.
 pub data Play { team: Team, first: Report, others: List<Report> = [], status: Status = :counted }
@@ -33,6 +30,15 @@ pub fn Play.could_be(self, team: Team, report: Report) -> Bool {
     and (report.stamp.left - @first.stamp.left).abs() <= same_play_window
     and are_alike(report.call, @first.call)
     and not @is_reported_by(report.console)
+    and not @is_news_to_referee(report.call)
+}
+
+// A ruling only covers the accounts that the referee knew of. Any other has to stand by itself, or
+// it would be dropped without anyone having looked at it.
+fn Play.is_news_to_referee(self, call: Call) -> Bool {
+  :ruled(ruling) = @status else return false
+  if ruling is :make(swap) and call == :substitution(swap) { return false }
+  call != @first.call and @others.all(report => report.call != call)
 }
 
 // Scorers may differ on who scored, on whether it was a three, or on who left the court. But two

@@ -40,6 +40,9 @@ fn parse_action(words: [Str]) -> Action? {
     ["SUB", team, leaving, entering] =>
       :play(try Team.from_name(team), :substitution(try parse_swap(leaving, entering)))
     ["STARTERS", team, players] => :starters(try Team.from_name(team), try parse_lineup(players))
+    ["RULE", play, leaving, entering] =>
+      :rule(try parse_whole(play), :make(try parse_swap(leaving, entering)))
+    ["DISMISS", play] => :rule(try parse_whole(play), :dismiss)
     else => none
   }
 }
@@ -55,9 +58,9 @@ fn parse_lineup(word: Str) -> Lineup? {
   Lineup.of(players)
 }
 
-fn parse_tagged(tag: Str, word: Str) -> Int? {
-  Int.of(try (try word.strip_prefix(tag)).parse_digits(10))
-}
+fn parse_whole(word: Str) -> Int? { Int.of(try word.parse_digits(10)) }
+
+fn parse_tagged(tag: Str, word: Str) -> Int? { parse_whole(try word.strip_prefix(tag)) }
 
 // Reads a time such as 4:58 or 4:58.3.
 fn parse_time(word: Str) -> Tenths? {
