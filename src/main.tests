@@ -1,6 +1,6 @@
 // These tests run the real main on a simulated network, disk and clock.
 import tasks
-import server/scenarios { checkpoint, close, power_loss, start, wait, write_bytes }
+import server/scenarios { checkpoint, close, power_loss, set_disk_fault, start, wait, write_bytes }
 
 with scenarios
 
@@ -217,5 +217,39 @@ test "the referee is shown a disputed substitution, even after a restart, and ru
     ]
     expect exchange("referee", "1 p0 0:00 v0 RULE 1 5 12\n")
       == ["ACK 1 done", "{state} home 1,2,3,4,12 away - held 0"]
+  })
+}
+
+test "an event that can't be saved isn't acknowledged or shown" {
+  with_server(() => {
+    _ = sign_in("ann")
+    set_disk_fault(:full)
+    expect exchange("ann", "1 p1 9:00 v0 FOUL home 4\n") == ["ERR down"]
+    expect exchange("bo", "HELLO bo-0123456789abcdef\n")[1].contains("fouls 0-0")
+
+    set_disk_fault(:ok)
+    expect reconnect("ann") == ["WELCOME ann next 1"]
+    expect send("ann", "1 p1 9:00 v0 FOUL home 4") == ["ACK 1 recorded 1"]
+  })
+}
+
+// This runs many times, with a crash, a power loss or a disk fault at each write in turn.
+test "whatever fails, an acknowledged event is kept, and a resent one counts once" {
+  with_server(() => {
+    first = "1 p1 9:00 v0 BASKET home 4 2"
+    second = "2 p1 8:00 v0 FOUL away 9"
+    _ = sign_in("ann")
+    replies = simulate(() => send("ann", "{second}\n{first}"))
+
+    greeting = send("again", "HELLO ann-0123456789abcdef")
+    if replies.has("ACK 1 recorded 1") { expect greeting == ["WELCOME ann next 3"] }
+    if replies.has("WAIT 2") { expect greeting != ["WELCOME ann next 1"] }
+
+    _ = send("again", "{first}\n{second}")
+    expect send("again", "RECORD") == [
+      "PLAY 1 home counted | ann p1 9:00.0 v0 BASKET 4 2",
+      "PLAY 2 away counted | ann p1 8:00.0 v0 FOUL 9",
+      "END",
+    ]
   })
 }
