@@ -50,7 +50,10 @@ pub fn Game.apply(edit self, console: Str, event: Event, now: Moment) -> Outcome
       @change_clock(console, event.stamp, change, now) catch reason { return :refused(reason) }
       :done
     }
-    :play(team, call) => @report_play(team, Report { console, stamp: event.stamp, call })
+    :play(team, call) => {
+      replayed_since = @replayed_since(event.stamp)
+      @report_play(team, Report { console, stamp: event.stamp, call, replayed_since })
+    }
     :starters(team, starters) => @name_starters(team, starters)
     :rule(id, ruling) => @rule(console, id, ruling)
   }
@@ -78,7 +81,8 @@ fn Game.change_clock(edit self, console: Str, stamp: Stamp, change: ClockChange,
 }
 
 fn Game.report_play(edit self, team: Team, report: Report) -> Outcome {
-  (id, play) = @find_same_play(team, report) else return @add_play(team, report)
+  id = @find_same_play(team, report) else return @add_play(team, report)
+  play = @play(id)
   @plays.put(id, Play { ..play, others: play.others + [report] })
   disagrees = report.call is :substitution(_) and report.call != play.first.call
   if disagrees and play.status is not :ruled(_) {
@@ -90,26 +94,34 @@ fn Game.report_play(edit self, team: Team, report: Report) -> Outcome {
 }
 
 // Of the plays that a report could be, prefers one with just the same call, and then the oldest.
-fn Game.find_same_play(self, team: Team, report: Report) -> (PlayId, Play)? {
+fn Game.find_same_play(self, team: Team, report: Report) -> PlayId? {
   Stamp { period, left, .. } = report.stamp
   nearby = @plays
     .all_by(it => it.time)
     .from((period, left - same_play_window))
     .through((period, left + same_play_window))
-  nearby.to_list()
-    .filter(((_, play)) => play.could_be(team, report))
-    .filter(((_, play)) => not @has_rewind_between(play.first.stamp, report.stamp))
-    .min_by(((id, play)) => (play.first.call != report.call, id))
-}
-
-fn Game.has_rewind_between(self, one: Stamp, other: Stamp) -> Bool {
-  (earlier, later) = if one.version <= other.version { (one, other) } else { (other, one) }
-  for row in @rewinds.all().after(earlier.version).through(later.version) {
-    if row.value().separates(earlier, later) { return true }
+  var best: (Bool, PlayId)? = none
+  for row in nearby {
+    play = row.value()
+    if not play.could_be(team, report) { continue }
+    rank = (play.first.call != report.call, row.key())
+    if best is some(best_rank) and best_rank < rank { continue }
+    best = rank
   }
 
-  false
+  (_, id) = try best
+  id
 }
+
+fn Game.replayed_since(self, stamp: Stamp) -> Size {
+  for row in @rewinds.all().through(stamp.version).reversed() {
+    if row.value().restored(stamp) { return row.key() }
+  }
+
+  0
+}
+
+fn Game.play(self, id: PlayId) -> Play { @plays.get(id) else panic("a play is never removed") }
 
 fn Game.add_play(edit self, team: Team, report: Report) -> Outcome {
   id = @plays.size() + 1
@@ -159,6 +171,5 @@ fn Game.rule(edit self, console: Str, id: PlayId, ruling: Ruling) -> Outcome {
 }
 
 fn Game.set_status(edit self, id: PlayId, status: Status) {
-  play = @plays.get(id) else panic("a play is never removed")
-  @plays.put(id, Play { ..play, status })
+  @plays.put(id, Play { ..@play(id), status })
 }

@@ -62,6 +62,15 @@ test "a foul that's entered just after the rewind is the one from just before it
   expect say(edit game, "bo", "p1 5:00 v3 FOUL home 4") == "merged 1"
 }
 
+test "it makes no difference if the report from before a rewind arrives last" {
+  (stamp, outcome) = each(("p1 5:00 v3", "merged 1"), ("p1 4:59 v4", "recorded 2"))
+  var game = running_game()
+  _ = say(edit game, "referee", "p1 4:50 v2 REWIND 5:00")
+  _ = say(edit game, "ann", "p1 5:00 v3 START")
+  _ = say(edit game, "ann", "{stamp} FOUL home 4")
+  expect say(edit game, "bo", "p1 4:59 v2 FOUL home 4") == outcome
+}
+
 test "a scorer who missed the rewind doesn't double the plays after the restored time" {
   var game = rewound_game()
   _ = say(edit game, "ann", "p1 4:30 v4 BASKET home 5 2")

@@ -4,7 +4,21 @@ import ./event { Call, Period, Ruling, Stamp, Team, Tenths }
 // How far apart two scorers' times for the same play may be, in tenths of a second.
 pub const same_play_window = 30
 
-pub data Report { console: Text, stamp: Stamp, call: Call }
+pub data Report {
+  console: Text,
+  stamp: Stamp,
+  call: Call,
+  // If it's in time that a rewind had restored, that rewind's version, or else 0.
+  replayed_since: Size,
+}
+
+// Restored time is played twice, so the same time on the clock can mean two different moments.
+fn Report.is_simultaneous_with(self, other: Report) -> Bool {
+  @stamp.period == other.stamp.period
+    and (@stamp.left - other.stamp.left).abs() <= same_play_window
+    and @stamp.version >= other.replayed_since
+    and other.stamp.version >= @replayed_since
+}
 
 // Why a substitution is held for the referee.
 pub type Doubt =
@@ -26,8 +40,7 @@ pub fn Play.is_reported_by(self, console: Str) -> Bool {
 // twice, so two free throws at the same time stay two.
 pub fn Play.could_be(self, team: Team, report: Report) -> Bool {
   team == @team
-    and report.stamp.period == @first.stamp.period
-    and (report.stamp.left - @first.stamp.left).abs() <= same_play_window
+    and report.is_simultaneous_with(@first)
     and are_alike(report.call, @first.call)
     and not @is_reported_by(report.console)
     and not @is_news_to_referee(report.call)
@@ -61,11 +74,9 @@ pub fn Play.fouls_by(self, team: Team) -> Int {
 // The clock showed `from`, and the referee set it back to `to`.
 pub data Rewind { period: Period, from: Tenths, to: Tenths }
 
-// Restored time is played twice, so the same time on the clock can mean two different plays. Given
-// a stamp from before this rewind and one from after it, returns whether they're one from each.
-//
-// They aren't if the later one is from before the clock restarted. Nor are they if the earlier one
-// is well past where the clock had got to, since its console must have missed the rewind.
-pub fn Rewind.separates(self, earlier: Stamp, later: Stamp) -> Bool {
-  later.period == @period and later.left < @to and earlier.left >= @from - same_play_window
+// Whether a stamp that was made after this rewind is in the time that's played again. One at `to`
+// isn't, since the clock has yet to restart. The window allows for consoles that ran a little
+// ahead.
+pub fn Rewind.restored(self, stamp: Stamp) -> Bool {
+  stamp.period == @period and @from - same_play_window <= stamp.left < @to
 }
