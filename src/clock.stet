@@ -15,12 +15,15 @@ pub type GameClock {
   changed_by: Text = "",     // The console that made the latest change.
   others_version: Size = 0,  // The version after the latest change by any other console.
 }
+  claim @others_version <= @version
 
 pub GameClock is store.Row
 
 pub fn GameClock.new() -> GameClock { GameClock {} }
 
 pub fn GameClock.left(self, now: Moment) -> Tenths {
+  claim result <= @set_to and (@started is not none or result == @set_to)
+
   started = @started else return @set_to
   elapsed = max(now - started, 0s) / 100ms  // The machine's clock may have been set back.
   if elapsed >= @set_to { 0 } else { @set_to - elapsed }
@@ -39,6 +42,33 @@ pub fn GameClock.left_at(self, stamp: Stamp) -> Tenths {
 }
 
 pub fn GameClock.change(edit self, console: Str, stamp: Stamp, change: ClockChange, now: Moment) {
+  claim if fails { identical(self, old self) }
+
+  // **Rewinds.** The referee can go back to any earlier time in the period, and the clock stops
+  // there.
+  claim if change is :rewind(to) {
+    if succeeds {
+      @period == old @period and @left(now) == to and not @is_running(now)
+    }
+  }
+
+  claim if change is :rewind(to) and stamp.period == old @period and stamp.version == old @version {
+    succeeds == (console == referee and old @left_at(stamp) < to <= old @length)
+  }
+
+  // Within a period, no scorer sets the clock to more time than it was last set to.
+  claim if console != referee and @period == old @period { @set_to <= old @set_to }
+
+  // **Late events.** Once a console has changed the clock, no other can without having seen that.
+  claim if succeeds {
+    stamp.version >= old @must_have_seen(console) and @version > old @version
+  }
+
+  claim every other: Text {
+    @must_have_seen(other) >= old @must_have_seen(other)
+      and if succeeds and other != console { @must_have_seen(other) == @version }
+  }
+
   if change is :rewind(_) and console != referee { fail Refusal.not_referee }
   oldest = @must_have_seen(console)
   if stamp.period != @period or not (oldest <= stamp.version <= @version) { fail Refusal.stale }

@@ -44,7 +44,60 @@ pub fn Game.oldest_held(self, limit: Size) -> List<(PlayId, Play)> {
   @plays.all_with_key(it => it.held, "").limit(limit).to_list()
 }
 
+spec fn Game.is_held(self, id: PlayId) -> Bool {
+  @plays.row(id) is some(play) and play.status is :held(_)
+}
+
 pub fn Game.apply(edit self, console: Str, event: Event, now: Moment) -> Outcome {
+  // **Rewinds.** No change to the clock touches a foul, the score or a lineup.
+  claim if event.action is :clock(_) {
+    identical(self, Game { ..old self, clock: @clock, rewinds: @rewinds })
+  }
+
+  claim if event.action is not :clock(_) { identical(@clock, old @clock) }
+
+  // **Doubts.** Nothing that a scorer sends releases a held substitution.
+  claim if console != referee {
+    every id: PlayId {
+      if (old self).is_held(id) { @is_held(id) }
+    }
+  }
+
+  // A new substitution is held unless its departing player is on court, and then changes no lineup.
+  claim if event.action is :play(team, :substitution(swap)) and result is :recorded(_) {
+    (old @courts).row(team.name) is some(court) and court.players.has(swap.leaving)
+  }
+
+  claim if result is :held(id) {
+    @is_held(id) and if (old @plays).row(id) is none { identical(@courts, old @courts) }
+  }
+
+  // **Merging.** A report that's merged adds nothing, and the play came from another console.
+  claim if result is :merged(id) {
+    @home == old @home
+      and @away == old @away
+      and identical(@courts, old @courts)
+      and (old @plays).row(id) is some(play)
+      and play.first.console != console
+      and every report in play.others { report.console != console }
+  }
+
+  // No report of a play is refused, and a new play is recorded just as it was reported.
+  claim if event.action is :play(team, call) {
+    result is :merged(_)
+      or result is :held(_)
+      or (result is :recorded(id)
+        and (old @plays).row(id) is none
+        and @plays.row(id) is some(play)
+        and play.team == team
+        and play.first.call == call)
+  }
+
+  // A substitution is never merged with one that names someone else, unless the referee has ruled.
+  claim if event.action is :play(_, call) and call is :substitution(_) and result is :merged(id) {
+    @plays.row(id) is some(play) and (play.first.call == call or play.status is :ruled(_))
+  }
+
   match event.action {
     :clock(change) => {
       @change_clock(console, event.stamp, change, now) catch reason { return :refused(reason) }
@@ -95,6 +148,8 @@ fn Game.report_play(edit self, team: Team, report: Report) -> Outcome {
 
 // Of the plays that a report could be, prefers one with just the same call, and then the oldest.
 fn Game.find_same_play(self, team: Team, report: Report) -> PlayId? {
+  claim if result is some(id) { @plays.row(id) is some(play) and play.could_be(team, report) }
+
   Stamp { period, left, .. } = report.stamp
   nearby = @plays
     .all_by(it => it.time)

@@ -24,24 +24,29 @@ pub State is saved_state.Stored {
   // This runs after every change, and nothing is saved if a rule is broken.
   fn rules(before: State, after: State, edit tx: saved_state.Tx) {
     applied_once = after.applied.all_old_rows(before.applied, _ => false)
-    tx.guard_rule("an event is applied only once", applied_once)
+    kept_applied_once = tx.keeps_rule("an event is applied only once", applied_once)
+    proved require kept_applied_once
 
     in_order = after.applied.all_changes(
       before.applied,
       (key, _, _) => key.1 == 1 or (key.1 > 1 and after.applied.has((key.0, key.1 - 1))),
     )
-    tx.guard_rule("an event is applied only after the one before it", in_order)
+    kept_in_order = tx.keeps_rule("an event is applied only after the one before it", in_order)
+    proved require kept_in_order
 
     plays = after.game.plays
     plays_stay = plays.all_changes(before.game.plays, (_, was, now) => {
       was is none or (now?.team == was?.team and now?.first == was?.first)
     })
 
-    tx.guard_rule("a recorded play is never removed or replaced", plays_stay)
+    kept_plays_stay = tx.keeps_rule("a recorded play is never removed or replaced", plays_stay)
+    proved require kept_plays_stay
 
     tallies_add_up = tally_adds_up(before.game, after.game, :home)
       and tally_adds_up(before.game, after.game, :away)
-    tx.guard_rule("the score and the fouls are the sums of the plays", tallies_add_up)
+    kept_tallies_add_up =
+      tx.keeps_rule("the score and the fouls are the sums of the plays", tallies_add_up)
+    proved require kept_tallies_add_up
   }
 }
 
@@ -77,6 +82,18 @@ pub fn State.receive(
   event: Event,
   now: Moment,
 ) -> List<Reply> {
+  spec was_applied = (old @applied).row((console, number)) is not none
+  spec is_early = number > 1 and (old @applied).row((console, number - 1)) is none
+
+  // A resent event changes nothing, and one that follows a skipped number doesn't touch the game.
+  claim if was_applied { identical(self, old self) }
+  claim if is_early { identical(@game, old @game) }
+
+  // Any other new event is applied at once.
+  claim if not is_early and (old @waiting).row((console, number)) is none {
+    @applied.row((console, number)) is not none
+  }
+
   if @applied.get((console, number)) is some(earlier) {
     return [if earlier.event == event { :ack(number, earlier.outcome) } else { :conflict(number) }]
   }
