@@ -16,3 +16,21 @@
 5. A doubtful substitution leaves the lineup as it was, until the referee rules on it.
 6. Once its starters are named, a team has five different players on court.
 7. A play that two scorers report counts once, and two plays that one scorer reports count twice.
+
+## Other rules
+- A substitution that fits is made on its first report. If another console then disagrees about who
+  left, it's taken back and held, along with any later one that no longer fits, even a ruled one.
+- A substitution is also held if its entering player is already on court, or the team has no starters.
+- Neither a third scorer nor a later change of lineup settles a held substitution.
+- A ruling may name any two players, and has to fit the lineup as it is when the ruling arrives.
+- After a ruling, an account of that substitution that the referee hadn't seen is a new substitution.
+- When scorers differ on a basket's player or its worth, the first report counts. The record has both.
+- A report that could be several plays joins one with the same details, or else the oldest.
+- Baskets and fouls count whoever is on court, and the foul counts are for the whole game.
+- A team's first starters stand. A wrong one is corrected by a substitution.
+- The referee's console can send anything that a scorer's can, and its rewind can be stale too.
+- A running clock counts from when its start reached the server, so a late start leaves it behind
+  until the next stop. It follows the machine's clock, and runs on while the server is down.
+- A scorer who misses a rewind stamps plays with the old version. In the restored time, those aren't
+  merged with other scorers' reports of the second run through it.
+- A console may have several connections at once, which share its numbers.
