@@ -48,7 +48,18 @@ spec fn Game.is_held(self, id: PlayId) -> Bool {
   @plays.row(id) is some(play) and play.status is :held(_)
 }
 
+// Since `was`, each tally has changed by just as much as the plays that it adds up.
+pub spec fn Game.tallies_follow_plays(self, was: Game) -> Bool {
+  @plays.sum_change(was.plays, play => play.points_for(:home)) == @home.points - was.home.points
+    and @plays.sum_change(was.plays, play => play.points_for(:away))
+      == @away.points - was.away.points
+    and @plays.sum_change(was.plays, play => play.fouls_by(:home)) == @home.fouls - was.home.fouls
+    and @plays.sum_change(was.plays, play => play.fouls_by(:away)) == @away.fouls - was.away.fouls
+}
+
 pub fn Game.apply(edit self, console: Str, event: Event, now: Moment) -> Outcome {
+  claim @tallies_follow_plays(old self)
+
   // **Rewinds.** No change to the clock touches a foul, the score or a lineup.
   claim if event.action is :clock(_) {
     identical(self, Game { ..old self, clock: @clock, rewinds: @rewinds })

@@ -74,6 +74,20 @@ pub fn State.ask_for_skipped(self, console: Str) -> List<Reply> {
   if @waiting.count_under(console) == 0 { [] } else { [:resend(@next_number(console))] }
 }
 
+spec fn State.follows_applied(self, console: Str, number: Int) -> Bool {
+  number == 1 or (number > 1 and @applied.row((console, number - 1)) is not none)
+}
+
+// Since `was`, no receipt has changed, and each new one follows the one before it.
+spec fn State.has_applied_in_order(self, was: State) -> Bool {
+  every key: EventKey {
+    match was.applied.row(key) {
+      some(receipt) => @applied.row(key) is some(kept) and identical(kept, receipt)
+      none => @applied.row(key) is none or @follows_applied(key.0, key.1)
+    }
+  }
+}
+
 // A repeated event gets no `:resend`. Otherwise a console that answers each one would never stop.
 pub fn State.receive(
   edit self,
@@ -94,6 +108,8 @@ pub fn State.receive(
     @applied.row((console, number)) is not none
   }
 
+  claim @has_applied_in_order(old self) and @game.tallies_follow_plays(old @game)
+
   if @applied.get((console, number)) is some(earlier) {
     return [if earlier.event == event { :ack(number, earlier.outcome) } else { :conflict(number) }]
   }
@@ -110,8 +126,21 @@ pub fn State.receive(
 
 // Applies a console's waiting events, from `first` until the next skipped number.
 fn State.apply_from(edit self, console: Str, first: Number, now: Moment) -> List<Reply> {
+  proved require @follows_applied(console, first) and @waiting.row((console, first)) is not none
+  claim @applied.row((console, first)) is not none
+  claim @has_applied_in_order(old self) and @game.tallies_follow_plays(old @game)
+
   var replies = List<Reply>()
-  for number in first..=max_events {
+  for number in first..max_events + 1 {
+    invariant @follows_applied(console, number)
+    invariant if number == first {
+      @waiting.row((console, first)) is not none
+    } else {
+      @applied.row((console, first)) is not none
+    }
+
+    invariant @has_applied_in_order(old self) and @game.tallies_follow_plays(old @game)
+
     event = @waiting.get((console, number)) else break
     @waiting.remove((console, number))
     outcome = @game.apply(console, event, now)
