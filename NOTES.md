@@ -7,12 +7,17 @@
   changes the clock and nothing else.
 - **Should the referee be able to strike a basket or a foul?** The spec gives no way to, so there's
   none, and one that's entered by mistake stays in the record.
+- **Should a stop that gives back a lot of time need the referee?** The server can't tell a stop that
+  was delayed from one with a wrong time, so it trusts the stamp, and records no rewind (rule 4).
 
 ## What must always hold
 1. An event counts once, however often I resend it, and once it's acknowledged it's never lost.
 2. If my console skips a number, it's asked for that number, and none of its later events apply first.
 3. A rewind corrects the clock, and every recorded foul stays, even one in the restored time.
-4. Only the referee puts time back on the clock, and an event that arrives late never undoes that.
+4. Within a period, only the referee's rewind sets the clock to more than it had at its latest start
+   or stop, and every rewind is in the record. A stop keeps its own time, so any console's stop can
+   give back time that has run since the latest start, even once the clock shows 0:00. No clock
+   event that a scorer stamped before a rewind changes the clock after it.
 5. A doubtful substitution leaves the lineup as it was, until the referee rules on it.
 6. Once its starters are named, a team has five different players on court.
 7. A play that two scorers report counts once, and two plays that one scorer reports count twice.

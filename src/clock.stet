@@ -23,6 +23,7 @@ pub fn GameClock.new() -> GameClock { GameClock {} }
 
 pub fn GameClock.left(self, now: Moment) -> Tenths {
   claim result <= @set_to and (@started is not none or result == @set_to)
+  claim if @started is some(at) { result == max(@set_to - max(now - at, 0s) / 100ms, 0) }
 
   started = @started else return @set_to
   elapsed = max(now - started, 0s) / 100ms  // The machine's clock may have been set back.
@@ -41,8 +42,69 @@ pub fn GameClock.left_at(self, stamp: Stamp) -> Tenths {
   if @started is none { @set_to } else { min(stamp.left, @set_to) }
 }
 
+// Whether the clock has stopped, and will show `left` until it's changed again.
+pub spec fn GameClock.is_stopped_at(self, left: Int) -> Bool {
+  @started is none and @set_to == left
+}
+
+// What a change that's accepted does to the clock `was`.
+pub spec fn GameClock.results_from(
+  self,
+  was: GameClock,
+  stamp: Stamp,
+  change: ClockChange,
+  now: Moment,
+) -> Bool {
+  @version == was.version + 1 and match change {
+    :start => @period == was.period and was.is_stopped_at(@set_to) and @started == now
+    // A stop keeps its own time, however late it arrives, so it can give back time that has run
+    // since the latest start. It can't give back any more.
+    :stop => @period == was.period
+      and was.started is not none
+      and @is_stopped_at(min(stamp.left, was.set_to))
+    :next_period(length) => @period == was.period + 1
+      and (was.is_stopped_at(0) or (was.started is not none and min(stamp.left, was.set_to) == 0))
+      and @is_stopped_at(length)
+    :rewind(to) => @period == was.period and @is_stopped_at(to)
+  }
+}
+
+// Whether a change suits the clock as it is, whoever sends it.
+spec fn GameClock.suits(self, stamp: Stamp, change: ClockChange) -> Bool {
+  left = if @started is none { @set_to } else { min(stamp.left, @set_to) }
+  match change {
+    :start => @started is none and left > 0
+    :stop => @started is not none
+    :next_period(length) => left == 0 and length > 0 and @period < 99
+    :rewind(to) => left < to <= @length
+  }
+}
+
+// Whether a change has to be accepted. Its console may lag only by its own changes.
+pub spec fn GameClock.accepts(self, console: Str, stamp: Stamp, change: ClockChange) -> Bool {
+  has_seen_others = stamp.version == @version
+    or (console == @changed_by and @others_version <= stamp.version < @version)
+  stamp.period == @period
+    and has_seen_others
+    and @suits(stamp, change)
+    and (change is not :rewind(_) or console == referee)
+}
+
+// Whether the clock is in the same period as `was`, and is set to more time than that was.
+pub spec fn GameClock.is_set_back_from(self, was: GameClock) -> Bool {
+  @period == was.period and @set_to > was.set_to
+}
+
 pub fn GameClock.change(edit self, console: Str, stamp: Stamp, change: ClockChange, now: Moment) {
+  claim succeeds == (old self).accepts(console, stamp, change)
+  claim if succeeds { @results_from(old self, stamp, change, now) }
   claim if fails { identical(self, old self) }
+
+  // However long the clock is left, it never shows time that had run off before its latest start,
+  // unless the referee rewinds it.
+  claim if @period == old @period and not (change is :rewind(_) and console == referee) {
+    every later: Moment { @left(later) <= old @set_to }
+  }
 
   // **Rewinds.** The referee can go back to any earlier time in the period, and the clock stops
   // there.

@@ -15,10 +15,16 @@ test "the clock stops at the console's time, however late the event arrives" {
   expect clock_after(game, 1h) == "p1 9:41.3 v3 stopped"
 }
 
-test "a stop can't put time back" {
+test "a stop can't put back time from before the latest start" {
   var game = running_game()
   expect say(edit game, "ann", "p1 11:00 v2 STOP") == "done"
   expect clock_after(game, 0s) == "p1 10:00.0 v3 stopped"
+
+  for text in ["p1 10:00 v3 START", "p1 9:00 v4 STOP", "p1 9:00 v5 START", "p1 9:30 v6 STOP"] {
+    expect say(edit game, "ann", text) == "done"
+  }
+
+  expect clock_after(game, 0s) == "p1 9:00.0 v7 stopped"
 }
 
 test "a second scorer's late stop doesn't stop the restarted clock" {

@@ -67,6 +67,32 @@ pub fn Game.apply(edit self, console: Str, event: Event, now: Moment) -> Outcome
 
   claim if event.action is not :clock(_) { identical(@clock, old @clock) }
 
+  // A clock event is `:done` if it's one that the clock accepts, and then it has reached the clock.
+  claim if event.action is :clock(change) {
+    if (old @clock).accepts(console, event.stamp, change) {
+      result is :done and @clock.results_from(old @clock, event.stamp, change, now)
+    } else {
+      result is :refused(_)
+    }
+  }
+
+  // A rewind is added to the record, and nothing else is.
+  claim if event.action is :clock(:rewind(to)) and result is :done {
+    @rewinds.differs_only_at(old @rewinds, @clock.version)
+      and (old @rewinds).row(@clock.version) is none
+      and @rewinds.row(@clock.version) is some(rewind)
+      and rewind == Rewind { period: @clock.period, from: (old @clock).left_at(event.stamp), to }
+  } else {
+    identical(@rewinds, old @rewinds)
+  }
+
+  // Only the referee's rewind sets the clock to more than it had at its latest start or stop.
+  claim if @clock.is_set_back_from(old @clock) {
+    console == referee and event.action is :clock(:rewind(_)) and result is :done
+  }
+
+  claim if result is :refused(_) { identical(self, old self) }
+
   // **Doubts.** Nothing that a scorer sends releases a held substitution.
   claim if console != referee {
     every id: PlayId {

@@ -153,6 +153,19 @@ test "a running clock is sent each second, and stops by itself at zero" {
   })
 }
 
+test "a late stop gives back the time since the latest start, and isn't recorded as a rewind" {
+  with_server(() => {
+    (delay, shown) = each((8s, "9:52.0 v2 running"), (11m, "0:00.0 v2 stopped"))
+    _ = sign_in("ann")
+    _ = send("ann", "1 p0 0:00 v0 PERIOD 10:00\n2 p1 10:00 v1 START")
+    wait(delay)
+    expect exchange("ann", "").any(line => line.starts_with("STATE p1 {shown}"))
+    expect exchange("ann", "3 p1 10:00 v2 STOP\n")
+      == ["ACK 3 done", "STATE p1 10:00.0 v3 stopped score 0-0 fouls 0-0 home - away - held 0"]
+    expect send("ann", "RECORD") == ["END"]
+  })
+}
+
 test "the clock runs on while the server is down" {
   with_server(() => {
     _ = sign_in("ann")
