@@ -57,8 +57,31 @@ pub spec fn Game.tallies_follow_plays(self, was: Game) -> Bool {
     and @plays.sum_change(was.plays, play => play.fouls_by(:away)) == @away.fouls - was.away.fouls
 }
 
+// Since `was`, no play has lost a report, and no rewind has changed.
+pub spec fn Game.keeps_record_of(self, was: Game) -> Bool {
+  (every id: PlayId {
+    if was.plays.row(id) is some(earlier) {
+      @plays.row(id) is some(play) and play.continues(earlier)
+    }
+  })
+    and every version: Size {
+      if was.rewinds.row(version) is some(rewind) { @rewinds.row(version) == rewind }
+    }
+}
+
 pub fn Game.apply(edit self, console: Str, event: Event, now: Moment) -> Outcome {
   claim @tallies_follow_plays(old self)
+  claim @keeps_record_of(old self)
+
+  // **The score.** Only a new basket or foul changes a tally, and only its own team's.
+  claim if event.action is :play(team, call) and result is :recorded(_) {
+    (was, tally) = if team is :home { (old @home, @home) } else { (old @away, @away) }
+    tally.points == was.points + (if call is :basket(_, points) { points } else { 0 })
+      and tally.fouls == was.fouls + (if call is :foul(_) { 1 } else { 0 })
+      and if team is :home { @away == old @away } else { @home == old @home }
+  } else {
+    @home == old @home and @away == old @away
+  }
 
   // **Rewinds.** No change to the clock touches a foul, the score or a lineup.
   claim if event.action is :clock(_) {
@@ -225,8 +248,12 @@ fn Game.add_play(edit self, team: Team, report: Report) -> Outcome {
 
   @plays.insert(id, play)
   edit tally = if team is :home { @home } else { @away }
-  tally.points += play.points_for(team)
-  tally.fouls += play.fouls_by(team)
+  match report.call {
+    :basket(_, points) => tally.points += points
+    :foul(_) => tally.fouls += 1
+    :substitution(_) => {}
+  }
+
   if play.status is :held(_) { :held(id) } else { :recorded(id) }
 }
 

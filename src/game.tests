@@ -76,3 +76,18 @@ test "a scorer who missed the rewind doesn't double the plays after the restored
   _ = say(edit game, "ann", "p1 4:30 v4 BASKET home 5 2")
   expect say(edit game, "bo", "p1 4:30 v2 BASKET home 5 2") == "merged 2"
 }
+
+// Ways to spoil a record whose first play is a foul, for the tests of the stored rules.
+pub type Damage = lose_play | lose_report | change_report | lose_rewind | lose_foul | add_point
+
+pub fn spoil(edit game: Game, damage: Damage) {
+  play = game.play(1)
+  match damage {
+    :lose_play => game.plays.remove(1)
+    :lose_report => game.plays.put(1, Play { ..play, others: [] })
+    :change_report => game.plays.put(1, Play { ..play, others: [play.first] })
+    :lose_rewind => game.rewinds.clear()
+    :lose_foul => game.home.fouls -= 1
+    :add_point => game.away.points += 1
+  }
+}

@@ -63,6 +63,16 @@ table are_alike(one: Call, other: Call) -> Bool {
   _                   | _                         => false
 }
 
+// Whether this is the play `was`, with every report that it had.
+pub fn Play.continues(self, was: Play) -> Bool {
+  @team == was.team
+    and @first == was.first
+    and was.others.size <= @others.size
+    and every i, report in was.others { @others[i] == report }
+}
+
+// These two are what the tallies are checked against, so the code that keeps them mustn't call
+// them.
 pub fn Play.points_for(self, team: Team) -> Int {
   if @team == team and @first.call is :basket(_, points) { points } else { 0 }
 }

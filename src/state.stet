@@ -34,13 +34,17 @@ pub State is saved_state.Stored {
     kept_in_order = tx.keeps_rule("an event is applied only after the one before it", in_order)
     proved require kept_in_order
 
-    plays = after.game.plays
-    plays_stay = plays.all_changes(before.game.plays, (_, was, now) => {
-      was is none or (now?.team == was?.team and now?.first == was?.first)
+    plays_stay = after.game.plays.all_changes(before.game.plays, (_, was, now) => {
+      earlier = was else return true
+      now is some(play) and play.continues(earlier)
     })
 
-    kept_plays_stay = tx.keeps_rule("a recorded play is never removed or replaced", plays_stay)
+    kept_plays_stay = tx.keeps_rule("a recorded play keeps all of its reports", plays_stay)
     proved require kept_plays_stay
+
+    rewinds_stay = after.game.rewinds.all_old_rows(before.game.rewinds, _ => false)
+    kept_rewinds_stay = tx.keeps_rule("a recorded rewind is never changed", rewinds_stay)
+    proved require kept_rewinds_stay
 
     tallies_add_up = tally_adds_up(before.game, after.game, :home)
       and tally_adds_up(before.game, after.game, :away)
@@ -109,6 +113,7 @@ pub fn State.receive(
   }
 
   claim @has_applied_in_order(old self) and @game.tallies_follow_plays(old @game)
+  claim @game.keeps_record_of(old @game)
 
   if @applied.get((console, number)) is some(earlier) {
     return [if earlier.event == event { :ack(number, earlier.outcome) } else { :conflict(number) }]
@@ -129,6 +134,7 @@ fn State.apply_from(edit self, console: Str, first: Number, now: Moment) -> List
   proved require @follows_applied(console, first) and @waiting.row((console, first)) is not none
   claim @applied.row((console, first)) is not none
   claim @has_applied_in_order(old self) and @game.tallies_follow_plays(old @game)
+  claim @game.keeps_record_of(old @game)
 
   var replies = List<Reply>()
   for number in first..max_events + 1 {
@@ -140,6 +146,7 @@ fn State.apply_from(edit self, console: Str, first: Number, now: Moment) -> List
     }
 
     invariant @has_applied_in_order(old self) and @game.tallies_follow_plays(old @game)
+    invariant @game.keeps_record_of(old @game)
 
     event = @waiting.get((console, number)) else break
     @waiting.remove((console, number))

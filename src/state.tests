@@ -1,6 +1,7 @@
 // Plays generated games, and compares the record with what really happened.
 import sim
 import ./event { Call, Points }
+import ./game { Damage, spoil }
 import ./helpers { say }
 import ./output
 import ./protocol
@@ -8,6 +9,43 @@ import ./protocol
 fn deliver(edit state: State, console: Str, number: Number, text: Str) -> List<Reply> {
   event = protocol.parse_event(text) else panic("that isn't an event")
   state.receive(console, number, event, Moment.epoch())
+}
+
+// The program never breaks a stored rule, so only this would notice if one were weakened.
+fn broken_rule(make_edit: fn(edit State)) -> Text? {
+  var before = State {}
+  for i, text in ["p0 0:00 v0 PERIOD 10:00", "p1 10:00 v1 START", "p1 4:50 v2 REWIND 5:00"] {
+    _ = deliver(edit before, "referee", i + 1, text)
+  }
+
+  for console in ["ann", "bo"] {
+    _ = deliver(edit before, console, 1, "p1 4:55 v2 FOUL home 4")
+  }
+
+  var after = copy before, tx = saved_state.fake_tx("", Moment.epoch())
+  make_edit(edit after)
+  saved_state.run_rules(before, after, edit tx)
+  tx.broken_rule.map(rule => copy Str(rule.text()))
+}
+
+test "the stored rules refuse a change that spoils the record" {
+  (damage, rule) = each(
+    (Damage.lose_play, "a recorded play keeps all of its reports"),
+    (Damage.lose_report, "a recorded play keeps all of its reports"),
+    (Damage.change_report, "a recorded play keeps all of its reports"),
+    (Damage.lose_rewind, "a recorded rewind is never changed"),
+    (Damage.lose_foul, "the score and the fouls are the sums of the plays"),
+    (Damage.add_point, "the score and the fouls are the sums of the plays"),
+  )
+  expect broken_rule(state => spoil(edit state.game, damage)) == rule
+}
+
+test "the stored rules refuse a receipt that's removed or out of order" {
+  expect broken_rule(state => _ = deliver(edit state, "cy", 1, "p1 4:55 v2 FOUL home 4")) is none
+  expect broken_rule(state => state.applied.remove(("ann", 1))) == "an event is applied only once"
+  expect broken_rule(state => {
+    state.applied.put(("ann", 3), state.applied.get(("ann", 1)) else panic("ann has sent one"))
+  }) == "an event is applied only after the one before it"
 }
 
 type FewNumbers = Int where 1 <= it <= 6
