@@ -69,6 +69,39 @@ pub spec fn Game.keeps_record_of(self, was: Game) -> Bool {
     }
 }
 
+spec fn Game.has_match(self, id: PlayId, team: Team, report: Report) -> Bool {
+  @plays.row(id) is some(play) and play.matches(team, report)
+}
+
+// Of the plays that match a report, the best has just the same call if any does, and is the oldest.
+spec fn Game.is_best_match(self, id: PlayId, team: Team, report: Report) -> Bool {
+  @has_match(id, team, report) and every other: PlayId {
+    if @has_match(other, team, report) {
+      is_exact = @plays.row(id)?.first.call == report.call
+      is_other_exact = @plays.row(other)?.first.call == report.call
+      if is_exact == is_other_exact { id <= other } else { is_exact }
+    }
+  }
+}
+
+// Since `was`, the report has joined the play `id` if any play matched it, or else has become that
+// play. No other play has been added, or has gained a report.
+spec fn Game.has_filed(self, was: Game, id: PlayId, team: Team, report: Report) -> Bool {
+  play = @plays.row(id) else return false
+  is_filed = match was.plays.row(id) {
+    some(earlier) =>
+      was.is_best_match(id, team, report) and play.others == earlier.others + [report]
+    none => (every other: PlayId { not was.has_match(other, team, report) })
+      and play.team == team
+      and play.first == report
+      and play.others.is_empty()
+  }
+
+  is_filed and every other: PlayId {
+    other == id or @plays.row(other)?.others == was.plays.row(other)?.others
+  }
+}
+
 pub fn Game.apply(edit self, console: Str, event: Event, now: Moment) -> Outcome {
   claim @tallies_follow_plays(old self)
   claim @keeps_record_of(old self)
@@ -142,6 +175,15 @@ pub fn Game.apply(edit self, console: Str, event: Event, now: Moment) -> Outcome
       and every report in play.others { report.console != console }
   }
 
+  // Each report is filed under exactly one play, which the outcome names.
+  claim if event.action is :play(team, call) {
+    replayed_since = (old self).replayed_since(event.stamp)
+    report = Report { console, stamp: event.stamp, call, replayed_since }
+    result is :recorded(id) | :merged(id) | :held(id) and @has_filed(old self, id, team, report)
+  } else {
+    every id: PlayId { @plays.row(id)?.others == (old @plays).row(id)?.others }
+  }
+
   // No report of a play is refused, and a new play is recorded just as it was reported.
   claim if event.action is :play(team, call) {
     result is :merged(_)
@@ -208,18 +250,28 @@ fn Game.report_play(edit self, team: Team, report: Report) -> Outcome {
 
 // Of the plays that a report could be, prefers one with just the same call, and then the oldest.
 fn Game.find_same_play(self, team: Team, report: Report) -> PlayId? {
-  claim if result is some(id) { @plays.row(id) is some(play) and play.could_be(team, report) }
+  claim if result is some(id) { @is_best_match(id, team, report) }
+  claim if result is none {
+    every id: PlayId { not @has_match(id, team, report) }
+  }
 
-  Stamp { period, left, .. } = report.stamp
-  nearby = @plays
-    .all_by(it => it.time)
-    .from((period, left - same_play_window))
-    .through((period, left + same_play_window))
+  nearby = @plays_near(report.stamp)
   var best: (Bool, PlayId)? = none
-  for row in nearby {
-    play = row.value()
+  for done, id in nearby {
+    invariant if best is some((differs, chosen)) {
+      @has_match(chosen, team, report)
+        and differs == (@plays.row(chosen)?.first.call != report.call)
+    }
+
+    invariant every seen in nearby[..done] {
+      if @plays.row(seen) is some(play) and play.matches(team, report) {
+        best is some(best_rank) and best_rank <= (play.first.call != report.call, seen)
+      }
+    }
+
+    play = @play(id)
     if not play.could_be(team, report) { continue }
-    rank = (play.first.call != report.call, row.key())
+    rank = (play.first.call != report.call, id)
     if best is some(best_rank) and best_rank < rank { continue }
     best = rank
   }
@@ -228,8 +280,39 @@ fn Game.find_same_play(self, team: Team, report: Report) -> PlayId? {
   id
 }
 
+fn Game.plays_near(self, stamp: Stamp) -> List<PlayId> {
+  claim every id: PlayId {
+    if @plays.row(id) is some(play)
+        and play.first.stamp.period == stamp.period
+        and stamp.left - 30 <= play.first.stamp.left <= stamp.left + 30 {
+      result.has(id)
+    }
+  }
+
+  Stamp { period, left, .. } = stamp
+  @plays
+    .all_by(it => it.time)
+    .from((period, left - same_play_window))
+    .through((period, left + same_play_window))
+    .keys()
+}
+
+// Whether a console had seen the rewind with this version, and made its stamp in the restored time.
+spec fn Game.is_replay(self, version: Size, stamp: Stamp) -> Bool {
+  version <= stamp.version and @rewinds.row(version) is some(rewind) and rewind.restored(stamp)
+}
+
 fn Game.replayed_since(self, stamp: Stamp) -> Size {
+  claim result == 0 or @is_replay(result, stamp)
+  claim every version: Size {
+    if @is_replay(version, stamp) { version <= result }
+  }
+
   for row in @rewinds.all().through(stamp.version).reversed() {
+    invariant every version: Size {
+      if @is_replay(version, stamp) { _rest.rows_left().has(version) }
+    }
+
     if row.value().restored(stamp) { return row.key() }
   }
 

@@ -36,9 +36,37 @@ pub fn Play.is_reported_by(self, console: Str) -> Bool {
   @first.console == console or @others.any(report => report.console == console)
 }
 
+// README.md's rule for when two reports are the same play. It's for the claims, so it shares no
+// code or constant with `could_be`.
+pub spec fn Play.matches(self, team: Team, report: Report) -> Bool {
+  (one, other) = (@first.stamp, report.stamp)
+  is_new_console = report.console != @first.console
+    and every earlier in @others { earlier.console != report.console }
+  is_same_run = one.version >= report.replayed_since and other.version >= @first.replayed_since
+  is_same_kind = match (@first.call, report.call) {
+    (:basket(_, 1), :basket(_, 1)) | (:basket(_, 2 | 3), :basket(_, 2 | 3)) => true
+    (:foul(player), :foul(other_player)) => player == other_player
+    (:substitution(swap), :substitution(other_swap)) => swap.entering == other_swap.entering
+    else => false
+  }
+
+  is_known = report.call == @first.call
+    or (any earlier in @others { earlier.call == report.call })
+    or (@status is :ruled(:make(swap)) and report.call == :substitution(swap))
+  team == @team
+    and is_new_console
+    and one.period == other.period
+    and -30 <= one.left - other.left <= 30
+    and is_same_run
+    and is_same_kind
+    and (@status is not :ruled(_) or is_known)
+}
+
 // Whether a report could be another console's account of this play. No console reports a play
 // twice, so two free throws at the same time stay two.
 pub fn Play.could_be(self, team: Team, report: Report) -> Bool {
+  claim result == @matches(team, report)
+
   team == @team
     and report.is_simultaneous_with(@first)
     and are_alike(report.call, @first.call)
@@ -88,5 +116,7 @@ pub data Rewind { period: Period, from: Tenths, to: Tenths }
 // isn't, since the clock has yet to restart. The window allows for consoles that ran a little
 // ahead.
 pub fn Rewind.restored(self, stamp: Stamp) -> Bool {
+  claim result == (stamp.period == @period and stamp.left + 30 >= @from and stamp.left < @to)
+
   stamp.period == @period and @from - same_play_window <= stamp.left < @to
 }

@@ -42,3 +42,13 @@ test "a report joins the play with the same call, if there's a choice" {
   _ = say(edit game, "ann", "p1 8:58 v2 BASKET home 5 3")
   expect say(edit game, "bo", "p1 8:59 v2 BASKET home 5 3") == "merged 2"
 }
+
+test "a report that could be either of two plays joins the older, whichever is nearer" {
+  (first, second) = each(("9:00", "8:58"), ("8:58", "9:00"))
+  var game = running_game()
+  for time in [first, second] { _ = say(edit game, "ann", "p1 {time} v2 BASKET home 4 2") }
+
+  expect say(edit game, "bo", "p1 {second} v2 BASKET home 4 2") == "merged 1"
+  expect say(edit game, "bo", "p1 {first} v2 BASKET home 4 2") == "merged 2"
+  expect say(edit game, "bo", "p1 {first} v2 BASKET home 4 2") == "recorded 3"
+}
