@@ -14,7 +14,61 @@ pub type Court {
 
 pub Court is store.Row
 
-pub fn Court.new(starters: Lineup) -> Court { Court { starters, players: starters } }
+pub spec fn fits(players: [Player], swap: Swap) -> Bool {
+  players.has(swap.leaving) and not players.has(swap.entering)
+}
+
+// The players after a substitution. The one who enters takes the other's place in the list.
+pub spec fn swapped(players: [Player], swap: Swap) -> [Player] {
+  players.map(player => if player == swap.leaving { swap.entering } else { player })
+}
+
+// Who is on court after these substitutions, or none if one of them didn't fit at its turn.
+pub spec fn lineup_after(starters: [Player], made: [Substitution]) -> [Player]? {
+  last = made.last() else return starters
+  players = try lineup_after(starters, made[..made.size - 1])
+  if fits(players, last.swap) { swapped(players, last.swap) } else { none }
+}
+
+// The substitutions that would have been made, if `play` had been held from the start.
+pub spec fn made_without(starters: [Player], made: [Substitution], play: PlayId) -> [Substitution] {
+  last = made.last() else return []
+  kept = made_without(starters, made[..made.size - 1], play)
+  is_kept =
+    last.play != play and lineup_after(starters, kept) is some(players) and fits(players, last.swap)
+  if is_kept { kept + [last] } else { kept }
+}
+
+pub spec fn includes(made: [Substitution], play: PlayId) -> Bool {
+  any substitution in made { substitution.play == play }
+}
+
+// The players are the starters after each substitution, and no play's is made twice. This isn't a
+// claim on the type, since that would be worked out again for each saved row that's read.
+pub spec fn Court.is_valid(self) -> Bool {
+  lineup_after(@starters, @made) is some(players) and players == @players and are_different(@made)
+}
+
+spec fn are_different(made: [Substitution]) -> Bool {
+  every i in 0..made.size {
+    every j in 0..i { made[i].play != made[j].play }
+  }
+}
+
+// Taking a substitution back leaves all of those that were made before it, and so taking back the
+// latest restores the lineup.
+pub proof fn earlier_ones_stay(starters: [Player], made: [Substitution], play: PlayId) {
+  require lineup_after(starters, made) is not none, not includes(made, play)
+  claim made_without(starters, made, play) == made
+
+  if made.size > 0 { earlier_ones_stay(starters, made[..made.size - 1], play) }
+}
+
+pub fn Court.new(starters: Lineup) -> Court {
+  claim result.is_valid() and result.players == starters
+
+  Court { starters, players: starters }
+}
 
 // Makes a substitution, or returns why it can't be made.
 pub fn Court.substitute(edit self, substitution: Substitution) -> Doubt? {
@@ -29,6 +83,15 @@ pub fn Court.substitute(edit self, substitution: Substitution) -> Doubt? {
     }
   }
 
+  claim @starters == old @starters
+  claim if result is none {
+    @made == old @made + [substitution] and @players == swapped(old @players, swap)
+  }
+
+  claim if lineup_after(old @starters, old @made) is some(players) and players == old @players {
+    lineup_after(@starters, @made) is some(after) and after == @players
+  }
+
   Swap { leaving, entering } = substitution.swap
   position = @players.find(leaving) else return :not_on_court
   if @players.has(entering) { return :already_on_court }
@@ -41,9 +104,37 @@ pub fn Court.substitute(edit self, substitution: Substitution) -> Doubt? {
 // back too, and are returned with the reason that each no longer fits.
 pub fn Court.take_back(edit self, play: PlayId) -> List<(PlayId, Doubt)> {
   claim every substitution in @made { substitution.play != play }
+  claim @starters == old @starters and @made == made_without(@starters, old @made, play)
+  claim every substitution in @made { (old @made).has(substitution) }
+  claim if (old self).is_valid() { @is_valid() }
+
+  // Each of the others either stays or is returned.
+  claim every substitution in old @made {
+    substitution.play == play
+      or @made.has(substitution)
+      or any (id, _) in result { id == substitution.play }
+  }
+
+  claim every (id, _) in result {
+    includes(old @made, id) and if (old self).is_valid() { not includes(@made, id) }
+  }
 
   var replayed = Court(@starters), dependents = List<(PlayId, Doubt)>()
-  for substitution in @made {
+  for done, substitution in @made {
+    invariant replayed.starters == @starters
+    invariant replayed.made == made_without(@starters, @made[..done], play)
+    invariant lineup_after(@starters, replayed.made) is some(players)
+      and players == replayed.players
+    invariant every kept in replayed.made { kept.play != play and @made[..done].has(kept) }
+    invariant if are_different(@made) { are_different(replayed.made) }
+    invariant every seen in @made[..done] {
+      seen.play == play or replayed.made.has(seen) or any (id, _) in dependents { id == seen.play }
+    }
+
+    invariant every (id, _) in dependents {
+      includes(@made[..done], id) and if are_different(@made) { not includes(replayed.made, id) }
+    }
+
     if substitution.play == play { continue }
     if replayed.substitute(substitution) is some(doubt) {
       dependents.push((substitution.play, doubt))
