@@ -1,0 +1,60 @@
+// The terms that the claims about a game use. None of this runs.
+part of game
+
+spec fn Game.is_held(self, id: PlayId) -> Bool {
+  @plays.row(id) is some(play) and play.status is :held(_)
+}
+
+// Since `was`, each tally has changed by just as much as the plays that it adds up.
+pub spec fn Game.tallies_follow_plays(self, was: Game) -> Bool {
+  @plays.sum_change(was.plays, play => play.points_for(:home)) == @home.points - was.home.points
+    and @plays.sum_change(was.plays, play => play.points_for(:away))
+      == @away.points - was.away.points
+    and @plays.sum_change(was.plays, play => play.fouls_by(:home)) == @home.fouls - was.home.fouls
+    and @plays.sum_change(was.plays, play => play.fouls_by(:away)) == @away.fouls - was.away.fouls
+}
+
+// Since `was`, no play has lost a report, and no rewind has changed.
+pub spec fn Game.keeps_record_of(self, was: Game) -> Bool {
+  (every id: PlayId {
+    if was.plays.row(id) is some(earlier) {
+      @plays.row(id) is some(play) and play.continues(earlier)
+    }
+  })
+    and every version: Size {
+      if was.rewinds.row(version) is some(rewind) { @rewinds.row(version) == rewind }
+    }
+}
+
+spec fn Game.has_match(self, id: PlayId, team: Team, report: Report) -> Bool {
+  @plays.row(id) is some(play) and play.matches(team, report)
+}
+
+// Of the plays that match a report, the best has just the same call if any does, and is the oldest.
+spec fn Game.is_best_match(self, id: PlayId, team: Team, report: Report) -> Bool {
+  @has_match(id, team, report) and every other: PlayId {
+    if @has_match(other, team, report) {
+      is_exact = @plays.row(id)?.first.call == report.call
+      is_other_exact = @plays.row(other)?.first.call == report.call
+      if is_exact == is_other_exact { id <= other } else { is_exact }
+    }
+  }
+}
+
+// Since `was`, the report has joined the play `id` if any play matched it, or else has become that
+// play. No other play has been added, or has gained a report.
+spec fn Game.has_filed(self, was: Game, id: PlayId, team: Team, report: Report) -> Bool {
+  play = @plays.row(id) else return false
+  is_filed = match was.plays.row(id) {
+    some(earlier) =>
+      was.is_best_match(id, team, report) and play.others == earlier.others + [report]
+    none => (every other: PlayId { not was.has_match(other, team, report) })
+      and play.team == team
+      and play.first == report
+      and play.others.is_empty()
+  }
+
+  is_filed and every other: PlayId {
+    other == id or @plays.row(other)?.others == was.plays.row(other)?.others
+  }
+}
