@@ -1,8 +1,8 @@
 // The game record, and what each event does to it.
 import server/store
 import ./clock { GameClock }
-import ./court { Court, Substitution }
-import ./event { ClockChange, Event, Lineup, PlayId, referee, Refusal, Ruling, Stamp, Team }
+import ./court { Court, fits, includes, made_without, Substitution, swapped }
+import ./event { ClockChange, Event, Lineup, PlayId, referee, Refusal, Ruling, Stamp, Swap, Team }
 import ./play { Doubt, Play, Report, Rewind, same_play_window, Status }
 
 part game_terms
@@ -49,6 +49,7 @@ pub fn Game.oldest_held(self, limit: Size) -> List<(PlayId, Play)> {
 pub fn Game.apply(edit self, console: Str, event: Event, now: Moment) -> Outcome {
   claim @tallies_follow_plays(old self)
   claim @keeps_record_of(old self)
+  claim if (old self).is_valid() { @is_valid() }
 
   // **The score.** Only a new basket or foul changes a tally, and only its own team's.
   claim if event.action is :play(team, call) and result is :recorded(_) {
@@ -159,6 +160,8 @@ pub fn Game.apply(edit self, console: Str, event: Event, now: Moment) -> Outcome
 }
 
 fn Game.name_starters(edit self, team: Team, starters: Lineup) -> Outcome {
+  claim if (old self).is_valid() { @is_valid() }
+
   if @courts.get(team.name) is some(court) {
     return if court.starters.sorted() == starters.sorted() {
       :done
@@ -180,6 +183,8 @@ fn Game.change_clock(edit self, console: Str, stamp: Stamp, change: ClockChange,
 }
 
 fn Game.report_play(edit self, team: Team, report: Report) -> Outcome {
+  claim if (old self).is_valid() { @is_valid() }
+
   id = @find_same_play(team, report) else return @add_play(team, report)
   play = @play(id)
   @plays.put(id, Play { ..play, others: play.others + [report] })
@@ -266,6 +271,8 @@ fn Game.replayed_since(self, stamp: Stamp) -> Size {
 fn Game.play(self, id: PlayId) -> Play { @plays.get(id) else panic("a play is never removed") }
 
 fn Game.add_play(edit self, team: Team, report: Report) -> Outcome {
+  claim if (old self).is_valid() { @is_valid() }
+
   id = @plays.size() + 1
   var play = Play { team, first: report }
   if report.call is :substitution(swap)
@@ -294,15 +301,32 @@ fn Game.substitute(edit self, team: Team, substitution: Substitution) -> Doubt? 
 // The first report of a substitution is acted on at once, since a second may never come. If one
 // does and it disagrees, the lineup goes back to what it was.
 fn Game.dispute(edit self, team: Team, id: PlayId) {
+  claim @has_only_held(old self, id) and @has_taken_back(old self, team, id)
+  claim if (old self).lineups_follow_record() and (old @plays).row(id)?.team == team {
+    @lineups_follow_record()
+  }
+
   @set_status(id, :held(:disagreement))
   var court = @courts.get(team.name) else return
-  for (dependent, doubt) in court.take_back(id) { @set_status(dependent, :held(doubt)) }
+  dependents = court.take_back(id)
+  for done, (dependent, doubt) in dependents {
+    invariant @is_held(id) and every (earlier, _) in dependents[..done] { @is_held(earlier) }
+    invariant every other: PlayId {
+      identical(@plays.row(other), (old @plays).row(other))
+        or (@has_only_held(old self, other)
+          and (other == id or any (each, _) in dependents { each == other }))
+    }
+
+    @set_status(dependent, :held(doubt))
+  }
 
   @courts.put(team.name, court)
 }
 
 // A ruling applies to the lineup as it is now, which is the one that the referee can see.
 fn Game.rule(edit self, console: Str, id: PlayId, ruling: Ruling) -> Outcome {
+  claim if (old self).is_valid() { @is_valid() }
+
   if console != referee { return :refused(:not_referee) }
   play = @plays.get(id) else return :refused(:not_held)
   if play.status is not :held(_) { return :refused(:not_held) }

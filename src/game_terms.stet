@@ -58,3 +58,59 @@ spec fn Game.has_filed(self, was: Game, id: PlayId, team: Team, report: Report) 
     other == id or @plays.row(other)?.others == was.plays.row(other)?.others
   }
 }
+
+// The substitutions that have been made for a team, in the order that they were made.
+spec fn Game.made_for(self, team: Team) -> [Substitution] {
+  if @courts.row(team.name) is some(court) { court.made } else { [] }
+}
+
+// A team's players are its starters after the record's settled substitutions, each made once, and
+// after no others.
+spec fn Game.lineup_follows_record(self, team: Team) -> Bool {
+  (if @courts.row(team.name) is some(court) { court.is_valid() })
+    and (every made in @made_for(team) {
+      @plays.row(made.play) is some(play) and play.team == team and play.settled_swap() == made.swap
+    })
+    and every id: PlayId {
+      if @plays.row(id) is some(play) and play.team == team and play.settled_swap() is not none {
+        includes(@made_for(team), id)
+      }
+    }
+}
+
+spec fn Game.lineups_follow_record(self) -> Bool {
+  @lineup_follows_record(:home) and @lineup_follows_record(:away)
+}
+
+// This is true of a new game, and every event keeps it true.
+pub spec fn Game.is_valid(self) -> Bool {
+  @lineups_follow_record() and every id: PlayId {
+    if @plays.row(id) is some(play) { play.is_valid() }
+  }
+}
+
+// Since `was`, this play has been held, and nothing else about it has changed.
+spec fn Game.has_only_held(self, was: Game, id: PlayId) -> Bool {
+  was.plays.row(id) is some(earlier)
+    and @plays.row(id) is some(play)
+    and play.status is :held(_)
+    and identical(play, Play { ..earlier, status: play.status })
+}
+
+// Since `was`, the team's substitutions have become what they'd be if this play had been held from
+// the start. The only other plays to change are those that no longer fit, which are held too.
+spec fn Game.has_taken_back(self, was: Game, team: Team, id: PlayId) -> Bool {
+  is_undone = match was.courts.row(team.name) {
+    none => identical(@courts, was.courts)
+    some(earlier) => @courts.differs_only_at(was.courts, team.name)
+      and @courts.row(team.name) is some(court)
+      and court.starters == earlier.starters
+      and court.made == made_without(earlier.starters, earlier.made, id)
+  }
+
+  is_undone and every other: PlayId {
+    other == id
+      or identical(@plays.row(other), was.plays.row(other))
+      or (@has_only_held(was, other) and includes(was.made_for(team), other))
+  }
+}

@@ -1,5 +1,5 @@
 // One line of the game record: a play, and who reported it.
-import ./event { Call, Period, Ruling, Stamp, Team, Tenths }
+import ./event { Call, Period, Ruling, Stamp, Swap, Team, Tenths }
 
 // How far apart two scorers' times for the same play may be, in tenths of a second.
 pub const same_play_window = 30
@@ -31,6 +31,23 @@ pub type Status = counted | held(Doubt) | ruled(Ruling)
 
 // A play that's `:counted` counts as it was first reported.
 pub data Play { team: Team, first: Report, others: List<Report> = [], status: Status = :counted }
+
+// The substitution that this play stands for, unless it's held or dismissed.
+pub spec fn Play.settled_swap(self) -> Swap? {
+  match (@status, @first.call) {
+    (:counted, :substitution(swap)) | (:ruled(:make(swap)), _) => swap
+    else => none
+  }
+}
+
+// A basket or a foul always counts. A substitution that's in dispute never counts as reported.
+pub spec fn Play.is_valid(self) -> Bool {
+  if @first.call is :substitution(_) {
+    @status is not :counted or every report in @others { report.call == @first.call }
+  } else {
+    @status is :counted
+  }
+}
 
 pub fn Play.is_reported_by(self, console: Str) -> Bool {
   @first.console == console or @others.any(report => report.console == console)

@@ -51,8 +51,17 @@ pub State is saved_state.Stored {
     kept_tallies_add_up =
       tx.keeps_rule("the score and the fouls are the sums of the plays", tallies_add_up)
     proved require kept_tallies_add_up
+
+    // This is about rows that a change doesn't read, so it's proved and isn't checked here.
+    if not tx.skips_proof {
+      proved require if before.is_valid() { after.is_valid() }
+    }
   }
 }
+
+spec fn State.is_valid(self) -> Bool { @game.is_valid() }
+
+pub proof fn new_state_is_valid() { claim State {}.is_valid() }
 
 fn tally_adds_up(before: Game, after: Game, team: Team) -> Bool {
   (was, now) = if team is :home { (before.home, after.home) } else { (before.away, after.away) }
@@ -114,6 +123,7 @@ pub fn State.receive(
 
   claim @has_applied_in_order(old self) and @game.tallies_follow_plays(old @game)
   claim @game.keeps_record_of(old @game)
+  claim if (old self).is_valid() { @is_valid() }
 
   if @applied.get((console, number)) is some(earlier) {
     return [if earlier.event == event { :ack(number, earlier.outcome) } else { :conflict(number) }]
@@ -135,6 +145,7 @@ fn State.apply_from(edit self, console: Str, first: Number, now: Moment) -> List
   claim @applied.row((console, first)) is not none
   claim @has_applied_in_order(old self) and @game.tallies_follow_plays(old @game)
   claim @game.keeps_record_of(old @game)
+  claim if (old self).is_valid() { @is_valid() }
 
   var replies = List<Reply>()
   for number in first..max_events + 1 {
@@ -147,6 +158,7 @@ fn State.apply_from(edit self, console: Str, first: Number, now: Moment) -> List
 
     invariant @has_applied_in_order(old self) and @game.tallies_follow_plays(old @game)
     invariant @game.keeps_record_of(old @game)
+    invariant if (old self).is_valid() { @is_valid() }
 
     event = @waiting.get((console, number)) else break
     @waiting.remove((console, number))
