@@ -57,11 +57,14 @@ spec fn are_different(made: [Substitution]) -> Bool {
 
 // Taking a substitution back leaves all of those that were made before it, and so taking back the
 // latest restores the lineup.
-pub proof fn earlier_ones_stay(starters: [Player], made: [Substitution], play: PlayId) {
+pub proof fn earlier_ones_stay(starters: [Player], made: [Substitution], play: PlayId, swap: Swap) {
   require lineup_after(starters, made) is not none, not includes(made, play)
   claim made_without(starters, made, play) == made
+  claim made_without(starters, made + [Substitution { play, swap }], play) == made
 
-  if made.size > 0 { earlier_ones_stay(starters, made[..made.size - 1], play) }
+  if made.size > 0 {
+    earlier_ones_stay(starters, made[..made.size - 1], play, swap)
+  }
 }
 
 pub fn Court.new(starters: Lineup) -> Court {

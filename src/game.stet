@@ -1,8 +1,10 @@
 // The game record, and what each event does to it.
 import server/store
 import ./clock { GameClock }
-import ./court { Court, fits, includes, made_without, Substitution, swapped }
-import ./event { ClockChange, Event, Lineup, PlayId, referee, Refusal, Ruling, Stamp, Swap, Team }
+import ./court { Court, earlier_ones_stay, fits, includes, made_without, Substitution, swapped }
+import ./event {
+  Call, ClockChange, Event, Lineup, PlayId, referee, Refusal, Ruling, Stamp, Swap, Team,
+}
 import ./play { Doubt, Play, Report, Rewind, same_play_window, Status }
 
 part game_terms
@@ -110,6 +112,63 @@ pub fn Game.apply(edit self, console: Str, event: Event, now: Moment) -> Outcome
     @is_held(id) and if (old @plays).row(id) is none { identical(@courts, old @courts) }
   }
 
+  // When a report disagrees about who left, the substitution is held, and is taken back if it had
+  // been made. Any other report of a recorded play leaves the lineups and the statuses alone.
+  claim if event.action is :play(team, call) and result is :merged(id) | :held(id) {
+    if (old self).is_disputed_by(id, call) {
+      result is :held(_) and @has_taken_back(old self, team, id)
+    } else {
+      identical(@courts, old @courts) and @keeps_statuses_of(old self)
+    }
+  }
+
+  // A new substitution is made if it fits, and is otherwise held. No other new play touches a
+  // lineup.
+  claim if event.action is :play(team, call)
+      and result is :recorded(id) | :held(id)
+      and (old @plays).row(id) is none {
+    @keeps_statuses_of(old self) and match call {
+      :substitution(swap) if (old self).has_room_for(team, swap) =>
+        result is :recorded(_) and @has_made(old self, team, Substitution { play: id, swap })
+      :substitution(_) => result is :held(_) and identical(@courts, old @courts)
+      else => result is :recorded(_) and identical(@courts, old @courts)
+    }
+  }
+
+  // **Rulings.** One is accepted if it's the referee's and it fits. It settles just the play that
+  // it names, and makes just the substitution that it names.
+  claim if event.action is :rule(id, ruling) {
+    if (old self).accepts_ruling(console, id, ruling) {
+      result is :done
+    } else {
+      result is :refused(_)
+    }
+  }
+
+  claim if event.action is :rule(id, ruling) and result is :done {
+    @plays.differs_only_at(old @plays, id)
+      and @plays.row(id) is some(play)
+      and play.status == :ruled(ruling)
+      and match ruling {
+        :make(swap) => @has_made(old self, play.team, Substitution { play: id, swap })
+        :dismiss => identical(@courts, old @courts)
+      }
+  }
+
+  // **Starters.** The first to be named take the court, and any later ones change nothing.
+  claim if event.action is :starters(team, starters) {
+    if (old @courts).row(team.name) is none {
+      result is :done
+        and identical(self, Game { ..old self, courts: @courts })
+        and @courts.differs_only_at(old @courts, team.name)
+        and @courts.row(team.name) is some(court)
+        and court.starters == starters
+        and court.players == starters
+    } else {
+      identical(self, old self)
+    }
+  }
+
   // **Merging.** A report that's merged adds nothing, and the play came from another console.
   claim if result is :merged(id) {
     @home == old @home
@@ -157,6 +216,37 @@ pub fn Game.apply(edit self, console: Str, event: Event, now: Moment) -> Outcome
     :starters(team, starters) => @name_starters(team, starters)
     :rule(id, ruling) => @rule(console, id, ruling)
   }
+}
+
+// Nothing calls this. It proves, in the spec's own terms, that if one console's substitution is
+// made and the next report disagrees with it, then both teams' lineups are as they were before
+// either.
+pub fn disagreement_restores_lineups(
+  edit game: Game,
+  first: (Text, Event),
+  second: (Text, Event),
+  now: Moment,
+) -> ProofOnly<Bool> {
+  claim result
+
+  spec was = game
+  :recorded(id) = game.apply(first.0, first.1, now) else return proof_only(true)
+  if game.apply(second.0, second.1, now) != :held(id) { return proof_only(true) }
+  proof {
+    if was.is_valid()
+        and first.1.action is :play(team, :substitution(swap))
+        and was.courts.row(team.name) is some(court) {
+      earlier_ones_stay(court.starters, court.made, id, swap)
+    }
+  }
+
+  proof_only(
+    if was.is_valid() {
+      every team: Team {
+        game.courts.row(team.name)?.players == was.courts.row(team.name)?.players
+      }
+    }
+  )
 }
 
 fn Game.name_starters(edit self, team: Team, starters: Lineup) -> Outcome {

@@ -114,3 +114,40 @@ spec fn Game.has_taken_back(self, was: Game, team: Team, id: PlayId) -> Bool {
       or (@has_only_held(was, other) and includes(was.made_for(team), other))
   }
 }
+
+spec fn Game.has_room_for(self, team: Team, swap: Swap) -> Bool {
+  @courts.row(team.name) is some(court) and fits(court.players, swap)
+}
+
+// Since `was`, this is the only substitution that has been made, and none has been taken back.
+spec fn Game.has_made(self, was: Game, team: Team, made: Substitution) -> Bool {
+  @courts.differs_only_at(was.courts, team.name)
+    and was.courts.row(team.name) is some(earlier)
+    and @courts.row(team.name) is some(court)
+    and court.starters == earlier.starters
+    and court.made == earlier.made + [made]
+    and court.players == swapped(earlier.players, made.swap)
+}
+
+// Since `was`, no play that it had has changed its status.
+spec fn Game.keeps_statuses_of(self, was: Game) -> Bool {
+  every id: PlayId {
+    if was.plays.row(id) is some(earlier) { @plays.row(id)?.status == earlier.status }
+  }
+}
+
+// Whether a call names another departing player for a substitution that has had no ruling.
+spec fn Game.is_disputed_by(self, id: PlayId, call: Call) -> Bool {
+  @plays.row(id) is some(play)
+    and play.status is not :ruled(_)
+    and play.first.call is :substitution(first)
+    and call is :substitution(other)
+    and first.leaving != other.leaving
+}
+
+spec fn Game.accepts_ruling(self, console: Str, id: PlayId, ruling: Ruling) -> Bool {
+  console == referee
+    and @plays.row(id) is some(play)
+    and play.status is :held(_)
+    and if ruling is :make(swap) { @has_room_for(play.team, swap) }
+}
