@@ -59,7 +59,29 @@ pub State is saved_state.Stored {
   }
 }
 
-spec fn State.is_valid(self) -> Bool { @game.is_valid() }
+spec fn State.applied_count(self, console: Str) -> Int { @applied.count_in(:under(console)) }
+
+// A console's applied events are its first so many. No event waits unless a number is missing.
+spec fn State.is_numbered(self, console: Str) -> Bool {
+  count = @applied_count(console)
+  every number: Int {
+    (@applied.row((console, number)) is not none) == (1 <= number <= count)
+      and if @waiting.row((console, number)) is not none { count + 1 < number <= max_events }
+  }
+}
+
+spec fn State.is_valid(self) -> Bool {
+  @game.is_valid() and every console: Text { @is_numbered(console) }
+}
+
+// The event that's saved under a key, whether it has been applied or waits.
+spec fn State.saved(self, key: EventKey) -> Event? {
+  @applied.row(key)?.event else @waiting.row(key)
+}
+
+spec fn State.has_waiting(self, console: Str) -> Bool {
+  any number: Int { @waiting.row((console, number)) is not none }
+}
 
 pub proof fn new_state_is_valid() { claim State {}.is_valid() }
 
@@ -80,10 +102,19 @@ pub type Reply =
 pub fn State.revision(self) -> Int { @applied.size() }
 
 // The number of the next event to apply from this console.
-pub fn State.next_number(self, console: Str) -> Int { @applied.count_under(console) + 1 }
+pub fn State.next_number(self, console: Str) -> Int {
+  claim if @is_valid() {
+    @saved((console, result)) is none
+      and every number in 1..result { @applied.row((console, number)) is not none }
+  }
+
+  @applied.count_under(console) + 1
+}
 
 // Asks for the first number that this console skipped, if there is one.
 pub fn State.ask_for_skipped(self, console: Str) -> List<Reply> {
+  claim result == if @has_waiting(console) { [:resend(@next_number(console))] } else { [] }
+
   if @waiting.count_under(console) == 0 { [] } else { [:resend(@next_number(console))] }
 }
 
@@ -125,6 +156,44 @@ pub fn State.receive(
   claim @game.keeps_record_of(old @game)
   claim if (old self).is_valid() { @is_valid() }
 
+  // The first event that's sent under a number is saved as it was sent, and nothing replaces it.
+  claim if (old self).is_valid() {
+    every key: EventKey {
+      if key == (console, number) and (old self).saved(key) is none {
+        @saved(key) == event
+      } else {
+        @saved(key) == (old self).saved(key)
+      }
+    }
+  }
+
+  // A number that has been used changes nothing, and the reply says what became of its event.
+  claim if (old self).saved((console, number)) is some(earlier) {
+    identical(self, old self)
+      and result == [
+        if earlier != event {
+          :conflict(number)
+        } else if @applied.row((console, number)) is some(receipt) {
+          :ack(number, receipt.outcome)
+        } else {
+          :wait(number)
+        },
+      ]
+  }
+
+  // A new event releases every one that has no number missing before it, and each is acknowledged.
+  // If any still waits, the last reply asks for the first missing number.
+  claim if (old self).is_valid() and (old self).saved((console, number)) is none {
+    released = @applied_count(console) - (old self).applied_count(console)
+    answers = result[..max(released, 1)]
+    result == answers + @ask_for_skipped(console)
+      and if is_early {
+        released == 0 and answers == [:wait(number)]
+      } else {
+        released > 0 and @acknowledges(answers, console, number)
+      }
+  }
+
   if @applied.get((console, number)) is some(earlier) {
     return [if earlier.event == event { :ack(number, earlier.outcome) } else { :conflict(number) }]
   }
@@ -139,17 +208,48 @@ pub fn State.receive(
   replies + @ask_for_skipped(console)
 }
 
+// Since `was`, just these events have moved from `waiting` to `applied`.
+spec fn State.has_released(self, was: State, console: Str, first: Int, count: Int) -> Bool {
+  (every key: EventKey {
+    if key.0 == console and first <= key.1 < first + count {
+      @waiting.row(key) is none
+        and @applied.row(key) is some(receipt)
+        and was.waiting.row(key) == receipt.event
+    } else {
+      @waiting.row(key) == was.waiting.row(key) and @applied.row(key) == was.applied.row(key)
+    }
+  })
+    and every name: Text {
+      @applied_count(name) == was.applied_count(name) + (if name == console { count } else { 0 })
+    }
+}
+
+// Whether the replies are the saved outcomes of the console's events from `first` on, in order.
+spec fn State.acknowledges(self, replies: [Reply], console: Str, first: Int) -> Bool {
+  every i, reply in replies {
+    reply is :ack(number, outcome)
+      and number == first + i
+      and @applied.row((console, number))?.outcome == outcome
+  }
+}
+
 // Applies a console's waiting events, from `first` until the next skipped number.
 fn State.apply_from(edit self, console: Str, first: Number, now: Moment) -> List<Reply> {
   proved require @follows_applied(console, first) and @waiting.row((console, first)) is not none
   claim @applied.row((console, first)) is not none
+  claim @has_released(old self, console, first, result.size)
+  claim @waiting.row((console, first + result.size)) is none or first + result.size > max_events
+  claim @acknowledges(result, console, first)
   claim @has_applied_in_order(old self) and @game.tallies_follow_plays(old @game)
   claim @game.keeps_record_of(old @game)
-  claim if (old self).is_valid() { @is_valid() }
+  claim if (old @game).is_valid() { @game.is_valid() }
 
   var replies = List<Reply>()
   for number in first..max_events + 1 {
     invariant @follows_applied(console, number)
+    invariant replies.size == number - first
+      and @has_released(old self, console, first, replies.size)
+    invariant @acknowledges(replies, console, first)
     invariant if number == first {
       @waiting.row((console, first)) is not none
     } else {
@@ -158,7 +258,7 @@ fn State.apply_from(edit self, console: Str, first: Number, now: Moment) -> List
 
     invariant @has_applied_in_order(old self) and @game.tallies_follow_plays(old @game)
     invariant @game.keeps_record_of(old @game)
-    invariant if (old self).is_valid() { @is_valid() }
+    invariant if (old @game).is_valid() { @game.is_valid() }
 
     event = @waiting.get((console, number)) else break
     @waiting.remove((console, number))
