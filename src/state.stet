@@ -132,6 +132,40 @@ spec fn State.has_applied_in_order(self, was: State) -> Bool {
   }
 }
 
+// Only claims call this, since they can't edit a game.
+fn after_event(game: Game, console: Str, event: Event, now: Moment) -> (Game, Outcome) {
+  var next = copy game
+  outcome = next.apply(console, event, now)
+  (next, outcome)
+}
+
+// The game `start` after each of these events in turn, or none if an outcome isn't its receipt's.
+spec fn replayed(start: Game, console: Str, receipts: [Receipt?], now: Moment) -> Game? {
+  last = receipts.last() else return start
+  receipt = try last
+  game = try replayed(start, console, receipts[..receipts.size - 1], now)
+  (next, outcome) = after_event(game, console, receipt.event, now)
+  if outcome == receipt.outcome { next } else { none }
+}
+
+spec fn State.receipt(self, console: Str, number: Int) -> Receipt? {
+  if 1 <= number <= max_events { @applied.row((console, number)) } else { none }
+}
+
+// Since `was`, the game has had each of the console's newly applied events once, in the order of
+// their numbers, and nothing else.
+spec fn State.has_played(
+  self,
+  was: State,
+  console: Str,
+  first: Int,
+  count: Int,
+  now: Moment,
+) -> Bool {
+  receipts = range_list(first, first + count).map(number => @receipt(console, number))
+  replayed(was.game, console, receipts, now) is some(game) and identical(game, @game)
+}
+
 // A repeated event gets no `:resend`. Otherwise a console that answers each one would never stop.
 pub fn State.receive(
   edit self,
@@ -194,6 +228,22 @@ pub fn State.receive(
       }
   }
 
+  // Each event that's released reaches the game once, as it was sent, and its outcome is the
+  // game's.
+  claim @has_played(
+    old self,
+    console,
+    number,
+    @applied_count(console) - (old self).applied_count(console),
+    now,
+  )
+
+  // So a new rewind that's acknowledged as `:done` has stopped the clock at its time, unless later
+  // events were waiting for it.
+  claim if (old self).is_valid() and not was_applied and event.action is :clock(:rewind(to)) {
+    if result == [:ack(number, :done)] { @game.clock.is_stopped_at(to) }
+  }
+
   if @applied.get((console, number)) is some(earlier) {
     return [if earlier.event == event { :ack(number, earlier.outcome) } else { :conflict(number) }]
   }
@@ -240,6 +290,7 @@ fn State.apply_from(edit self, console: Str, first: Number, now: Moment) -> List
   claim @has_released(old self, console, first, result.size)
   claim @waiting.row((console, first + result.size)) is none or first + result.size > max_events
   claim @acknowledges(result, console, first)
+  claim @has_played(old self, console, first, result.size, now)
   claim @has_applied_in_order(old self) and @game.tallies_follow_plays(old @game)
   claim @game.keeps_record_of(old @game)
   claim if (old @game).is_valid() { @game.is_valid() }
@@ -250,6 +301,7 @@ fn State.apply_from(edit self, console: Str, first: Number, now: Moment) -> List
     invariant replies.size == number - first
       and @has_released(old self, console, first, replies.size)
     invariant @acknowledges(replies, console, first)
+    invariant @has_played(old self, console, first, replies.size, now)
     invariant if number == first {
       @waiting.row((console, first)) is not none
     } else {
