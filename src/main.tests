@@ -40,6 +40,34 @@ test "a connection without a valid token is closed, and its events are ignored" 
   })
 }
 
+test "a wrong token gets the same reply however near it is, and shows nothing of the game" {
+  with_server(() => {
+    _ = sign_in("ann")
+    _ = send("ann", "1 p1 9:00 v0 BASKET home 4 2")
+    token = each(
+      "",
+      "referee",
+      "referee-0123456789abcde",
+      "referee-0123456789abcdeg",
+      "referee-0123456789abcdef0",
+      "referee:ann-0123456789abcdef",
+      "nobody-0123456789abcdef",
+    )
+    reply = write_bytes("stranger", "HELLO {token}\nRECORD\n", 5s)
+    expect reply.bytes() == "ERR token\n"
+    expect reply.is_closed()
+  })
+}
+
+test "a scorer's token doesn't let it rewind or rule" {
+  with_server(() => {
+    _ = sign_in("ann")
+    _ = send("ann", "1 p0 0:00 v0 PERIOD 10:00\n2 p1 10:00 v1 START\n3 p1 9:00 v2 SUB home 4 12")
+    expect send("ann", "4 p1 9:00 v2 REWIND 9:30") == ["ACK 4 refused not_referee"]
+    expect send("ann", "5 p1 9:00 v2 DISMISS 1") == ["ACK 5 refused not_referee"]
+  })
+}
+
 test "a silent stranger is dropped, but a silent console isn't" {
   with_server(() => {
     _ = sign_in("ann")
@@ -188,6 +216,32 @@ test "a basket that two scorers report at once counts once" {
     )
     expect replies.sorted() == [["ACK 1 merged 1"], ["ACK 1 recorded 1"]]
     expect exchange("referee", "HELLO referee-0123456789abcdef\n")[1].contains("score 2-0")
+  })
+}
+
+test "a rewind and a disagreement that arrive together keep the lineup and the foul" {
+  with_server(() => {
+    for console in ["referee", "ann", "bo"] { _ = sign_in(console) }
+
+    _ = send("referee", "1 p0 0:00 v0 STARTERS home 1,2,3,4,5\n2 p0 0:00 v0 PERIOD 10:00")
+    _ = send("referee", "3 p1 10:00 v1 START")
+    lines = [
+      ("referee", "4 p1 4:50 v2 REWIND 5:00"),
+      ("ann", "1 p1 4:55 v2 FOUL home 4\n2 p1 4:55 v2 SUB home 4 12"),
+      ("bo", "2 p1 4:54 v2 SUB home 5 12\n1 p1 4:54 v2 FOUL home 4"),
+    ]
+    replies = simulate(only: [], () => tasks.map(lines, ((console, line)) => send(console, line)))
+    expect replies.flat_map(each => copy each).sorted() == [
+      "ACK 1 merged 1",
+      "ACK 1 recorded 1",
+      "ACK 2 held 2",
+      "ACK 2 recorded 2",
+      "ACK 4 done",
+      "RESEND 1",
+      "WAIT 2",
+    ]
+    expect exchange("again", "HELLO bo-0123456789abcdef\n")[1]
+      == "STATE p1 5:00.0 v3 stopped score 0-0 fouls 1-0 home 1,2,3,4,5 away - held 1"
   })
 }
 

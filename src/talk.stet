@@ -5,6 +5,7 @@ import server/auth_throttle
 import server/config
 import server/listener
 import server/rules
+import server/saved_state
 import ./event { Event, Number }
 import ./output
 import ./protocol
@@ -32,6 +33,15 @@ pub fn tick() {
 }
 
 pub fn handle_connection(edit connection: listener.Connection, tokens: config.Tokens) {
+  // Nothing about the game is read without a valid token, and events are saved in its owner's name.
+  claim before saved_state.Database<State>.state(_) {
+    auth_throttle.verify_token_text returned :valid(_)
+  }
+
+  claim before save_event(console, _, _) {
+    last auth_throttle.verify_token_text returned :valid(name) and name == console
+  }
+
   connection.mark_idle()
   token = protocol.parse_hello(connection.read_line(max_line_size))
     else return connection.send("ERR syntax\n")
@@ -43,6 +53,11 @@ pub fn handle_connection(edit connection: listener.Connection, tokens: config.To
 }
 
 fn serve_console(edit connection: listener.Connection, console: Str) {
+  // What's saved is the event that was just read.
+  claim before save_event(_, number, event) {
+    last protocol.parse_request returned some(request) and request == :event(number, event)
+  }
+
   connection.idle_timeout = forever  // A console may only listen. TCP keepalive drops a dead one.
   connection.send(output.welcome(database.state(), console))
   var shown: Edition? = none
@@ -78,6 +93,15 @@ fn serve_console(edit connection: listener.Connection, console: Str) {
 }
 
 fn save_event(console: Str, number: Number, event: Event) -> List<Reply> {
+  claim before State.receive(_, name, sent_number, sent, _) {
+    name == console and sent_number == number and sent == event
+  }
+
+  // There are no replies until the store has saved the change.
+  claim if succeeds {
+    last saved_state.Database<State>.change<List<Reply>>(_, _) returned saved and saved == result
+  }
+
   replies =
     database.change(rules.no_caller(), (state, tx) => state.receive(console, number, event, tx.now))
   scoreboard_due.wake_all()
