@@ -123,6 +123,150 @@ test "two scorers' reports add up to the real game" (game: List<Happening>, turn
   expect [state.game.home.fouls, state.game.away.fouls] == fouls
 }
 
+// ## A whole game, with substitutions and rewinds, over connections that lose and repeat events
+
+type Place = Int where 0 <= it <= 1  // Using few places makes substitutions depend on each other.
+
+type Turn =
+  | happen(Happening)
+  | sub(Team, leaving: Place, entering: Place, Lag)
+  | misread_sub(Team, leaving: Place, entering: Place, wrong: Place, is_ann_wrong: Bool)
+  | send(is_ann: Bool, pick: u8)
+  | resend_referee(pick: u8)
+
+// What really happened to a team.
+type Side {
+  points: Int = 0,
+  fouls: Int = 0,
+  on_court: List<Int> = [1, 2, 3, 4, 5],
+  bench: List<Int> = [11, 12],
+}
+
+fn Side.lineup(self) -> Text { @on_court.map(player => "{player}").join(",") }
+
+// A server, the real game, and the events that each console has numbered so far.
+type Arena {
+  state: State = State {},
+  sides: List<Side> = [Side {}, Side {}],
+  play_count: Int = 0,
+  left: Int = 59_000,
+  version: Int = 2,
+  referee: List<Text> = [],
+  ann: List<Text> = [],
+  bo: List<Text> = [],
+}
+
+// The referee's events arrive at once, since the scorers' later stamps depend on them.
+fn Arena.referee_says(edit self, text: Text) {
+  @referee.push(text)
+  expect deliver(edit @state, "referee", @referee.size, text) == [:ack(@referee.size, :done)]
+}
+
+fn Arena.scorers_see(edit self, by_ann: Str, by_bo: Str, lag: Int) {
+  @play_count += 1
+  @ann.push("{stamp(@left, @version)} {by_ann}")
+  @bo.push("{stamp(@left - lag, @version)} {by_bo}")
+}
+
+// Each scorer sends its latest event, and after that only those that the server asks for.
+fn Arena.catch_up(edit self) {
+  for (console, events) in [("ann", copy @ann), ("bo", copy @bo)] {
+    latest = events.last() else continue
+    _ = deliver(edit @state, console, events.size, latest)
+    var replies = @state.ask_for_skipped(console)
+    while replies.last() is some(:resend(number)) {
+      replies = deliver(edit @state, console, number, events[number - 1])
+    }
+
+    expect @state.next_number(console) == events.size + 1
+  }
+}
+
+fn Arena.watch(edit self, happening: Happening) {
+  match happening {
+    :basket(team, worth, lag) => {
+      @sides[Int(team)].points += worth
+      call = "BASKET {team.name} 4 {worth}"
+      @scorers_see(call, call, lag)
+    }
+    :foul(team, shirt, lag) => {
+      @sides[Int(team)].fouls += 1
+      call = "FOUL {team.name} {shirt}"
+      @scorers_see(call, call, lag)
+    }
+    :ten_seconds => @left -= 100
+    :rewind => {
+      restored = stamp(@left + 50, @version + 1)
+      @referee_says("{stamp(@left, @version)} REWIND {restored.words().list()[1]}")
+      @referee_says("{restored} START")
+      @version += 2
+    }
+  }
+}
+
+// Makes a real substitution, and returns the shirts of the players who leave and enter.
+fn Arena.substitute(edit self, team: Team, leaving: Place, entering: Place) -> (Int, Int) {
+  edit side = @sides[Int(team)]
+  swap(edit side.on_court[leaving], edit side.bench[entering])
+  (side.bench[entering], side.on_court[leaving])
+}
+
+fn Arena.take_turn(edit self, turn: Turn) {
+  match turn {
+    :happen(happening) => @watch(happening)
+    :sub(team, place, seat, lag) => {
+      (leaving, entering) = @substitute(team, place, seat)
+      call = "SUB {team.name} {leaving} {entering}"
+      @scorers_see(call, call, lag)
+    }
+    :misread_sub(team, place, seat, wrong, is_ann_wrong) => {
+      before = @sides[Int(team)].lineup()
+      (leaving, entering) = @substitute(team, place, seat)
+      right = "SUB {team.name} {leaving} {entering}"
+      misread = "SUB {team.name} {[5, 99][wrong]} {entering}"  // 5 is on court, and 99 isn't.
+      if is_ann_wrong { @scorers_see(misread, right, 0) } else { @scorers_see(right, misread, 0) }
+
+      @catch_up()
+      expect output.lineup_text(@state.game, team) == before
+      expect @state.game.oldest_held(2).map(((id, _)) => id) == [@play_count]
+      @referee_says("{stamp(@left, @version)} RULE {@play_count} {leaving} {entering}")
+    }
+    :send(is_ann, pick) => {
+      (console, events) = if is_ann { ("ann", copy @ann) } else { ("bo", copy @bo) }
+      if events.is_empty() { return }
+      at = Int(pick) % events.size
+      _ = deliver(edit @state, console, at + 1, events[at])
+    }
+    :resend_referee(pick) => {
+      at = Int(pick) % @referee.size
+      expect deliver(edit @state, "referee", at + 1, @referee[at]) == [:ack(at + 1, :done)]
+    }
+  }
+}
+
+test "the scoreboard ends up as the real game, however its events arrive" (turns: List<Turn>) {
+  var arena = Arena {}
+  for team in Team.all {
+    arena.referee_says("p0 0:00 v0 STARTERS {team.name} 1,2,3,4,5")
+  }
+
+  for text in ["p0 0:00 v0 PERIOD 99:00", "p1 99:00 v1 START"] { arena.referee_says(text) }
+  for turn in turns { arena.take_turn(turn) }
+
+  arena.referee_says("{stamp(arena.left, arena.version)} STOP")
+  arena.catch_up()
+
+  (home, away) = (arena.sides[0], arena.sides[1])
+  clock = "{stamp(arena.left, arena.version + 1)} stopped"
+  score = "score {home.points}-{away.points} fouls {home.fouls}-{away.fouls}"
+  expect output.scoreboard(arena.state.game, Moment.epoch())
+    == "STATE {clock} {score} home {home.lineup()} away {away.lineup()} held 0\n"
+
+  plays = arena.state.game.plays.all().values()
+  expect plays.size == arena.play_count and plays.all(play => play.others.size == 1)
+  expect arena.state.game.rewinds.size() == turns.count(turn => turn is :happen(:rewind))
+}
+
 // ## Careless scorers
 
 type Scorer = ann | bo | cy
