@@ -317,3 +317,83 @@ test "only settled substitutions change the lineup" (steps: List<Step>) {
     }
   }
 }
+
+// Here the referee's events can be lost and resent too, and nobody has to have seen a rewind.
+// One name begins with another, but they have their own numbers.
+type Sender = referee | ann | anna
+type Version = Int where 2 <= it <= 5
+
+type Deed =
+  | sub(Squad, Squad)
+  | foul
+  | rewind
+  | restart
+  | rule(FewNumbers, Squad, Squad)
+  | dismiss(FewNumbers)
+
+type Move = act(Sender, Minute, Version, Deed, is_lost: Bool) | resend(Sender, pick: u8)
+
+fn Deed.text(self) -> Text {
+  match self {
+    :sub(leaving, entering) => "SUB home {leaving} {entering}"
+    :foul => "FOUL home 4"
+    :rewind => "REWIND 9:30"
+    :restart => "START"
+    :rule(play, leaving, entering) => "RULE {play} {leaving} {entering}"
+    :dismiss(play) => "DISMISS {play}"
+  }
+}
+
+// A plain model of one console's numbering.
+type Outbox { events: List<Text> = [], arrived: Set<Int> = Set(), outcomes: List<Text> = [] }
+
+// Gives `game` the events that this number releases, and returns the lines that should be sent.
+fn Outbox.arrive(edit self, edit game: Game, console: Str, number: Int) -> Text {
+  if number <= @outcomes.size { return "ACK {number} {@outcomes[number - 1]}\n" }
+  if not @arrived.add(number) { return "WAIT {number}\n" }
+
+  var lines = if number > @outcomes.size + 1 { "WAIT {number}\n" } else { "" }
+  while @arrived.has(@outcomes.size + 1) {
+    outcome = say(edit game, console, @events[@outcomes.size])
+    @outcomes.push(outcome)
+    lines.add("ACK {@outcomes.size} {outcome}\n")
+  }
+
+  if @arrived.size > @outcomes.size { lines.add("RESEND {@outcomes.size + 1}\n") }
+  lines
+}
+
+test "lost and resent events make the same game as events that arrive once" (moves: List<Move>) {
+  var state = State {}, plain = Game.new(), outboxes = List.filled(3, Outbox {})
+  opening = ["p0 0:00 v0 STARTERS home 1,2,3,4,5", "p0 0:00 v0 PERIOD 10:00", "p1 10:00 v1 START"]
+  for i, text in opening {
+    _ = deliver(edit state, "timekeeper", i + 1, text)
+    _ = say(edit plain, "timekeeper", text)
+  }
+
+  for move in moves {
+    (:act(console, ..) | :resend(console, _)) = move
+    edit outbox = outboxes[Int(console)]
+    number = match move {
+      :act(_, minute, version, deed, is_lost) => {
+        outbox.events.push("p1 {minute}:00 v{version} {deed.text()}")
+        if is_lost { continue }
+        outbox.events.size
+      }
+      :resend(_, pick) => {
+        if outbox.events.is_empty() { continue }
+        Int(pick) % outbox.events.size + 1
+      }
+    }
+
+    replies = deliver(edit state, console.name, number, outbox.events[number - 1])
+    expect output.replies(replies) == outbox.arrive(edit plain, console.name, number)
+    expect output.record(state.game) == output.record(plain)
+    expect output.scoreboard(state.game, Moment.epoch()) == output.scoreboard(plain, Moment.epoch())
+
+    on_court = output.lineup_text(state.game, :home).split(',').map(player => copy player)
+    expect on_court.sorted() == lineup_from_record(state.game)
+    expect state.game.held_count()
+      == state.game.plays.all().values().count(play => play.status is :held(_))
+  }
+}
