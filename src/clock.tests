@@ -64,3 +64,14 @@ test "a change that doesn't fit the clock is refused" {
   var unstarted = Game.new()
   expect say(edit unstarted, "ann", "p0 0:00 v0 START") == "refused expired"
 }
+
+test "there's no period after the 99th" {
+  var game = Game.new()
+  for period in 0..99 {
+    for action in ["p{period} 0:00 v0 PERIOD 1:00", "p{period + 1} 1:00 v0 START"] {
+      expect say(edit game, "ann", action) == "done"
+    }
+  }
+
+  expect say(edit game, "ann", "p99 0:00 v0 PERIOD 1:00") == "refused range"
+}

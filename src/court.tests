@@ -76,6 +76,17 @@ test "when scorers disagree about who left, the lineup is as it was, whoever rep
   expect held(game) == ["HELD 1 home held disagreement | {reports}"]
 }
 
+test "a disagreement about a team with no starters is held, and stays so once they're named" {
+  var game = running_game()
+  _ = say(edit game, "ann", "p1 9:00 v2 SUB home 4 12")
+  expect say(edit game, "bo", "p1 9:00 v2 SUB home 5 12") == "held 1"
+  expect say(edit game, "referee", "p1 9:00 v2 RULE 1 5 12") == "refused not_on_court"
+  _ = say(edit game, "ann", "p0 0:00 v0 STARTERS home 1,2,3,4,5")
+  expect home(game) == "1,2,3,4,5" and game.held_count() == 1
+  expect say(edit game, "referee", "p1 9:00 v2 RULE 1 5 12") == "done"
+  expect home(game) == "1,2,3,4,12"
+}
+
 test "a third scorer doesn't settle a disagreement" {
   var game = game_with_starters()
   _ = say(edit game, "ann", "p1 9:00 v2 SUB home 4 12")
