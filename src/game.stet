@@ -273,6 +273,7 @@ fn Game.change_clock(edit self, console: Str, stamp: Stamp, change: ClockChange,
 }
 
 fn Game.report_play(edit self, team: Team, report: Report) -> Outcome {
+  claim @tallies_follow_plays(old self)
   claim if (old self).is_valid() { @is_valid() }
 
   id = @find_same_play(team, report) else return @add_play(team, report)
@@ -361,6 +362,7 @@ fn Game.replayed_since(self, stamp: Stamp) -> Size {
 fn Game.play(self, id: PlayId) -> Play { @plays.get(id) else panic("a play is never removed") }
 
 fn Game.add_play(edit self, team: Team, report: Report) -> Outcome {
+  claim @tallies_follow_plays(old self)
   claim if (old self).is_valid() { @is_valid() }
 
   id = @plays.size() + 1
@@ -391,6 +393,7 @@ fn Game.substitute(edit self, team: Team, substitution: Substitution) -> Doubt? 
 // The first report of a substitution is acted on at once, since a second may never come. If one
 // does and it disagrees, the lineup goes back to what it was.
 fn Game.dispute(edit self, team: Team, id: PlayId) {
+  claim @tallies_follow_plays(old self)
   claim @has_only_held(old self, id) and @has_taken_back(old self, team, id)
   claim if (old self).lineups_follow_record() and (old @plays).row(id)?.team == team {
     @lineups_follow_record()
@@ -400,6 +403,7 @@ fn Game.dispute(edit self, team: Team, id: PlayId) {
   var court = @courts.get(team.name) else return
   dependents = court.take_back(id)
   for done, (dependent, doubt) in dependents {
+    invariant @tallies_follow_plays(old self)
     invariant @is_held(id) and every (earlier, _) in dependents[..done] { @is_held(earlier) }
     invariant every other: PlayId {
       identical(@plays.row(other), (old @plays).row(other))
@@ -415,6 +419,7 @@ fn Game.dispute(edit self, team: Team, id: PlayId) {
 
 // A ruling applies to the lineup as it is now, which is the one that the referee can see.
 fn Game.rule(edit self, console: Str, id: PlayId, ruling: Ruling) -> Outcome {
+  claim @tallies_follow_plays(old self)
   claim if (old self).is_valid() { @is_valid() }
 
   if console != referee { return :refused(:not_referee) }
@@ -431,5 +436,7 @@ fn Game.rule(edit self, console: Str, id: PlayId, ruling: Ruling) -> Outcome {
 }
 
 fn Game.set_status(edit self, id: PlayId, status: Status) {
+  claim @tallies_follow_plays(old self)
+
   @plays.put(id, Play { ..@play(id), status })
 }

@@ -5,13 +5,15 @@ spec fn Game.is_held(self, id: PlayId) -> Bool {
   @plays.row(id) is some(play) and play.status is :held(_)
 }
 
-// Since `was`, each tally has changed by just as much as the plays that it adds up.
+// Since `was`, the team's tally has changed by just as much as the plays that it adds up.
+pub spec fn Game.tally_follows_plays(self, was: Game, team: Team) -> Bool {
+  (earlier, tally) = if team is :home { (was.home, @home) } else { (was.away, @away) }
+  @plays.sum_change(was.plays, play => play.points_for(team)) == tally.points - earlier.points
+    and @plays.sum_change(was.plays, play => play.fouls_by(team)) == tally.fouls - earlier.fouls
+}
+
 pub spec fn Game.tallies_follow_plays(self, was: Game) -> Bool {
-  @plays.sum_change(was.plays, play => play.points_for(:home)) == @home.points - was.home.points
-    and @plays.sum_change(was.plays, play => play.points_for(:away))
-      == @away.points - was.away.points
-    and @plays.sum_change(was.plays, play => play.fouls_by(:home)) == @home.fouls - was.home.fouls
-    and @plays.sum_change(was.plays, play => play.fouls_by(:away)) == @away.fouls - was.away.fouls
+  @tally_follows_plays(was, :home) and @tally_follows_plays(was, :away)
 }
 
 // Since `was`, no play has lost a report, and no rewind has changed.

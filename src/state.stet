@@ -86,6 +86,8 @@ spec fn State.has_waiting(self, console: Str) -> Bool {
 pub proof fn new_state_is_valid() { claim State {}.is_valid() }
 
 fn tally_adds_up(before: Game, after: Game, team: Team) -> Bool {
+  claim if after.tally_follows_plays(before, team) { result }
+
   (was, now) = if team is :home { (before.home, after.home) } else { (before.away, after.away) }
   points = after.plays.total_change(before.plays, play => play.points_for(team))
   fouls = after.plays.total_change(before.plays, play => play.fouls_by(team))
