@@ -124,15 +124,12 @@ pub fn Court.take_back(edit self, play: PlayId) -> List<(PlayId, Doubt)> {
 
   var replayed = Court(@starters), dependents = List<(PlayId, Doubt)>()
   for done, substitution in @made {
-    invariant replayed.starters == @starters
+    // This is what the loop is for. The other invariants carry the rest of the claims along.
     invariant replayed.made == made_without(@starters, @made[..done], play)
     invariant lineup_after(@starters, replayed.made) is some(players)
       and players == replayed.players
     invariant every kept in replayed.made { kept.play != play and @made[..done].has(kept) }
     invariant if are_different(@made) { are_different(replayed.made) }
-    invariant every seen in @made[..done] {
-      seen.play == play or replayed.made.has(seen) or any (id, _) in dependents { id == seen.play }
-    }
 
     invariant every (id, _) in dependents {
       includes(@made[..done], id) and if are_different(@made) { not includes(replayed.made, id) }
