@@ -55,7 +55,8 @@ pub spec fn GameClock.results_from(
   change: ClockChange,
   now: Moment,
 ) -> Bool {
-  @version == was.version + 1 and match change {
+  period_length = if change is :next_period(length) { length } else { was.length }
+  @version == was.version + 1 and @length == period_length and match change {
     :start => @period == was.period and was.is_stopped_at(@set_to) and @started == now
     // A stop keeps its own time, however late it arrives, so it can give back time that has run
     // since the latest start. It can't give back any more.
