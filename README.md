@@ -44,7 +44,7 @@ events. An event is `number stamp action`, as in `12 p2 4:58.3 v17 FOUL home 23`
 | Action | Meaning |
 |-|-|
 | `PERIOD length` | The next period is ready to start. This one has to have run out. |
-| `START`, `STOP` | The clock starts, or stops at the stamp's time. |
+| `START`, `STOP` | The clock starts, or stops at the stamp's time, but at no more than it started from. |
 | `STARTERS team a,b,c,d,e` | These five start the game. |
 | `BASKET team player points` | The player scored 1, 2 or 3. |
 | `FOUL team player` | The player fouled. |
@@ -79,24 +79,69 @@ in its stamp. So when two scorers stop the clock, the first to arrive sets the t
 
 ## What's proved
 
-- Resending an applied event changes nothing, and an event that follows a skipped number doesn't
-  touch the game. A console's numbers are marked as applied in order, and stay so.
-- A recorded play is never removed or replaced, and the score and the foul counts change by just the
-  plays that are added. No clock event, including a rewind, touches a play, the score or a lineup.
-- A rewind that's accepted stops the clock at the referee's time. Within a period, no scorer sets
-  the clock to more than it was last set to. No console changes the clock with a stamp that's older
-  than another console's change.
-- A team with starters always has five different players on court.
-- A new substitution is held unless its departing player is on court, and holding it changes no
-  lineup. Nothing that a scorer sends releases a held one.
-- No report of a play is refused. A report that's `merged` adds nothing to the score, and only joins
-  a play that its console hadn't reported. A substitution is only `merged` with an identical one, or
-  one that the referee has ruled on.
+**Numbers** (src/state.stet)
+- The first event under a number is kept as it was sent. Sending that number again changes nothing,
+  and gets the event's saved outcome, `WAIT`, or `CONFLICT` if the event differs.
+- An event that follows a skipped number doesn't touch the game. While any waits, the reply to each
+  new event asks for the first missing number. When that arrives, all of the events up to the next
+  gap apply, and each is acknowledged.
+- Each event reaches the game once, in its console's order and as it was sent, and its `ACK` has the
+  outcome that the game gave it. An event that's refused changes nothing in the game.
+
+**The clock** (src/clock.stet and src/game.stet)
+- A clock event is `done` just when it isn't stale, suits the clock and, for a rewind, is the
+  referee's. It has then reached the clock. A rewind stops the clock at the referee's time, and is
+  added to the record for good.
+- Within a period, only the referee's rewind sets the clock to more than it had at its latest start
+  or stop. A stop sets it to the stamp's time, up to that limit, so a scorer's stop can give back
+  time that has run since the latest start.
+- No console changes the clock with a stamp that's older than another console's change.
+- No clock event, including a rewind, touches a play, the score or a lineup.
+
+**Plays** (src/play.stet and src/game.stet)
+- No report of a play is refused. It joins a recorded play if any is the same play by the rule above,
+  preferring one with just the same details and then the oldest. Otherwise it's a new play.
+- A recorded play keeps its team and all of its reports, and a basket or a foul always counts.
+- A team's score and foul count change by just its new baskets and fouls, as first reported.
+
+**Lineups** (src/court.stet and src/game.stet)
+- A team with starters has five different players on court. They're its first starters after each of
+  the record's counted and ruled substitutions, made once, and after no held or dismissed one.
+- A new substitution is made if it fits the lineup. Otherwise it's held, and no lineup changes.
+- When a report disagrees about who left, and there has been no ruling, the substitution is held. The
+  lineup becomes what it would be without it, and later ones that no longer fit are held too. If
+  nothing came between the two reports, the lineup is just as it was before the first.
+- Nothing that a scorer sends releases a held substitution. The referee's ruling on one is accepted
+  just when it fits. It settles that play alone, and makes just the substitution that it names, or
+  none for a dismissal.
+
+**Connections** (src/talk.stet)
+- A connection reads nothing of the game until its token has been accepted. Its events are saved as
+  they were parsed, in the name of that token's owner, and their replies come from a change that the
+  store has accepted.
+
+### Where the proofs stop
+
+- They begin at a parsed event, and end at the saved state and the list of replies. They're about
+  calls that return, so they don't rule out a panic, which would save nothing.
+- They take the store's word for its tables, its indexes and its disk, and the library's for tokens.
+- Those about gaps in the numbers and about lineups start from a valid state. A new game's is proved
+  valid, and every change is proved to keep it so, but a data folder isn't checked when it's opened.
+- They trust a console's stamp, and follow the rule above for what's the same play. Two reports of one
+  real play that don't meet that rule count twice.
+
+## What's also checked at run time
+
+A change isn't saved if it alters a receipt, applies a number out of order, loses a report, alters a
+rewind, or moves a tally by more or less than its plays. These are `State.rules`, and are proved too.
 
 ## What's only tested
 
-- That each event is passed once to the rules above, and each clock event to the clock.
-- Asking for a skipped number, and applying the events that waited for it.
-- Finding the play that a report belongs to.
-- Putting the lineup back after a disagreement, and the effect of a ruling.
-- The running clock, the protocol's lines, signing in, and surviving crashes and disk faults.
+- Reading and writing the protocol's lines, including that `STATE`, `HELD` and `RECORD` show what's
+  saved, and that `WELCOME` asks again for a skipped number.
+- That the rule for the same play recovers the real game. Generated games have two scorers,
+  substitutions, disagreements, rewinds, resends and skipped numbers.
+- That a timekeeper who was offline can catch the clock up, and which reason a refusal or a hold gives.
+- Sending the scoreboard to every console, and each second while the clock runs.
+- That every wrong token gets the same reply.
+- Consoles that send at the same time, the largest game, and surviving crashes and disk faults.
