@@ -125,7 +125,7 @@ in its stamp. So when two scorers stop the clock, the first to arrive sets the t
 - They begin at a parsed event, and end at the saved state and the list of replies. They're about
   calls that return, so they don't rule out a panic, which would save nothing.
 - They take the store's word for its tables, its indexes and its disk, and the library's for tokens.
-- Those about gaps in the numbers and about lineups start from a valid state. A new game's is proved
+- Several, such as those about numbers and lineups, start from a valid state. A new game's is proved
   valid, and every change is proved to keep it so, but a data folder isn't checked when it's opened.
 - They trust a console's stamp, and follow the rule above for what's the same play. Two reports of one
   real play that don't meet that rule count twice.
