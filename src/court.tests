@@ -175,3 +175,18 @@ test "a new account of a substitution isn't dropped because of an earlier ruling
   expect say(edit game, "cy", "p1 9:00 v2 SUB home 2 12") == outcome
   expect home(game) == lineup
 }
+
+test "a scorer can't get around a held substitution with a new one" {
+  (console, text) = each(
+    // She sees that the lineup hasn't changed, and tries again.
+    ("ann", "p1 9:00 v2 SUB home 4 12"),
+    ("cy", "p1 8:56 v2 SUB home 5 12"),   // This is too far off to be merged.
+    ("bo", "p1 8:00 v2 SUB home 3 12"),   // By either account, 12 is on court.
+    ("bo", "p1 8:00 v2 SUB home 4 13"),   // By ann's, 4 has left.
+    ("ann", "p1 8:00 v2 SUB home 5 13"),  // By bo's, 5 has.
+  )
+  var game = disputed_game()
+  expect say(edit game, console, text) == "held 2"
+  expect home(game) == "1,2,3,4,5"
+  expect say(edit game, "referee", "p1 8:00 v2 RULE 1 {each(4, 5)} 12") == "done"
+}
