@@ -103,6 +103,16 @@ pub fn Game.apply(edit self, console: Str, event: Event, now: Moment) -> Outcome
     }
   }
 
+  // No new play takes a choice from the referee. Each account of a held substitution that fitted
+  // the lineup still does.
+  claim if result is :recorded(_) {
+    every id: PlayId, team: Team, swap: Swap {
+      if (old self).holds_account(id, team, swap) and (old self).has_room_for(team, swap) {
+        @has_room_for(team, swap)
+      }
+    }
+  }
+
   // A new substitution is held unless its departing player is on court, and then changes no lineup.
   claim if event.action is :play(team, :substitution(swap)) and result is :recorded(_) {
     (old @courts).row(team.name) is some(court) and court.players.has(swap.leaving)

@@ -5,6 +5,15 @@ spec fn Game.is_held(self, id: PlayId) -> Bool {
   @plays.row(id) is some(play) and play.status is :held(_)
 }
 
+// Whether the team's play `id` is held, and some console says that it was this substitution.
+spec fn Game.holds_account(self, id: PlayId, team: Team, swap: Swap) -> Bool {
+  @plays.row(id) is some(play)
+    and play.status is :held(_)
+    and play.team == team
+    and (play.first.call == :substitution(swap)
+      or any report in play.others { report.call == :substitution(swap) })
+}
+
 // Since `was`, the team's tally has changed by just as much as the plays that it adds up.
 pub spec fn Game.tally_follows_plays(self, was: Game, team: Team) -> Bool {
   (earlier, tally) = if team is :home { (was.home, @home) } else { (was.away, @away) }
