@@ -107,7 +107,9 @@ in its stamp. So when two scorers stop the clock, the first to arrive sets the t
 **Lineups** (src/court.stet and src/game.stet)
 - A team with starters has five different players on court. They're its first starters after each of
   the record's counted and ruled substitutions, made once, and after no held or dismissed one.
-- A new substitution is made if it fits the lineup. Otherwise it's held, and no lineup changes.
+- A new substitution is made if it fits the lineup, and no account of a held one takes the same player
+  off or brings the same one on. Otherwise it's held, and no lineup changes.
+- Each account of a held substitution that fits the lineup still fits it after any new play.
 - When a report disagrees about who left, and there has been no ruling, the substitution is held. The
   lineup becomes what it would be without it, and later ones that no longer fit are held too. If
   nothing came between the two reports, the lineup is just as it was before the first.

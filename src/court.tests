@@ -190,3 +190,19 @@ test "a scorer can't get around a held substitution with a new one" {
   expect home(game) == "1,2,3,4,5"
   expect say(edit game, "referee", "p1 8:00 v2 RULE 1 {each(4, 5)} 12") == "done"
 }
+
+test "a doubt holds up neither other players nor the other team, and ends with the ruling" {
+  var game = disputed_game()
+  _ = say(edit game, "ann", "p0 0:00 v0 STARTERS away 1,2,3,4,5")
+  expect say(edit game, "ann", "p1 8:00 v2 SUB away 4 12") == "recorded 2"
+  expect say(edit game, "ann", "p1 8:00 v2 SUB home 1 14") == "recorded 3"
+  expect say(edit game, "ann", "p1 8:00 v2 SUB home 4 13") == "held 4"
+  expect held(game)[1] == "HELD 4 home held player_in_doubt | ann p1 8:00.0 v2 SUB 4 13"
+
+  for ruling in ["RULE 1 5 12", "DISMISS 4"] {
+    expect say(edit game, "referee", "p1 8:00 v2 {ruling}") == "done"
+  }
+
+  expect say(edit game, "ann", "p1 7:00 v2 SUB home 4 13") == "recorded 5"
+  expect home(game) == "14,2,3,13,12"
+}

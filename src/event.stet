@@ -36,6 +36,12 @@ pub fn are_five_players(players: [Player]) -> Bool {
 
 pub data Swap { leaving: Player, entering: Player }
 
+// Whether both take the same player off, or bring the same one on. Once either has been made, the
+// other doesn't fit.
+pub fn Swap.overlaps(self, other: Swap) -> Bool {
+  @leaving == other.leaving or @entering == other.entering
+}
+
 // What a console saw a team do.
 pub type Call = basket(Player, Points) | foul(Player) | substitution(Swap)
 

@@ -132,14 +132,15 @@ pub fn Game.apply(edit self, console: Str, event: Event, now: Moment) -> Outcome
     }
   }
 
-  // A new substitution is made if it fits, and is otherwise held. No other new play touches a
-  // lineup.
+  // A new substitution is made if it fits and its players aren't in doubt, and is otherwise held.
+  // No other new play touches a lineup.
   claim if event.action is :play(team, call)
       and result is :recorded(id) | :held(id)
       and (old @plays).row(id) is none {
     @keeps_statuses_of(old self) and match call {
-      :substitution(swap) if (old self).has_room_for(team, swap) =>
-        result is :recorded(_) and @has_made(old self, team, Substitution { play: id, swap })
+      :substitution(swap)
+        if (old self).has_room_for(team, swap) and not (old self).is_in_doubt(team, swap) =>
+          result is :recorded(_) and @has_made(old self, team, Substitution { play: id, swap })
       :substitution(_) => result is :held(_) and identical(@courts, old @courts)
       else => result is :recorded(_) and identical(@courts, old @courts)
     }
@@ -377,9 +378,12 @@ fn Game.add_play(edit self, team: Team, report: Report) -> Outcome {
 
   id = @plays.size() + 1
   var play = Play { team, first: report }
-  if report.call is :substitution(swap)
-      and @substitute(team, Substitution { play: id, swap }) is some(doubt) {
-    play.status = :held(doubt)
+  if report.call is :substitution(swap) {
+    if @overlaps_held(team, swap) {
+      play.status = :held(:player_in_doubt)
+    } else if @substitute(team, Substitution { play: id, swap }) is some(doubt) {
+      play.status = :held(doubt)
+    }
   }
 
   @plays.insert(id, play)
@@ -391,6 +395,15 @@ fn Game.add_play(edit self, team: Team, report: Report) -> Outcome {
   }
 
   if play.status is :held(_) { :held(id) } else { :recorded(id) }
+}
+
+// Making such a substitution would settle the held one without the referee.
+fn Game.overlaps_held(self, team: Team, swap: Swap) -> Bool {
+  claim result == @is_in_doubt(team, swap)
+
+  @plays.all_with_key(it => it.held, "").keys().any(id => {
+    @plays.read(id, play => play.team == team and play.overlaps(swap)) == true
+  })
 }
 
 fn Game.substitute(edit self, team: Team, substitution: Substitution) -> Doubt? {

@@ -10,8 +10,16 @@ spec fn Game.holds_account(self, id: PlayId, team: Team, swap: Swap) -> Bool {
   @plays.row(id) is some(play)
     and play.status is :held(_)
     and play.team == team
-    and (play.first.call == :substitution(swap)
-      or any report in play.others { report.call == :substitution(swap) })
+    and play.has_account(swap)
+}
+
+// Whether a held substitution may already have taken the same player off, or brought the same one
+// on.
+spec fn Game.is_in_doubt(self, team: Team, swap: Swap) -> Bool {
+  any id: PlayId, held: Swap {
+    @holds_account(id, team, held)
+      and (held.leaving == swap.leaving or held.entering == swap.entering)
+  }
 }
 
 // Since `was`, the team's tally has changed by just as much as the plays that it adds up.

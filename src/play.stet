@@ -20,11 +20,16 @@ fn Report.is_simultaneous_with(self, other: Report) -> Bool {
     and other.stamp.version >= @replayed_since
 }
 
+fn Report.overlaps(self, swap: Swap) -> Bool {
+  @call is :substitution(account) and account.overlaps(swap)
+}
+
 // Why a substitution is held for the referee.
 pub type Doubt =
   | disagreement      // Consoles disagree about who left.
   | not_on_court      // The departing player isn't on court.
   | already_on_court  // The entering player is.
+  | player_in_doubt   // A held substitution takes the same player off, or brings the same one on.
 
 // Only a substitution can be anything but `:counted`.
 pub type Status = counted | held(Doubt) | ruled(Ruling)
@@ -47,6 +52,18 @@ pub spec fn Play.is_valid(self) -> Bool {
   } else {
     @status is :counted
   }
+}
+
+// Whether some console says that this play was that substitution.
+pub spec fn Play.has_account(self, swap: Swap) -> Bool {
+  @first.call == :substitution(swap) or any report in @others { report.call == :substitution(swap) }
+}
+
+// Whether any console's account of this play overlaps that substitution.
+pub fn Play.overlaps(self, swap: Swap) -> Bool {
+  claim result == any account: Swap { @has_account(account) and account.overlaps(swap) }
+
+  @first.overlaps(swap) or @others.any(report => report.overlaps(swap))
 }
 
 pub fn Play.is_reported_by(self, console: Str) -> Bool {
