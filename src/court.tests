@@ -206,3 +206,14 @@ test "a doubt holds up neither other players nor the other team, and ends with t
   expect say(edit game, "ann", "p1 7:00 v2 SUB home 4 13") == "recorded 5"
   expect home(game) == "14,2,3,13,12"
 }
+
+test "a late disagreement holds the later substitutions that overlap it, even if they still fit" {
+  (swaps, ruling) = each(("12 4,3 12", "5 12"), ("12 4,4 13", "4 12"), ("5 13", "5 12"))
+  var game = game_with_starters()
+  _ = say(edit game, "ann", "p1 9:00 v2 SUB home 4 12")
+  for swap in swaps.split(',') { _ = say(edit game, "ann", "p1 8:00 v2 SUB home {swap}") }
+
+  expect say(edit game, "bo", "p1 9:00 v2 SUB home 5 12") == "held 1"
+  expect home(game) == "1,2,3,4,5"
+  expect say(edit game, "referee", "p1 8:00 v2 RULE 1 {ruling}") == "done"
+}
