@@ -217,3 +217,33 @@ test "a late disagreement holds the later substitutions that overlap it, even if
   expect home(game) == "1,2,3,4,5"
   expect say(edit game, "referee", "p1 8:00 v2 RULE 1 {ruling}") == "done"
 }
+
+type Seat = Int where 0 <= it <= 2
+
+// Each of the later substitutions is a real one, between a place on court and a seat on the bench.
+test "a disagreement has the same effect however late it arrives" (later: List<(Seat, Seat)>) {
+  var prompt = disputed_game(), late = game_with_starters()
+  _ = say(edit late, "ann", "p1 9:00 v2 SUB home 4 12")
+  var on_court = [3, 12, 5], bench = [4, 13, 14]
+  for (place, seat) in later {
+    text = "p1 8:00 v2 SUB home {on_court[place]} {bench[seat]}"
+    _ = say(edit prompt, "ann", text)
+    _ = say(edit late, "ann", text)
+    swap(edit on_court[place], edit bench[seat])
+  }
+
+  by_ann = home(late)
+  _ = say(edit late, "bo", "p1 9:00 v2 SUB home 5 12")
+  expect home(late) == home(prompt)
+  waiting = late.oldest_held(later.size + 1)
+  expect waiting.map(((id, _)) => id) == prompt.oldest_held(later.size + 1).map(((id, _)) => id)
+
+  // If ann was right, the referee can say so, and gets her lineup back.
+  for (id, play) in waiting {
+    :substitution(made) = play.first.call else panic("only substitutions are held")
+    expect say(edit late, "referee", "p1 7:00 v2 RULE {id} {made.leaving} {made.entering}")
+      == "done"
+  }
+
+  expect home(late) == by_ann
+}
