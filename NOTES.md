@@ -24,7 +24,8 @@
 
 ## Other rules
 - A substitution that fits is made on its first report. If another console then disagrees about who
-  left, it's taken back and held, along with any later one that no longer fits, even a ruled one.
+  left, it's taken back and held, along with any later one that no longer fits or that overlaps one
+  of those, even a ruled one.
 - A substitution is also held if its entering player is already on court, or the team has no starters.
 - It's held as `player_in_doubt` if it overlaps any account of a held one: both take the same player
   off, or bring the same one on. So a scorer who enters a held substitution again gets another held one.

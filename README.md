@@ -110,9 +110,10 @@ in its stamp. So when two scorers stop the clock, the first to arrive sets the t
 - A new substitution is made if it fits the lineup, and no account of a held one takes the same player
   off or brings the same one on. Otherwise it's held, and no lineup changes.
 - Each account of a held substitution that fits the lineup still fits it after any new play.
-- When a report disagrees about who left, and there has been no ruling, the substitution is held. The
-  lineup becomes what it would be without it, and later ones that no longer fit are held too. If
-  nothing came between the two reports, the lineup is just as it was before the first.
+- When a report disagrees about who left, and there has been no ruling, the substitution is held. If it
+  had been made, it's taken back. So is each later one that no longer fits, or that moves a player
+  the same way as either account or as another that's taken back, and those are held too. If nothing
+  came between the two reports, the lineup is just as it was before the first.
 - Nothing that a scorer sends releases a held substitution. The referee's ruling on one is accepted
   just when it fits. It settles that play alone, and makes just the substitution that it names, or
   none for a dismissal.

@@ -30,13 +30,23 @@ pub spec fn lineup_after(starters: [Player], made: [Substitution]) -> [Player]? 
   if fits(players, last.swap) { swapped(players, last.swap) } else { none }
 }
 
-// The substitutions that would have been made, if `play` had been held from the start.
-pub spec fn made_without(starters: [Player], made: [Substitution], play: PlayId) -> [Substitution] {
-  last = made.last() else return []
-  kept = made_without(starters, made[..made.size - 1], play)
-  is_kept =
-    last.play != play and lineup_after(starters, kept) is some(players) and fits(players, last.swap)
-  if is_kept { kept + [last] } else { kept }
+pub spec data Replay { kept: List<Substitution>, held: List<Swap> }
+
+// What would have become of each substitution, if `play` had been held from the start because of
+// the `rival` account of it.
+pub spec fn replay(starters: [Player], made: [Substitution], play: PlayId, rival: Swap) -> Replay {
+  last = made.last() else return Replay { kept: [], held: [] }
+  Replay { kept, held } = replay(starters, made[..made.size - 1], play, rival)
+  if last.play == play { return Replay { kept, held: held + [last.swap, rival] } }
+
+  is_kept = lineup_after(starters, kept) is some(players)
+    and fits(players, last.swap)
+    and not any swap in held { swap.overlaps(last.swap) }
+  if is_kept {
+    Replay { kept: kept + [last], held }
+  } else {
+    Replay { kept, held: held + [last.swap] }
+  }
 }
 
 pub spec fn includes(made: [Substitution], play: PlayId) -> Bool {
@@ -57,13 +67,19 @@ spec fn are_different(made: [Substitution]) -> Bool {
 
 // Taking a substitution back leaves all of those that were made before it, and so taking back the
 // latest restores the lineup.
-pub proof fn earlier_ones_stay(starters: [Player], made: [Substitution], play: PlayId, swap: Swap) {
+pub proof fn earlier_ones_stay(
+  starters: [Player],
+  made: [Substitution],
+  play: PlayId,
+  swap: Swap,
+  rival: Swap,
+) {
   require lineup_after(starters, made) is not none, not includes(made, play)
-  claim made_without(starters, made, play) == made
-  claim made_without(starters, made + [Substitution { play, swap }], play) == made
+  claim replay(starters, made, play, rival) == Replay { kept: made, held: [] }
+  claim replay(starters, made + [Substitution { play, swap }], play, rival).kept == made
 
   if made.size > 0 {
-    earlier_ones_stay(starters, made[..made.size - 1], play, swap)
+    earlier_ones_stay(starters, made[..made.size - 1], play, swap, rival)
   }
 }
 
@@ -103,11 +119,11 @@ pub fn Court.substitute(edit self, substitution: Substitution) -> Doubt? {
   none
 }
 
-// Takes a substitution back, as if it had never been made. Later ones that depended on it are taken
-// back too, and are returned with the reason that each no longer fits.
-pub fn Court.take_back(edit self, play: PlayId) -> List<(PlayId, Doubt)> {
+// Takes a substitution back, as if the `rival` account of it had arrived at once. Later ones that
+// would then have been held are taken back too, and are returned with the reason for each.
+pub fn Court.take_back(edit self, play: PlayId, rival: Swap) -> List<(PlayId, Doubt)> {
   claim every substitution in @made { substitution.play != play }
-  claim @starters == old @starters and @made == made_without(@starters, old @made, play)
+  claim @starters == old @starters and @made == replay(@starters, old @made, play, rival).kept
   claim every substitution in @made { (old @made).has(substitution) }
   claim if (old self).is_valid() { @is_valid() }
 
@@ -122,10 +138,10 @@ pub fn Court.take_back(edit self, play: PlayId) -> List<(PlayId, Doubt)> {
     includes(old @made, id) and if (old self).is_valid() { not includes(@made, id) }
   }
 
-  var replayed = Court(@starters), dependents = List<(PlayId, Doubt)>()
+  var replayed = Court(@starters), dependents = List<(PlayId, Doubt)>(), held = List<Swap>()
   for done, substitution in @made {
     // This is what the loop is for. The other invariants carry the rest of the claims along.
-    invariant replayed.made == made_without(@starters, @made[..done], play)
+    invariant replay(@starters, @made[..done], play, rival) == Replay { kept: replayed.made, held }
     invariant lineup_after(@starters, replayed.made) is some(players)
       and players == replayed.players
     invariant every kept in replayed.made { kept.play != play and @made[..done].has(kept) }
@@ -135,10 +151,19 @@ pub fn Court.take_back(edit self, play: PlayId) -> List<(PlayId, Doubt)> {
       includes(@made[..done], id) and if are_different(@made) { not includes(replayed.made, id) }
     }
 
-    if substitution.play == play { continue }
-    if replayed.substitute(substitution) is some(doubt) {
-      dependents.push((substitution.play, doubt))
+    if substitution.play == play {
+      held.extend([substitution.swap, rival])
+      continue
     }
+
+    doubt: Doubt = if held.any(swap => swap.overlaps(substitution.swap)) {
+      :player_in_doubt
+    } else {
+      replayed.substitute(substitution) else continue
+    }
+
+    held.push(substitution.swap)
+    dependents.push((substitution.play, doubt))
   }
 
   self = replayed

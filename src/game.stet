@@ -1,7 +1,7 @@
 // The game record, and what each event does to it.
 import server/store
 import ./clock { GameClock }
-import ./court { Court, earlier_ones_stay, fits, includes, made_without, Substitution, swapped }
+import ./court { Court, earlier_ones_stay, fits, includes, replay, Substitution, swapped }
 import ./event {
   Call, ClockChange, Event, Lineup, PlayId, referee, Refusal, Ruling, Stamp, Swap, Team,
 }
@@ -125,8 +125,8 @@ pub fn Game.apply(edit self, console: Str, event: Event, now: Moment) -> Outcome
   // When a report disagrees about who left, the substitution is held, and is taken back if it had
   // been made. Any other report of a recorded play leaves the lineups and the statuses alone.
   claim if event.action is :play(team, call) and result is :merged(id) | :held(id) {
-    if (old self).is_disputed_by(id, call) {
-      result is :held(_) and @has_taken_back(old self, team, id)
+    if call is :substitution(rival) and (old self).is_disputed_by(id, rival) {
+      result is :held(_) and @has_taken_back(old self, team, id, rival)
     } else {
       identical(@courts, old @courts) and @keeps_statuses_of(old self)
     }
@@ -246,8 +246,9 @@ pub fn disagreement_restores_lineups(
   proof {
     if was.is_valid()
         and first.1.action is :play(team, :substitution(swap))
+        and second.1.action is :play(_, :substitution(rival))
         and was.courts.row(team.name) is some(court) {
-      earlier_ones_stay(court.starters, court.made, id, swap)
+      earlier_ones_stay(court.starters, court.made, id, swap, rival)
     }
   }
 
@@ -290,9 +291,10 @@ fn Game.report_play(edit self, team: Team, report: Report) -> Outcome {
   id = @find_same_play(team, report) else return @add_play(team, report)
   play = @play(id)
   @plays.put(id, Play { ..play, others: play.others + [report] })
-  disagrees = report.call is :substitution(_) and report.call != play.first.call
-  if disagrees and play.status is not :ruled(_) {
-    @dispute(team, id)
+  if report.call is :substitution(rival)
+      and report.call != play.first.call
+      and play.status is not :ruled(_) {
+    @dispute(team, id, rival)
     return :held(id)
   }
 
@@ -415,16 +417,16 @@ fn Game.substitute(edit self, team: Team, substitution: Substitution) -> Doubt? 
 
 // The first report of a substitution is acted on at once, since a second may never come. If one
 // does and it disagrees, the lineup goes back to what it was.
-fn Game.dispute(edit self, team: Team, id: PlayId) {
+fn Game.dispute(edit self, team: Team, id: PlayId, rival: Swap) {
   claim @tallies_follow_plays(old self)
-  claim @has_only_held(old self, id) and @has_taken_back(old self, team, id)
+  claim @has_only_held(old self, id) and @has_taken_back(old self, team, id, rival)
   claim if (old self).lineups_follow_record() and (old @plays).row(id)?.team == team {
     @lineups_follow_record()
   }
 
   @set_status(id, :held(:disagreement))
   var court = @courts.get(team.name) else return
-  dependents = court.take_back(id)
+  dependents = court.take_back(id, rival)
   for done, (dependent, doubt) in dependents {
     invariant @tallies_follow_plays(old self)
     invariant @is_held(id) and every (earlier, _) in dependents[..done] { @is_held(earlier) }

@@ -117,14 +117,14 @@ spec fn Game.has_only_held(self, was: Game, id: PlayId) -> Bool {
 }
 
 // Since `was`, the team's substitutions have become what they'd be if this play had been held from
-// the start. The only other plays to change are those that no longer fit, which are held too.
-spec fn Game.has_taken_back(self, was: Game, team: Team, id: PlayId) -> Bool {
+// the start. The only other plays to change are those that depended on it, which are held too.
+spec fn Game.has_taken_back(self, was: Game, team: Team, id: PlayId, rival: Swap) -> Bool {
   is_undone = match was.courts.row(team.name) {
     none => identical(@courts, was.courts)
     some(earlier) => @courts.differs_only_at(was.courts, team.name)
       and @courts.row(team.name) is some(court)
       and court.starters == earlier.starters
-      and court.made == made_without(earlier.starters, earlier.made, id)
+      and court.made == replay(earlier.starters, earlier.made, id, rival).kept
   }
 
   is_undone and every other: PlayId {
@@ -155,13 +155,12 @@ spec fn Game.keeps_statuses_of(self, was: Game) -> Bool {
   }
 }
 
-// Whether a call names another departing player for a substitution that has had no ruling.
-spec fn Game.is_disputed_by(self, id: PlayId, call: Call) -> Bool {
+// Whether `rival` names another departing player for a substitution that has had no ruling.
+spec fn Game.is_disputed_by(self, id: PlayId, rival: Swap) -> Bool {
   @plays.row(id) is some(play)
     and play.status is not :ruled(_)
     and play.first.call is :substitution(first)
-    and call is :substitution(other)
-    and first.leaving != other.leaving
+    and first.leaving != rival.leaving
 }
 
 spec fn Game.accepts_ruling(self, console: Str, id: PlayId, ruling: Ruling) -> Bool {
