@@ -114,6 +114,8 @@ in its stamp. So when two scorers stop the clock, the first to arrive sets the t
   had been made, it's taken back. So is each later one that no longer fits, or that moves a player
   the same way as either account or as another that's taken back, and those are held too. If nothing
   came between the two reports, the lineup is just as it was before the first.
+- However late a substitution is taken back, the player that it took off is then on court, and the one
+  that it brought on isn't.
 - Nothing that a scorer sends releases a held substitution. The referee's ruling on one is accepted
   just when it fits. It settles that play alone, and makes just the substitution that it names, or
   none for a dismissal.

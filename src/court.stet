@@ -83,6 +83,22 @@ pub proof fn earlier_ones_stay(
   }
 }
 
+// A substitution that's taken back fits again, since none that stays overlaps it.
+proof fn fits_again(starters: [Player], made: [Substitution], disputed: Substitution, rival: Swap) {
+  require lineup_after(starters, made) is not none, are_different(made), made.has(disputed)
+
+  spec after = replay(starters, made, disputed.play, rival)
+  claim after.held.has(disputed.swap)
+  claim lineup_after(starters, after.kept) is some(players) and fits(players, disputed.swap)
+
+  earlier = made[..made.size - 1]
+  if earlier.has(disputed) {
+    fits_again(starters, earlier, disputed, rival)
+  } else {
+    earlier_ones_stay(starters, earlier, disputed.play, disputed.swap, rival)
+  }
+}
+
 pub fn Court.new(starters: Lineup) -> Court {
   claim result.is_valid() and result.players == starters
 
@@ -126,6 +142,13 @@ pub fn Court.take_back(edit self, play: PlayId, rival: Swap) -> List<(PlayId, Do
   claim @starters == old @starters and @made == replay(@starters, old @made, play, rival).kept
   claim every substitution in @made { (old @made).has(substitution) }
   claim if (old self).is_valid() { @is_valid() }
+
+  // Whatever has happened since, the player who left is back, and the one who entered is off.
+  claim every disputed in old @made {
+    if (old self).is_valid() and disputed.play == play { fits(@players, disputed.swap) }
+  } by {
+    if (old self).is_valid() { fits_again(@starters, old @made, disputed, rival) }
+  }
 
   // Each of the others either stays or is returned.
   claim every substitution in old @made {
