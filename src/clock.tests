@@ -1,3 +1,4 @@
+import ./event { Event }
 import ./game { Game }
 import ./helpers { clock_after, running_game, say }
 
@@ -74,4 +75,11 @@ test "there's no period after the 99th" {
   }
 
   expect say(edit game, "ann", "p99 0:00 v0 PERIOD 1:00") == "refused range"
+}
+
+test "a clock that has run out by itself isn't said to be running" {
+  var game = running_game()
+  start = Event { stamp: Stamp { period: 1, left: 0, version: 2 }, action: :clock(:start) }
+  expect clock_after(game, 10m) == "p1 0:00.0 v2 stopped"
+  expect game.apply("ann", start, Moment.epoch() + 10m) == :refused(:expired)
 }
