@@ -101,6 +101,11 @@ pub fn GameClock.change(edit self, console: Str, stamp: Stamp, change: ClockChan
   claim if succeeds { @results_from(old self, stamp, change, now) }
   claim if fails { identical(self, old self) }
 
+  // A refusal's reason agrees with what the scoreboard shows.
+  claim if fails :running { @is_running(now) }
+  claim if fails :stopped { not @is_running(now) }
+  claim if fails :expired { @left(now) == 0 }
+
   // However long the clock is left, it never shows time that had run off before its latest start,
   // unless the referee rewinds it.
   claim if @period == old @period and not (change is :rewind(_) and console == referee) {
