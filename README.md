@@ -95,6 +95,7 @@ in its stamp. So when two scorers stop the clock, the first to arrive sets the t
 - Within a period, only the referee's rewind sets the clock to more than it had at its latest start
   or stop. A stop sets it to the stamp's time, up to that limit, so a scorer's stop can give back
   time that has run since the latest start.
+- A clock event is refused as `running`, `stopped` or `expired` only if the clock is so.
 - No console changes the clock with a stamp that's older than another console's change.
 - No clock event, including a rewind, touches a play, the score or a lineup.
 

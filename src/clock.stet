@@ -143,8 +143,8 @@ pub fn GameClock.change(edit self, console: Str, stamp: Stamp, change: ClockChan
 
   match change {
     :start => {
-      if @started is not none { fail Refusal.running }
-      if @set_to == 0 { fail Refusal.expired }
+      if @is_running(now) { fail Refusal.running }
+      if @left(now) == 0 { fail Refusal.expired }
       @started = now
     }
     :stop => {
