@@ -106,7 +106,8 @@ pub fn State.revision(self) -> Int { @applied.size() }
 // The number of the next event to apply from this console.
 pub fn State.next_number(self, console: Str) -> Int {
   claim if @is_valid() {
-    @saved((console, result)) is none
+    result >= 1
+      and @saved((console, result)) is none
       and every number in 1..result { @applied.row((console, number)) is not none }
   }
 
