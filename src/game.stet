@@ -19,12 +19,42 @@ pub type Outcome =
 
 pub data Tally { points: Int = 0, fouls: Int = 0 }
 
-pub data PlayIndexes { time: store.Index<(Int, Int)>, held: store.Index<Text> }
+pub data PlayIndexes {
+  time: store.Index<(Int, Int)>,
+  held: store.Index<Text>,
+  held_leaving: store.Index<(Text, Text)>,  // by team and player
+  held_entering: store.Index<(Text, Text)>,
+}
 
 pub PlayIndexes is store.Indexes<PlayId, Play> {
   fn add_keys(edit self, _id: PlayId, play: Play) {
+    claim every key: (Int, Int) {
+      @time.has(key)
+        == ((old @time).has(key) or key == (play.first.stamp.period, play.first.stamp.left))
+    }
+
+    claim every key: (Text, Text) {
+      @held_leaving.has(key) == ((old @held_leaving).has(key) or play.held_leaving().has(key))
+        and @held_entering.has(key)
+          == ((old @held_entering).has(key) or play.held_entering().has(key))
+    }
+
     @time.add((play.first.stamp.period, play.first.stamp.left))
     if play.status is :held(_) { @held.add("") }
+    add_each(edit @held_leaving, play.held_leaving())
+    add_each(edit @held_entering, play.held_entering())
+  }
+}
+
+fn add_each(edit index: store.Index<(Text, Text)>, keys: [(Text, Text)]) {
+  claim every key: (Text, Text) { index.has(key) == ((old index).has(key) or keys.has(key)) }
+
+  for done, added in keys {
+    invariant every key: (Text, Text) {
+      index.has(key) == ((old index).has(key) or keys[..done].has(key))
+    }
+
+    index.add(added)
   }
 }
 
@@ -342,12 +372,21 @@ fn Game.plays_near(self, stamp: Stamp) -> List<PlayId> {
     }
   }
 
-  Stamp { period, left, .. } = stamp
-  @plays
-    .all_by(it => it.time)
-    .from((period, left - same_play_window))
-    .through((period, left + same_play_window))
-    .keys()
+  // A proof can't follow a range of an index, since `add_keys` adds keys in a loop.
+  var nearby = List<PlayId>()
+  for left in stamp.left - same_play_window..stamp.left + same_play_window + 1 {
+    invariant every id: PlayId {
+      if @plays.row(id) is some(play)
+          and play.first.stamp.period == stamp.period
+          and stamp.left - 30 <= play.first.stamp.left < left {
+        nearby.has(id)
+      }
+    }
+
+    nearby.append(@plays.all_with_key(it => it.time, (stamp.period, left)).keys())
+  }
+
+  nearby
 }
 
 // Whether a console had seen the rewind with this version, and made its stamp in the restored time.
@@ -403,9 +442,8 @@ fn Game.add_play(edit self, team: Team, report: Report) -> Outcome {
 fn Game.overlaps_held(self, team: Team, swap: Swap) -> Bool {
   claim result == @is_in_doubt(team, swap)
 
-  @plays.all_with_key(it => it.held, "").keys().any(id => {
-    @plays.read(id, play => play.team == team and play.overlaps(swap)) == true
-  })
+  @plays.count_by(it => it.held_leaving, (team.name, swap.leaving)) > 0
+    or @plays.count_by(it => it.held_entering, (team.name, swap.entering)) > 0
 }
 
 fn Game.substitute(edit self, team: Team, substitution: Substitution) -> Doubt? {

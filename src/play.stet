@@ -20,10 +20,6 @@ fn Report.is_simultaneous_with(self, other: Report) -> Bool {
     and other.stamp.version >= @replayed_since
 }
 
-fn Report.overlaps(self, swap: Swap) -> Bool {
-  @call is :substitution(account) and account.overlaps(swap)
-}
-
 // Why a substitution is held for the referee.
 pub type Doubt =
   | disagreement      // Consoles disagree about who left.
@@ -59,11 +55,41 @@ pub spec fn Play.has_account(self, swap: Swap) -> Bool {
   @first.call == :substitution(swap) or any report in @others { report.call == :substitution(swap) }
 }
 
-// Whether any console's account of this play overlaps that substitution.
-pub fn Play.overlaps(self, swap: Swap) -> Bool {
-  claim result == any account: Swap { @has_account(account) and account.overlaps(swap) }
+// What each console says that this substitution was, if it's held.
+fn Play.held_accounts(self) -> List<Swap> {
+  claim every swap: Swap {
+    result.has(swap) == (@status is :held(_) and @has_account(swap))
+  }
 
-  @first.overlaps(swap) or @others.any(report => report.overlaps(swap))
+  if @status is not :held(_) { return [] }
+  ([@first] + @others).filter_map(report => {
+    :substitution(swap) = report.call else return none
+    swap
+  })
+}
+
+// The players whom a held substitution may have taken off, each with the team's name.
+pub fn Play.held_leaving(self) -> List<(Text, Text)> {
+  claim every key: (Text, Text) {
+    result.has(key)
+      == (@status is :held(_)
+        and key.0 == @team.name
+        and any swap: Swap { @has_account(swap) and swap.leaving == key.1 })
+  }
+
+  @held_accounts().map(swap => (@team.name, swap.leaving))
+}
+
+// Those whom it may have brought on.
+pub fn Play.held_entering(self) -> List<(Text, Text)> {
+  claim every key: (Text, Text) {
+    result.has(key)
+      == (@status is :held(_)
+        and key.0 == @team.name
+        and any swap: Swap { @has_account(swap) and swap.entering == key.1 })
+  }
+
+  @held_accounts().map(swap => (@team.name, swap.entering))
 }
 
 pub fn Play.is_reported_by(self, console: Str) -> Bool {
