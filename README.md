@@ -43,7 +43,7 @@ events. An event is `number stamp action`, as in `12 p2 4:58.3 v17 FOUL home 23`
 
 | Action | Meaning |
 |-|-|
-| `PERIOD length` | The next period is ready to start. This one has to have run out. |
+| `PERIOD length` | The next period is ready to start. This one has to have run out, by the stamp if the clock wasn't stopped. |
 | `START`, `STOP` | The clock starts, or stops at the stamp's time, but at no more than it started from. |
 | `STARTERS team a,b,c,d,e` | These five start the game. |
 | `BASKET team player points` | The player scored 1, 2 or 3. |
@@ -67,7 +67,7 @@ events. An event is `number stamp action`, as in `12 p2 4:58.3 v17 FOUL home 23`
 
 An outcome is `done`, `recorded play` for a new play, `merged play` for one that another console has
 reported, `held play`, or `refused reason`. `Refusal` in src/event.stet explains each reason. A
-refused event uses up its number.
+refused event uses up its number. `Doubt` in src/play.stet explains each reason in a `HELD` line.
 
 **Two reports are the same play** if they come from different consoles, are for the same team, are
 within three seconds on the game clock, and aren't from different runs through restored time. They
@@ -147,7 +147,9 @@ rewind, or moves a tally by more or less than its plays. These are `State.rules`
   saved, and that `WELCOME` asks again for a skipped number.
 - That the rule for the same play recovers the real game. Generated games have two scorers,
   substitutions, disagreements, rewinds, resends and skipped numbers.
-- That a timekeeper who was offline can catch the clock up, and which reason a refusal or a hold gives.
+- That a timekeeper who was offline can catch the clock up, and which reason a refusal or a hold gives,
+  apart from the three above.
+- That a late disagreement about a substitution that was made holds the same plays as a prompt one.
 - Sending the scoreboard to every console, and each second while the clock runs.
 - That every wrong token gets the same reply.
 - Consoles that send at the same time, the largest game, and surviving crashes and disk faults.

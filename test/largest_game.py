@@ -1,5 +1,5 @@
 #!/usr/bin/env python3
-"""Fills every console's quota on the built server, in the ways that cost it most.
+"""Fills every console's quota on the built server, in several ways that are costly to it.
 
 Each console sends its first event last, so that all of its events apply in one change.
 The test runner sets PROGRAM and PORT.
