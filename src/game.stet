@@ -49,13 +49,7 @@ pub PlayIndexes is store.Indexes<PlayId, Play> {
 fn add_each(edit index: store.Index<(Text, Text)>, keys: [(Text, Text)]) {
   claim every key: (Text, Text) { index.has(key) == ((old index).has(key) or keys.has(key)) }
 
-  for done, added in keys {
-    invariant every key: (Text, Text) {
-      index.has(key) == ((old index).has(key) or keys[..done].has(key))
-    }
-
-    index.add(added)
-  }
+  for added in keys { index.add(added) }
 }
 
 pub type Game {
