@@ -1,6 +1,8 @@
 // These tests run the real main on a simulated network, disk and clock.
 import tasks
-import server/scenarios { checkpoint, close, power_loss, set_disk_fault, start, wait, write_bytes }
+import server/scenarios {
+  checkpoint, close, power_loss, set_disk_fault, start, wait, write_bytes, write_bytes_until,
+}
 
 with scenarios
 
@@ -18,8 +20,23 @@ fn exchange(connection: Str, text: Str) -> List<Text> {
 
 // Sends a line, and returns the replies without the scoreboards.
 fn send(connection: Str, line: Str) -> List<Text> {
-  exchange(connection, "{line}\n")
+  without_scoreboards(write_bytes(connection, "{line}\n", 5s).bytes())
+}
+
+// Reads on until each event has an ACK, where `send` would stop at a pause after a scoreboard.
+fn send_until_acknowledged(connection: Str, events: Str) -> List<Text> {
+  reply = write_bytes_until(connection, "{events}\n", 5s, so_far => {
+    so_far.bytes().utf8_lossy().count("ACK") >= events.lines().size
+  })
+
+  without_scoreboards(reply.bytes())
+}
+
+fn without_scoreboards(received: [u8]) -> List<Text> {
+  received.utf8_lossy()
+    .lines()
     .filter(reply => not reply.starts_with("STATE") and not reply.starts_with("HELD"))
+    .map(reply => copy reply)
 }
 
 // Signs a console in, on a connection with the same name.
@@ -158,7 +175,10 @@ test "an event that's sent on several connections at once counts once" {
 
     replies = simulate(
       only: [],
-      () => tasks.map_index(3, i => send("ann-{i}", "1 p1 9:00 v0 BASKET home 4 2")),
+      () => tasks.map_index(
+        3,
+        i => send_until_acknowledged("ann-{i}", "1 p1 9:00 v0 BASKET home 4 2"),
+      ),
     )
     expect replies.all(reply => reply == ["ACK 1 recorded 1"])
     expect send("ann-0", "RECORD") == ["PLAY 1 home counted | ann p1 9:00.0 v0 BASKET 4 2", "END"]
@@ -212,7 +232,10 @@ test "a basket that two scorers report at once counts once" {
 
     replies = simulate(
       only: [],
-      () => tasks.map(["ann", "bo"], console => send(console, "1 p1 9:00 v0 BASKET home 4 2")),
+      () => tasks.map(
+        ["ann", "bo"],
+        console => send_until_acknowledged(console, "1 p1 9:00 v0 BASKET home 4 2"),
+      ),
     )
     expect replies.sorted() == [["ACK 1 merged 1"], ["ACK 1 recorded 1"]]
     expect exchange("referee", "HELLO referee-0123456789abcdef\n")[1].contains("score 2-0")
@@ -230,7 +253,10 @@ test "a rewind and a disagreement that arrive together keep the lineup and the f
       ("ann", "1 p1 4:55 v2 FOUL home 4\n2 p1 4:55 v2 SUB home 4 12"),
       ("bo", "2 p1 4:54 v2 SUB home 5 12\n1 p1 4:54 v2 FOUL home 4"),
     ]
-    replies = simulate(only: [], () => tasks.map(lines, ((console, line)) => send(console, line)))
+    replies = simulate(
+      only: [],
+      () => tasks.map(lines, ((console, line)) => send_until_acknowledged(console, line)),
+    )
     expect replies.flat_map(each => copy each).sorted() == [
       "ACK 1 merged 1",
       "ACK 1 recorded 1",
