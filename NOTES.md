@@ -1,29 +1,10 @@
 # Notes
 
 ## Open questions
-- **Does a doubtful substitution freeze the whole lineup?** We hold only that substitution, and any
-  that depend on it or overlap it. Others go on, so that one doubt doesn't make the rest wrong too.
-- **Should a substitution be judged by the lineup at its own time?** We use the lineup when it arrives.
-  So a late `SUB 12 13` stamped 9:00 is made, even if 12 only came on at 8:00. A ruling is judged that
-  way too, so it's refused if its departing player left before the account that names them arrived.
-- **Is a substitution doubtful if consoles disagree about who entered?** The spec names only who left.
-  We make the first report, and hold the second, whose departing player is then off court.
-- **Do baskets and substitutions in restored time stay, as fouls do?** We keep them. A rewind
-  changes the clock and nothing else.
-- **Should the referee be able to strike a basket or a foul?** The spec gives no way to, so there's
-  none, and one that's entered by mistake stays in the record.
-- **Should a stop that gives back a lot of time need the referee?** The server can't tell a stop that
-  was delayed from one with a wrong time, so it trusts the stamp, and records no rewind (rule 4).
 - **Should the referee be able to go back to the last period?** We don't allow it. Any console's
   `PERIOD` that's stamped 0:00 ends a running period for good, whatever the server's clock shows.
 - **Should a rewind win over a scorer's stop that arrives just before it?** We refuse the rewind as
   `stale`, and the referee has to send another. Otherwise a delayed rewind could undo real play.
-- **Should the referee judge a play from a console that missed a rewind?** We take its old version to
-  mean the first run through the restored time. So a play from the second run counts twice if another
-  console reports it, or is lost in a like one from the first. That goes for the referee's console too.
-- **May a console with a valid token be hostile?** We take it not to be. One that has thousands of
-  plays wait behind a skipped number, all stamped with one time, stalls every console when they apply:
-  for 30 s if four others have done the same. A limit on waiting events would shorten that.
 
 ## What must always hold
 1. An event counts once, however often I resend it, and once it's acknowledged it's never lost.
@@ -39,6 +20,12 @@
 7. A play that two scorers report counts once, and two plays that one scorer reports count twice.
 
 ## Other rules
+- A doubt doesn't freeze the whole lineup. Only that substitution is held, with any that depend on it
+  or overlap it.
+- Substitutions and rulings are judged by the lineup when they arrive. So a late `SUB 12 13` stamped
+  9:00 is made, even if 12 only came on at 8:00.
+- When consoles differ on who entered, the first report is made, and the second is held, since its
+  departing player is then off court.
 - Two substitutions overlap if both take the same player off, or bring the same one on.
 - A substitution that fits is made on its first report. If another console then disagrees about who
   left, it's taken back and held. So is each later one, even a ruled one, that no longer fits, or
@@ -53,6 +40,11 @@
 - When scorers differ on a basket's player or its worth, the first report counts. The record has both.
 - A report that could be several plays joins one with the same details, or else the oldest.
 - Baskets and fouls count whoever is on court, and the foul counts are for the whole game.
+- Nobody can strike a basket or a foul, so one that's entered by mistake stays in the record.
+- Baskets and substitutions in restored time stay, as fouls do.
+- A stop's stamp is trusted, and the time that a stop gives back isn't recorded as a rewind.
+- A console that missed a rewind, even the referee's, is taken to mean the first run through that time.
+- A console with a valid token is taken not to be hostile.
 - A team's first starters stand. A wrong one is corrected by a substitution.
 - The referee's console can send anything that a scorer's can, and its rewind can be stale too.
 - A running clock counts from when its start reached the server, so a late start leaves it behind

@@ -2,7 +2,7 @@
 
 A TCP server that merges numbered events from basketball scorers' consoles into one game record, and
 sends every console the clock, the score and the players on court. The referee can rewind the clock,
-and rules on doubtful substitutions. NOTES.md has the open questions and the finer rules.
+and rules on doubtful substitutions. NOTES.md has the finer rules.
 
 ## Running it
 
@@ -76,6 +76,18 @@ that bring on the same player.
 
 **A clock event is refused as `stale`** if another console has changed the clock since the version
 in its stamp. So when two scorers stop the clock, the first to arrive sets the time.
+
+## Limits
+
+- **A stop's stamp is trusted.** The server can't tell a stop that was delayed from one with a wrong
+  time. So any scorer's stop can give back all of the time since the latest start, even once the clock
+  shows 0:00, with no rewind in the record. One that's stamped too low takes time off.
+- **A console that missed a rewind is taken to mean the first run through that time.** So its report of
+  a play from the second run counts twice if another console reports it too, or is lost in a like play
+  from the first run. A basket or a foul that counts twice can't be struck.
+- **A console with a valid token is taken not to be hostile.** One that is can enter false plays, and
+  run the clock. If it has thousands of plays wait behind a skipped number, all stamped with one time,
+  it stalls every console when they apply: for about 30 s if four others have done the same.
 
 ## What's proved
 
