@@ -83,3 +83,45 @@ test "a clock that has run out by itself isn't said to be running" {
   expect clock_after(game, 10m) == "p1 0:00.0 v2 stopped"
   expect game.apply("ann", start, Moment.epoch() + 10m) == :refused(:expired)
 }
+
+test "the referee can go back to any time in the period before, and to no other period" {
+  var game = running_game()
+  _ = say(edit game, "cy", "p1 0:00 v2 PERIOD 5:00")
+  for to in ["p1 10:00.1", "p1 0:00", "p0 0:01", "p3 0:01", "p100 0:01", "p2 0:01", "0:01"] {
+    expect say(edit game, "referee", "p2 5:00 v3 REWIND {to}") == "refused range"
+  }
+
+  expect say(edit game, "ann", "p2 5:00 v3 REWIND p1 7:00") == "refused not_referee"
+  expect say(edit game, "referee", "p1 0:00 v2 REWIND p1 7:00") == "refused stale"
+  expect say(edit game, "referee", "p2 5:00 v3 REWIND p1 7:00") == "done"
+  expect say(edit game, "referee", "p1 7:00 v4 REWIND p1 10:00") == "done"
+  expect clock_after(game, 1h) == "p1 10:00.0 v5 stopped"
+}
+
+test "there's no going back once the next period has been started, even if no time has run" {
+  var game = running_game()
+  for text in ["p1 0:00 v2 PERIOD 10:00", "p2 10:00 v3 START", "p2 10:00 v4 STOP"] {
+    expect say(edit game, "cy", text) == "done"
+  }
+
+  expect say(edit game, "referee", "p2 10:00 v5 REWIND p1 0:01.5") == "refused range"
+}
+
+test "there's no going back two periods, at once or one at a time" {
+  var game = running_game()
+  for text in ["p1 0:00 v2 PERIOD 10:00", "p2 10:00 v3 START", "p2 0:00 v4 PERIOD 10:00"] {
+    expect say(edit game, "cy", text) == "done"
+  }
+
+  expect say(edit game, "referee", "p3 10:00 v5 REWIND p1 0:01") == "refused range"
+  expect say(edit game, "referee", "p3 10:00 v5 REWIND p2 10:00") == "done"
+  expect say(edit game, "referee", "p2 10:00 v6 REWIND p1 0:01") == "refused range"
+}
+
+test "there's no going back to before the game" {
+  var game = Game.new()
+  _ = say(edit game, "cy", "p0 0:00 v0 PERIOD 10:00")
+  for to in ["0:00", "0:01"] {
+    expect say(edit game, "referee", "p1 10:00 v1 REWIND p0 {to}") == "refused range"
+  }
+}

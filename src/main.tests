@@ -6,8 +6,8 @@ import server/scenarios {
 
 with scenarios
 
-const tokens =
-  "TOKENS=referee:referee-0123456789abcdef,ann:ann-0123456789abcdef,bo:bo-0123456789abcdef"
+const tokens = "TOKENS=referee:referee-0123456789abcdef,ann:ann-0123456789abcdef,"
+  + "bo:bo-0123456789abcdef,cy:cy-0123456789abcdef"
 
 fn with_server(scenario: fn()) {
   scenarios.run(main, settings: ["--listen", "127.0.0.1:8090", tokens], scenario)
@@ -272,7 +272,7 @@ test "a rewind and a disagreement that arrive together keep the lineup and the f
 }
 
 test "the server won't start without a referee, or with a name that isn't a word" {
-  setting = each("TOKENS=ann:ann-0123456789abcdef", "{tokens},c|y:cy-0123456789abcdef")
+  setting = each("TOKENS=ann:ann-0123456789abcdef", "{tokens},d|i:di-0123456789abcdef")
   scenarios.run(main, autostart: false, settings: ["--listen", "127.0.0.1:8090", setting], () => {
     since = checkpoint()
     start([])
@@ -289,6 +289,49 @@ test "a rewind that's resent doesn't set the clock back again" {
     _ = reconnect("referee")
     expect exchange("referee", "{rewind}\n") == ["ACK 3 done"]
     expect exchange("bo", "HELLO bo-0123456789abcdef\n")[1].starts_with("STATE p1 9:00.0 v5")
+  })
+}
+
+// Has cy name the home team's starters and start the first period, which takes it three events.
+fn tip_off() {
+  _ = sign_in("cy")
+  _ = send("cy", "1 p0 0:00 v0 STARTERS home 4,5,6,7,8")
+  _ = send("cy", "2 p0 0:00 v0 PERIOD 10:00\n3 p1 10:00 v1 START")
+}
+
+test "time that ran off at the buzzer is restored after a restart, and is played again" {
+  with_server(() => {
+    tip_off()
+    _ = sign_in("ann")
+    _ = send("ann", "1 p1 0:01.5 v2 FOUL home 4")
+    _ = send("cy", "4 p1 0:00 v2 PERIOD 10:00")
+    _ = send("ann", "2 p2 10:00 v3 SUB home 5 12")
+
+    power_loss()
+    start([])
+    for console in ["ann", "cy"] { _ = reconnect(console) }
+    for console in ["referee", "bo"] { _ = sign_in(console) }
+
+    rewind = "1 p2 10:00 v3 REWIND p1 0:01.5\n"
+    restored = "STATE p1 0:01.5 v4 stopped score 0-0 fouls 1-0 home 4,12,6,7,8 away - held 0"
+    expect exchange("referee", rewind) == ["ACK 1 done", restored]
+    for console in ["ann", "bo", "cy"] { expect exchange(console, "") == [restored] }
+
+    expect send("bo", "RECORD") == [
+      "PLAY 1 home counted | ann p1 0:01.5 v2 FOUL 4",
+      "PLAY 2 home counted | ann p2 10:00.0 v3 SUB 5 12",
+      "REWIND p1 0:01.5 v4 from 0:00.0",
+      "END",
+    ]
+
+    expect send("cy", "5 p2 10:00 v3 START") == ["ACK 5 refused stale"]
+    expect send("cy", "6 p1 0:01.5 v4 START") == ["ACK 6 done"]
+    expect send("bo", "1 p1 0:01 v5 FOUL home 4") == ["ACK 1 recorded 3"]
+    expect send("cy", "7 p1 0:00 v5 PERIOD 10:00") == ["ACK 7 done"]
+    _ = reconnect("referee")
+    expect exchange("referee", rewind) == ["ACK 1 done"]
+    expect exchange("again", "HELLO bo-0123456789abcdef\n")[1]
+      == "STATE p2 10:00.0 v6 stopped score 0-0 fouls 2-0 home 4,12,6,7,8 away - held 0"
   })
 }
 
