@@ -125,3 +125,67 @@ test "there's no going back to before the game" {
     expect say(edit game, "referee", "p1 10:00 v1 REWIND p0 {to}") == "refused range"
   }
 }
+
+// ## Any history of the clock
+
+type Official = referee | ann | bo
+type Minutes = Int where 0 <= it <= 3
+type Back = Int where 0 <= it <= 1
+
+type Act = start | stop(Minutes) | buzzer(next: Minutes) | rewind(periods: Back, to: Minutes)
+
+// A game, and what a spectator would know of its periods.
+type Watched {
+  game: Game = Game.new(),
+  lengths: List<Int> = List.filled(100, 0),  // in minutes, by period
+  started: Set<Int> = Set(),
+}
+
+// Sends an action from a console that has seen every change.
+fn say_at(edit game: Game, console: Str, minutes: Int, action: Str) -> Text {
+  say(edit game, console, "p{game.clock.period} {minutes}:00 v{game.clock.version} {action}")
+}
+
+fn Watched.act(edit self, console: Str, act: Act) {
+  period = @game.clock.period
+  if act is :start | :buzzer(_) and say_at(edit @game, console, 3, "START") == "done" {
+    @started.add(period)
+  }
+
+  match act {
+    :start => {}
+    :stop(left) => _ = say_at(edit @game, console, left, "STOP")
+    :buzzer(next) => {
+      if say_at(edit @game, console, 0, "PERIOD {next}:00") == "done" {
+        @lengths[period + 1] = next
+      }
+    }
+    :rewind(back, to) =>
+      _ = say_at(edit @game, console, 0, "REWIND p{max(period - back, 0)} {to}:00")
+  }
+}
+
+test "any time that has run off can be restored, until a later period is started" (
+  acts: List<(Official, Act)>,
+) {
+  var watched = Watched {}
+  for (official, act) in acts {
+    watched.act(official.name, act)
+    clock = watched.game.clock
+    for period in max(clock.period - 2, 0)..min(clock.period + 2, 100) {
+      for to in 0..=3 {
+        has_run_off = period < clock.period
+          or (period == clock.period and to * 600 > clock.left(Moment.epoch()))
+        is_past = watched.started.any(later => later > period)
+        var game = copy watched.game
+        outcome = say_at(edit game, "referee", 3, "REWIND p{period} {to}:00")
+        if 0 < to <= watched.lengths[period] and has_run_off and not is_past {
+          expect outcome == "done"
+          expect clock_after(game, 1h) == "p{period} {to}:00.0 v{clock.version + 1} stopped"
+        } else {
+          expect outcome == "refused range"
+        }
+      }
+    }
+  }
+}
