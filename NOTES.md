@@ -1,23 +1,24 @@
 # Notes
 
 ## Open questions
-- **Should the referee be able to go back to the last period?** We don't allow it. Any console's
-  `PERIOD` that's stamped 0:00 ends a running period for good, whatever the server's clock shows.
 - **Should a rewind win over a scorer's stop that arrives just before it?** We refuse the rewind as
   `stale`, and the referee has to send another. Otherwise a delayed rewind could undo real play.
 
 ## What must always hold
 1. An event counts once, however often I resend it, and once it's acknowledged it's never lost.
 2. If my console skips a number, it's asked for that number, and none of its later events apply first.
-3. A rewind corrects the clock, and every recorded foul stays, even one in the restored time.
+3. A rewind corrects the clock. Even one into the period before changes no play, score or lineup, so
+   every recorded foul stays, and the rewind is in the record for good.
 4. Within a period, only the referee's rewind sets the clock to more than it had at its latest start
-   or stop, and every rewind is in the record. A stop keeps its own time, so any console's stop can
-   give back time that has run since the latest start, even once the clock shows 0:00. No clock
-   event that a scorer stamped before a rewind changes the clock after it.
+   or stop. A stop keeps its own time, so any console's stop can give back time that has run since
+   the latest start, even once the clock shows 0:00. No clock event that a scorer stamped before a
+   rewind changes the clock after it.
 5. A doubtful substitution leaves the lineup as it was, until the referee rules on it. No scorer can
    make it by entering it again.
 6. Once its starters are named, a team has five different players on court.
 7. A play that two scorers report counts once, and two plays that one scorer reports count twice.
+8. Only the referee's rewind takes the game back a period, and never once the later period's clock
+   has been started.
 
 ## Other rules
 - A doubt doesn't freeze the whole lineup. Only that substitution is held, with any that depend on it
@@ -47,6 +48,11 @@
 - A console with a valid token is taken not to be hostile.
 - A team's first starters stand. A wrong one is corrected by a substitution.
 - The referee's console can send anything that a scorer's can, and its rewind can be stale too.
+- After going back a period, the referee can't go back another, since that one has been started.
+- A play that's stamped in a period that was set up keeps that stamp when the game goes back. Another
+  console's report can still join it, even after the period is set up afresh.
+- A game that was saved before a rewind could name its period can't go back one until its next
+  `PERIOD`. That's refused as `range`.
 - A running clock counts from when its start reached the server, so a late start leaves it behind
   until the next stop. It follows the machine's clock, and runs on while the server is down.
 - A console may have several connections at once, which share its numbers.

@@ -50,6 +50,7 @@ events. An event is `number stamp action`, as in `12 p2 4:58.3 v17 FOUL home 23`
 | `FOUL team player` | The player fouled. |
 | `SUB team leaving entering` | One player replaces another. |
 | `REWIND time` | Referee only. The clock goes back to that time in this period, and stops. |
+| `REWIND period time` | The same, as in `REWIND p1 0:01.5`, in this period or the one before. |
 | `RULE play leaving entering` | Referee only. This is what the held substitution was. |
 | `DISMISS play` | Referee only. The held substitution didn't happen. |
 
@@ -76,6 +77,11 @@ that bring on the same player.
 
 **A clock event is refused as `stale`** if another console has changed the clock since the version
 in its stamp. So when two scorers stop the clock, the first to arrive sets the time.
+
+**The referee can go back to the period before,** until the clock is started after the latest `PERIOD`.
+The time has to be more than 0:00, and at most that period's own length. Anything else, including
+period 0, is refused as `range`. The record lists the rewind under that period, `from 0:00.0`. Every
+play stays, and once the time has run out again, `PERIOD` sets the next period up afresh.
 
 ## Limits
 

@@ -14,6 +14,8 @@ pub type GameClock {
   started: Moment? = none,   // This stays set if the time runs out.
   changed_by: Text = "",     // The console that made the latest change.
   others_version: Size = 0,  // The version after the latest change by any other console.
+  // The length of the period before, while the referee may go back to it, and otherwise 0.
+  earlier_length: Tenths = 0,
 }
   claim @others_version <= @version
 
@@ -47,6 +49,11 @@ pub spec fn GameClock.is_stopped_at(self, left: Int) -> Bool {
   @started is none and @set_to == left
 }
 
+// The earliest period that the game can ever be in again.
+pub spec fn GameClock.earliest_period(self) -> Int {
+  if @earlier_length > 0 { @period - 1 } else { @period }
+}
+
 // What a change that's accepted does to the clock `was`.
 pub spec fn GameClock.results_from(
   self,
@@ -55,8 +62,14 @@ pub spec fn GameClock.results_from(
   change: ClockChange,
   now: Moment,
 ) -> Bool {
-  period_length = if change is :next_period(length) { length } else { was.length }
-  @version == was.version + 1 and @length == period_length and match change {
+  lengths = match change {
+    :next_period(length) => (length, was.length)
+    :start => (was.length, 0)
+    :rewind_in(period, _) if period != was.period => (was.earlier_length, 0)
+    else => (was.length, was.earlier_length)
+  }
+
+  @version == was.version + 1 and (@length, @earlier_length) == lengths and match change {
     :start => @period == was.period and was.is_stopped_at(@set_to) and @started == now
     // A stop keeps its own time, however late it arrives, so it can give back time that has run
     // since the latest start. It can't give back any more.
@@ -67,6 +80,7 @@ pub spec fn GameClock.results_from(
       and (was.is_stopped_at(0) or (was.started is not none and min(stamp.left, was.set_to) == 0))
       and @is_stopped_at(length)
     :rewind(to) => @period == was.period and @is_stopped_at(to)
+    :rewind_in(period, to) => @period == period and @is_stopped_at(to)
   }
 }
 
@@ -77,7 +91,9 @@ spec fn GameClock.suits(self, stamp: Stamp, change: ClockChange) -> Bool {
     :start => @started is none and left > 0
     :stop => @started is not none
     :next_period(length) => left == 0 and length > 0 and @period < 99
-    :rewind(to) => left < to <= @length
+    :rewind_in(period, to) if period != @period =>
+      period == @period - 1 and period > 0 and 0 < to <= @earlier_length
+    :rewind(to) | :rewind_in(_, to) => left < to <= @length
   }
 }
 
@@ -88,12 +104,12 @@ pub spec fn GameClock.accepts(self, console: Str, stamp: Stamp, change: ClockCha
   stamp.period == @period
     and has_seen_others
     and @suits(stamp, change)
-    and (change is not :rewind(_) or console == referee)
+    and (change is not :rewind(_) | :rewind_in(..) or console == referee)
 }
 
-// Whether the clock is in the same period as `was`, and is set to more time than that was.
+// Whether the clock is set to an earlier point in the game than `was`.
 pub spec fn GameClock.is_set_back_from(self, was: GameClock) -> Bool {
-  @period == was.period and @set_to > was.set_to
+  @period < was.period or (@period == was.period and @set_to > was.set_to)
 }
 
 pub fn GameClock.change(edit self, console: Str, stamp: Stamp, change: ClockChange, now: Moment) {
@@ -108,21 +124,40 @@ pub fn GameClock.change(edit self, console: Str, stamp: Stamp, change: ClockChan
 
   // However long the clock is left, it never shows time that had run off before its latest start,
   // unless the referee rewinds it.
-  claim if @period == old @period and not (change is :rewind(_) and console == referee) {
+  claim if @period == old @period
+      and not (change is :rewind(_) | :rewind_in(..) and console == referee) {
     every later: Moment { @left(later) <= old @set_to }
   }
 
   // **Rewinds.** The referee can go back to any earlier time in the period, and the clock stops
   // there.
-  claim if change is :rewind(to) {
+  spec named = if change is :rewind_in(period, _) { period } else { old @period }
+  claim if change is :rewind(to) | :rewind_in(_, to) {
     if succeeds {
-      @period == old @period and @left(now) == to and not @is_running(now)
+      @period == named and @left(now) == to and not @is_running(now)
     }
   }
 
-  claim if change is :rewind(to) and stamp.period == old @period and stamp.version == old @version {
+  claim if change is :rewind(to) | :rewind_in(_, to)
+      and named == old @period
+      and stamp.period == old @period
+      and stamp.version == old @version {
     succeeds == (console == referee and old @left_at(stamp) < to <= old @length)
   }
+
+  // Whoever ends a period, the referee can still go back to any time in it.
+  claim if succeeds and change is :next_period(_) and old @period > 0 {
+    seen = Stamp { period: @period, left: @set_to, version: @version }
+    every to: Tenths {
+      @accepts(referee, seen, :rewind_in(old @period, to)) == (0 < to <= old @length)
+    }
+  }
+
+  // Only the referee's rewind takes the game back a period. Once a period has been started, it's
+  // the earliest, and no series of changes leads to one before it.
+  claim if @period < old @period { console == referee and change is :rewind_in(..) }
+  claim if succeeds and change is :start { @earliest_period() == @period }
+  claim (old self).earliest_period() <= @earliest_period() <= @period
 
   // Within a period, no scorer sets the clock to more time than it was last set to.
   claim if console != referee and @period == old @period { @set_to <= old @set_to }
@@ -137,7 +172,7 @@ pub fn GameClock.change(edit self, console: Str, stamp: Stamp, change: ClockChan
       and if succeeds and other != console { @must_have_seen(other) == @version }
   }
 
-  if change is :rewind(_) and console != referee { fail Refusal.not_referee }
+  if change is :rewind(_) | :rewind_in(..) and console != referee { fail Refusal.not_referee }
   oldest = @must_have_seen(console)
   if stamp.period != @period or not (oldest <= stamp.version <= @version) { fail Refusal.stale }
 
@@ -146,6 +181,7 @@ pub fn GameClock.change(edit self, console: Str, stamp: Stamp, change: ClockChan
       if @is_running(now) { fail Refusal.running }
       if @left(now) == 0 { fail Refusal.expired }
       @started = now
+      @earlier_length = 0
     }
     :stop => {
       if @started is none { fail Refusal.stopped }
@@ -155,10 +191,19 @@ pub fn GameClock.change(edit self, console: Str, stamp: Stamp, change: ClockChan
       if @left_at(stamp) > 0 { fail Refusal.time_left }
       if length == 0 { fail Refusal.range }
       @period = Period.of(@period + 1) else fail Refusal.range
+      @earlier_length = @length
       @length = length
       @stop_at(length)
     }
-    :rewind(to) => {
+    :rewind_in(period, to) if period != @period => {
+      if period != @period - 1 or period < 1 { fail Refusal.range }
+      if not (0 < to <= @earlier_length) { fail Refusal.range }
+      @period = period
+      @length = @earlier_length
+      @earlier_length = 0  // This period has been started, since it ran out.
+      @stop_at(to)
+    }
+    :rewind(to) | :rewind_in(_, to) => {
       if not (@left_at(stamp) < to <= @length) { fail Refusal.range }
       @stop_at(to)
     }

@@ -45,7 +45,12 @@ pub fn Swap.overlaps(self, other: Swap) -> Bool {
 // What a console saw a team do.
 pub type Call = basket(Player, Points) | foul(Player) | substitution(Swap)
 
-pub type ClockChange = start | stop | next_period(length: Tenths) | rewind(to: Tenths)
+pub type ClockChange =
+  | start
+  | stop
+  | next_period(length: Tenths)
+  | rewind(to: Tenths)  // in the current period
+  | rewind_in(period: Int, to: Tenths)
 
 // Plays are numbered from 1, in the order that they reach the server.
 pub type PlayId = Int

@@ -104,18 +104,20 @@ pub fn Game.apply(edit self, console: Str, event: Event, now: Moment) -> Outcome
   }
 
   // A rewind is added to the record, and nothing else is.
-  claim if event.action is :clock(:rewind(to)) and result is :done {
+  claim if event.action is :clock(:rewind(to) | :rewind_in(_, to)) and result is :done {
+    from = if @clock.period < (old @clock).period { 0 } else { (old @clock).left_at(event.stamp) }
     @rewinds.differs_only_at(old @rewinds, @clock.version)
       and (old @rewinds).row(@clock.version) is none
       and @rewinds.row(@clock.version) is some(rewind)
-      and rewind == Rewind { period: @clock.period, from: (old @clock).left_at(event.stamp), to }
+      and rewind == Rewind { period: @clock.period, from, to }
   } else {
     identical(@rewinds, old @rewinds)
   }
 
-  // Only the referee's rewind sets the clock to more than it had at its latest start or stop.
+  // Only the referee's rewind goes back a period, or sets the clock to more than it had at its
+  // latest start or stop.
   claim if @clock.is_set_back_from(old @clock) {
-    console == referee and event.action is :clock(:rewind(_)) and result is :done
+    console == referee and event.action is :clock(:rewind(_) | :rewind_in(..)) and result is :done
   }
 
   claim if result is :refused(_) { identical(self, old self) }
@@ -301,9 +303,10 @@ fn Game.name_starters(edit self, team: Team, starters: Lineup) -> Outcome {
 }
 
 fn Game.change_clock(edit self, console: Str, stamp: Stamp, change: ClockChange, now: Moment) {
-  from = @clock.left_at(stamp)
+  (period, left) = (@clock.period, @clock.left_at(stamp))
   @clock.change(console, stamp, change, now)
-  if change is :rewind(to) {
+  if change is :rewind(to) | :rewind_in(_, to) {
+    from = if @clock.period == period { left } else { 0 }  // The period before had run out.
     @rewinds.insert(@clock.version, Rewind { period: @clock.period, from, to })
   }
 }

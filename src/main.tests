@@ -32,6 +32,14 @@ fn send_until_acknowledged(connection: Str, events: Str) -> List<Text> {
   without_scoreboards(reply.bytes())
 }
 
+// Has each connection send its events at the same time. The test runs with many orders of arrival.
+fn send_together(lines: [(Str, Str)]) -> List<List<Text>> {
+  simulate(
+    only: [],
+    () => tasks.map(lines, ((connection, events)) => send_until_acknowledged(connection, events)),
+  )
+}
+
 fn without_scoreboards(received: [u8]) -> List<Text> {
   received.utf8_lossy()
     .lines()
@@ -253,10 +261,7 @@ test "a rewind and a disagreement that arrive together keep the lineup and the f
       ("ann", "1 p1 4:55 v2 FOUL home 4\n2 p1 4:55 v2 SUB home 4 12"),
       ("bo", "2 p1 4:54 v2 SUB home 5 12\n1 p1 4:54 v2 FOUL home 4"),
     ]
-    replies = simulate(
-      only: [],
-      () => tasks.map(lines, ((console, line)) => send_until_acknowledged(console, line)),
-    )
+    replies = send_together(lines)
     expect replies.flat_map(each => copy each).sorted() == [
       "ACK 1 merged 1",
       "ACK 1 recorded 1",
@@ -332,6 +337,23 @@ test "time that ran off at the buzzer is restored after a restart, and is played
     expect exchange("referee", rewind) == ["ACK 1 done"]
     expect exchange("again", "HELLO bo-0123456789abcdef\n")[1]
       == "STATE p2 10:00.0 v6 stopped score 0-0 fouls 2-0 home 4,12,6,7,8 away - held 0"
+  })
+}
+
+test "of a start and a rewind to the period before that are sent together, just one is done" {
+  with_server(() => {
+    tip_off()
+    _ = sign_in("referee")
+    _ = send("cy", "4 p1 0:00 v2 PERIOD 10:00")
+    replies =
+      send_together([("cy", "5 p2 10:00 v3 START"), ("referee", "1 p2 10:00 v3 REWIND p1 0:01.5")])
+    state = exchange("bo", "HELLO bo-0123456789abcdef\n")[1]
+    if state.starts_with("STATE p1 0:01.5 v4 stopped") {
+      expect replies == [["ACK 5 refused stale"], ["ACK 1 done"]]
+    } else {
+      expect state.starts_with("STATE p2") and state.contains("v4 running")
+      expect replies == [["ACK 5 done"], ["ACK 1 refused stale"]]
+    }
   })
 }
 

@@ -32,6 +32,7 @@ fn parse_action(words: [Str]) -> Action? {
     ["STOP"] => :clock(:stop)
     ["PERIOD", length] => :clock(:next_period(try parse_time(length)))
     ["REWIND", to] => :clock(:rewind(try parse_time(to)))
+    ["REWIND", period, to] => :clock(:rewind_in(try parse_tagged("p", period), try parse_time(to)))
     ["BASKET", team, player, points] => :play(
       try Team.from_name(team),
       :basket(try Player.of(player), try Points.of(try points.parse_digits(10))),
@@ -101,6 +102,10 @@ test "a malformed event is refused" {
     "1 p1 9:00 v2 BASKET home 4 0",
     "1 p1 9:00 v2 BASKET home 4 4",
     "1 p1 9:00 v2 SUB home 4",
+    "1 p2 9:00 v2 REWIND p1",
+    "1 p2 9:00 v2 REWIND 1 0:01",
+    "1 p2 9:00 v2 REWIND p 0:01",
+    "1 p2 9:00 v2 REWIND p-1 0:01",
     "1 p0 0:00 v0 STARTERS home 1,2,3,4",
     "1 p0 0:00 v0 STARTERS home 1,2,3,4,1",
     "1 p0 0:00 v0 STARTERS home 1,2,3,4,5,6",

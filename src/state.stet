@@ -243,7 +243,9 @@ pub fn State.receive(
 
   // So a new rewind that's acknowledged as `:done` has stopped the clock at its time, unless later
   // events were waiting for it.
-  claim if (old self).is_valid() and not was_applied and event.action is :clock(:rewind(to)) {
+  claim if (old self).is_valid()
+      and not was_applied
+      and event.action is :clock(:rewind(to) | :rewind_in(_, to)) {
     if result == [:ack(number, :done)] { @game.clock.is_stopped_at(to) }
   }
 
