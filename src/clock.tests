@@ -1,6 +1,7 @@
 import ./event { Event }
 import ./game { Game }
 import ./helpers { clock_after, running_game, say }
+import ./output
 
 test "a running clock counts down to zero, and never up" {
   game = running_game()
@@ -124,6 +125,55 @@ test "there's no going back to before the game" {
   for to in ["0:00", "0:01"] {
     expect say(edit game, "referee", "p1 10:00 v1 REWIND p0 {to}") == "refused range"
   }
+}
+
+test "a rewind that crosses a stop is judged and recorded from where the clock stopped" {
+  var game = running_game()
+  rewind = each("REWIND", "REWIND p1")
+  _ = say(edit game, "cy", "p1 4:50 v2 STOP")
+  for stamp in ["p1 4:53.1 v2", "p1 4:46.9 v2", "p2 4:50 v2", "p1 4:50 v1", "p1 4:50 v4"] {
+    expect say(edit game, "referee", "{stamp} {rewind} 5:00") == "refused stale"
+  }
+
+  expect say(edit game, "referee", "p1 4:47 v2 {rewind} 4:49") == "refused range"
+  expect say(edit game, "referee", "p1 4:50 v2 START") == "refused stale"
+  expect say(edit game, "bo", "p1 4:50 v2 {rewind} 5:00") == "refused not_referee"
+  expect say(edit game, "referee", "p1 4:53 v2 {rewind} 5:00") == "done"
+  expect clock_after(game, 1h) == "p1 5:00.0 v4 stopped"
+  expect output.record(game) == "REWIND p1 5:00.0 v4 from 4:50.0\nEND\n"
+
+  expect say(edit game, "cy", "p1 4:50 v3 START") == "refused stale"
+  expect say(edit game, "referee", "p1 4:53 v2 START") == "refused stale"
+}
+
+test "a rewind's stamp is compared with where the clock stopped, and not with the stop's stamp" {
+  var game = running_game()
+  for text in ["p1 5:00 v2 STOP", "p1 5:00 v3 START", "p1 6:00 v4 STOP"] {
+    expect say(edit game, "cy", text) == "done"
+  }
+
+  expect say(edit game, "referee", "p1 6:00 v4 REWIND 7:00") == "refused stale"
+  expect say(edit game, "referee", "p1 5:00 v4 REWIND 7:00") == "done"
+}
+
+test "a rewind is stale if it missed anything but one stop" {
+  (missed, rewind) = each(
+    ("p1 4:50 v2 STOP,p1 4:50 v3 START,p1 4:49 v4 STOP", "p1 4:51 v2 REWIND 5:00"),
+    ("p1 4:50 v2 STOP,p1 4:50 v3 START,p1 4:49 v4 STOP", "p1 4:50 v3 REWIND 5:00"),
+    ("p1 4:50 v2 STOP,p1 4:50 v3 START", "p1 4:50 v3 REWIND 5:00"),
+    ("p1 0:00 v2 PERIOD 0:02", "p1 0:00 v2 REWIND p1 5:00"),
+    ("p1 0:00 v2 PERIOD 10:00", "p2 10:00 v2 REWIND p1 5:00"),
+  )
+  var game = running_game()
+  for text in missed.split(',') { expect say(edit game, "cy", text) == "done" }
+
+  expect say(edit game, "referee", rewind) == "refused stale"
+}
+
+test "the referee's own stop never makes its rewind stale" {
+  var game = running_game()
+  _ = say(edit game, "referee", "p1 4:50 v2 STOP")
+  expect say(edit game, "referee", "p1 4:00 v2 REWIND 5:00") == "done"
 }
 
 // ## Any history of the clock

@@ -357,6 +357,24 @@ test "of a start and a rewind to the period before that are sent together, just 
   })
 }
 
+test "a stop and a rewind at one whistle leave the referee's time, whichever arrives first" {
+  with_server(() => {
+    tip_off()
+    _ = sign_in("referee")
+    replies = send_together([("cy", "4 p1 4:50 v2 STOP"), ("referee", "1 p1 4:51 v2 REWIND 5:00")])
+    (stop, version, from) = if replies[0] == ["ACK 4 done"] {
+      ("done", 4, "4:50.0")
+    } else {
+      ("refused stale", 3, "4:51.0")
+    }
+
+    expect replies == [["ACK 4 {stop}"], ["ACK 1 done"]]
+    expect exchange("bo", "HELLO bo-0123456789abcdef\n")[1]
+      .starts_with("STATE p1 5:00.0 v{version} stopped")
+    expect send("bo", "RECORD") == ["REWIND p1 5:00.0 v{version} from {from}", "END"]
+  })
+}
+
 test "the referee is shown a disputed substitution, even after a restart, and rules on it" {
   with_server(() => {
     for console in ["ann", "bo"] { _ = sign_in(console) }
