@@ -218,3 +218,37 @@ fn GameClock.stop_at(edit self, left: Tenths) {
   @set_to = left
   @started = none
 }
+
+// Nothing calls this. It proves that when a scorer's stop and a rewind to before it are stamped at
+// one whistle, the clock ends up stopped at the referee's time, whichever arrives first.
+pub fn rewind_wins_at_one_whistle(
+  clock: GameClock,
+  scorer: Str,
+  stop: Stamp,
+  whistle: Stamp,
+  rewind: ClockChange,
+  now: Moment,
+) -> ProofOnly<Bool> {
+  claim result
+
+  (:rewind(to) | :rewind_in(_, to)) = rewind else return proof_only(true)
+  if scorer == referee or whistle.version != clock.version { return proof_only(true) }
+
+  // Each would be accepted by itself.
+  var stop_first = copy clock, rewind_first = copy clock
+  stop_first.change(scorer, stop, :stop, now) catch _ { return proof_only(true) }
+  rewind_first.change(referee, whistle, rewind, now) catch _ { return proof_only(true) }
+  stopped_at = stop_first.left(now)
+
+  stop_first.change(referee, whistle, rewind, now) catch _ {}
+  rewind_first.change(scorer, stop, :stop, now) catch _ {}
+  proof_only(
+    if -30 <= whistle.left - stopped_at <= 30
+        and rewind_first.period == clock.period
+        and to > stopped_at {
+      stop_first.period == clock.period
+        and stop_first.is_stopped_at(to)
+        and rewind_first.is_stopped_at(to)
+    }
+  )
+}
