@@ -1,8 +1,7 @@
 # Notes
 
 ## Open questions
-- **Should a rewind win over a scorer's stop that arrives just before it?** We refuse the rewind as
-  `stale`, and the referee has to send another. Otherwise a delayed rewind could undo real play.
+None.
 
 ## What must always hold
 1. An event counts once, however often I resend it, and once it's acknowledged it's never lost.

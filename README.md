@@ -76,7 +76,9 @@ also have to be two field goals, two free throws, two fouls by the same player, 
 that bring on the same player.
 
 **A clock event is refused as `stale`** if another console has changed the clock since the version
-in its stamp. So when two scorers stop the clock, the first to arrive sets the time.
+in its stamp. So when two scorers stop the clock, the first to arrive sets the time. But a rewind
+isn't stale if the only change since its stamp was a `STOP`, and the clock stopped within three seconds
+of that stamp, either way. It's then judged, and recorded, from the time at which the clock stopped.
 
 **The referee can go back to the period before,** until the clock is started after the latest `PERIOD`.
 The time has to be more than 0:00, and at most that period's own length. Anything else, including

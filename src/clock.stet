@@ -2,9 +2,13 @@
 //
 // Events can arrive long after they happened, so a console may only change the clock if it had seen
 // every change that other consoles made. Its own changes don't count against it, which lets a
-// timekeeper who was offline catch the clock up.
+// timekeeper who was offline catch the clock up. The one exception is a rewind that crosses a stop
+// at the same whistle.
 import server/store
 import ./event { ClockChange, Period, referee, Refusal, Stamp, Tenths }
+
+// How far apart a stop and a rewind at one whistle may be, in tenths of a second.
+const same_whistle_window = 30
 
 pub type GameClock {
   pub readonly period: Period = 0,
@@ -16,10 +20,43 @@ pub type GameClock {
   others_version: Size = 0,  // The version after the latest change by any other console.
   // The length of the period before, while the referee may go back to it, and otherwise 0.
   earlier_length: Tenths = 0,
+  is_after_stop: Bool = false,  // Whether the latest change was a stop.
 }
   claim @others_version <= @version
 
-pub GameClock is store.Row
+pub GameClock is store.Row {
+  version = 2
+
+  // Short of the period's length, a scorer can only have set the clock by stopping it. Other stops
+  // needn't be known: the referee's own makes no rewind stale, and at the full length there's no
+  // time to restore.
+  fn upgrade(take was: GameClockV1) -> GameClock {
+    GameClock {
+      period: was.period,
+      version: was.version,
+      length: was.length,
+      set_to: was.set_to,
+      started: was.started,
+      changed_by: was.changed_by,
+      others_version: was.others_version,
+      is_after_stop: was.started is none and was.set_to < was.length and was.changed_by != referee,
+    }
+  }
+}
+
+// The clock as older games saved it.
+type GameClockV1 {
+  period: Period = 0,
+  version: Size = 0,
+  length: Tenths = 0,
+  set_to: Tenths = 0,
+  started: Moment? = none,
+  changed_by: Text = "",
+  others_version: Size = 0,
+}
+  claim @others_version <= @version
+
+pub GameClockV1 is store.Row
 
 pub fn GameClock.new() -> GameClock { GameClock {} }
 
@@ -37,6 +74,13 @@ pub fn GameClock.is_running(self, now: Moment) -> Bool { @started is not none an
 // The oldest version that this console may have seen, and still change the clock.
 fn GameClock.must_have_seen(self, console: Str) -> Size {
   if console == @changed_by { @others_version } else { @version }
+}
+
+// Whether all that a console had missed is a stop, at about the time in its stamp.
+fn GameClock.was_stopped_around(self, stamp: Stamp) -> Bool {
+  @is_after_stop
+    and stamp.version == @version - 1
+    and (stamp.left - @set_to).abs() <= same_whistle_window
 }
 
 // The time left when an event happened. While the clock runs, only its console knows that.
@@ -69,19 +113,22 @@ pub spec fn GameClock.results_from(
     else => (was.length, was.earlier_length)
   }
 
-  @version == was.version + 1 and (@length, @earlier_length) == lengths and match change {
-    :start => @period == was.period and was.is_stopped_at(@set_to) and @started == now
-    // A stop keeps its own time, however late it arrives, so it can give back time that has run
-    // since the latest start. It can't give back any more.
-    :stop => @period == was.period
-      and was.started is not none
-      and @is_stopped_at(min(stamp.left, was.set_to))
-    :next_period(length) => @period == was.period + 1
-      and (was.is_stopped_at(0) or (was.started is not none and min(stamp.left, was.set_to) == 0))
-      and @is_stopped_at(length)
-    :rewind(to) => @period == was.period and @is_stopped_at(to)
-    :rewind_in(period, to) => @period == period and @is_stopped_at(to)
-  }
+  @version == was.version + 1
+    and (@length, @earlier_length) == lengths
+    and @is_after_stop == (change is :stop)
+    and match change {
+      :start => @period == was.period and was.is_stopped_at(@set_to) and @started == now
+      // A stop keeps its own time, however late it arrives, so it can give back time that has run
+      // since the latest start. It can't give back any more.
+      :stop => @period == was.period
+        and was.started is not none
+        and @is_stopped_at(min(stamp.left, was.set_to))
+      :next_period(length) => @period == was.period + 1
+        and (was.is_stopped_at(0) or (was.started is not none and min(stamp.left, was.set_to) == 0))
+        and @is_stopped_at(length)
+      :rewind(to) => @period == was.period and @is_stopped_at(to)
+      :rewind_in(period, to) => @period == period and @is_stopped_at(to)
+    }
 }
 
 // Whether a change suits the clock as it is, whoever sends it.
@@ -97,14 +144,17 @@ spec fn GameClock.suits(self, stamp: Stamp, change: ClockChange) -> Bool {
   }
 }
 
-// Whether a change has to be accepted. Its console may lag only by its own changes.
+// Whether a change has to be accepted. Its console may lag only by its own changes, except that a
+// rewind may have missed one stop, within three seconds of its stamp.
 pub spec fn GameClock.accepts(self, console: Str, stamp: Stamp, change: ClockChange) -> Bool {
   has_seen_others = stamp.version == @version
     or (console == @changed_by and @others_version <= stamp.version < @version)
-  stamp.period == @period
-    and has_seen_others
-    and @suits(stamp, change)
-    and (change is not :rewind(_) | :rewind_in(..) or console == referee)
+  missed_one_stop =
+    @is_after_stop and stamp.version + 1 == @version and -30 <= stamp.left - @set_to <= 30
+  stamp.period == @period and @suits(stamp, change) and match change {
+    :rewind(_) | :rewind_in(..) => console == referee and (has_seen_others or missed_one_stop)
+    else => has_seen_others
+  }
 }
 
 // Whether the clock is set to an earlier point in the game than `was`.
@@ -162,9 +212,14 @@ pub fn GameClock.change(edit self, console: Str, stamp: Stamp, change: ClockChan
   // Within a period, no scorer sets the clock to more time than it was last set to.
   claim if console != referee and @period == old @period { @set_to <= old @set_to }
 
-  // **Late events.** Once a console has changed the clock, no other can without having seen that.
-  claim if succeeds {
-    stamp.version >= old @must_have_seen(console) and @version > old @version
+  // **Late events.** Once a console has changed the clock, no other can without having seen that,
+  // except that the referee's rewind may have missed the latest change if it was a stop.
+  claim if succeeds { @version > old @version }
+  claim if succeeds and stamp.version < old @must_have_seen(console) {
+    console == referee
+      and change is :rewind(_) | :rewind_in(..)
+      and old @is_after_stop
+      and stamp.version + 1 == old @version
   }
 
   claim every other: Text {
@@ -172,9 +227,12 @@ pub fn GameClock.change(edit self, console: Str, stamp: Stamp, change: ClockChan
       and if succeeds and other != console { @must_have_seen(other) == @version }
   }
 
-  if change is :rewind(_) | :rewind_in(..) and console != referee { fail Refusal.not_referee }
+  is_rewind = change is :rewind(_) | :rewind_in(..)
+  if is_rewind and console != referee { fail Refusal.not_referee }
   oldest = @must_have_seen(console)
-  if stamp.period != @period or not (oldest <= stamp.version <= @version) { fail Refusal.stale }
+  has_seen_others = oldest <= stamp.version <= @version
+  crosses_stop = is_rewind and @was_stopped_around(stamp)
+  if stamp.period != @period or not (has_seen_others or crosses_stop) { fail Refusal.stale }
 
   match change {
     :start => {
@@ -212,6 +270,7 @@ pub fn GameClock.change(edit self, console: Str, stamp: Stamp, change: ClockChan
   @version += 1
   @changed_by = console
   @others_version = oldest
+  @is_after_stop = change is :stop
 }
 
 fn GameClock.stop_at(edit self, left: Tenths) {
