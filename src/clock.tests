@@ -176,6 +176,29 @@ test "the referee's own stop never makes its rewind stale" {
   expect say(edit game, "referee", "p1 4:00 v2 REWIND 5:00") == "done"
 }
 
+test "in an older saved game, a rewind may cross only a stop, and can't go back a period" {
+  (changed_by, set_to, version, rewind, outcome) = each(
+    ("cy", 2_900, 5, ClockChange.rewind(3_000), "done"),
+    ("referee", 2_900, 6, ClockChange.rewind(3_000), "done"),
+    ("referee", 2_900, 4, ClockChange.rewind(3_000), "stale"),
+    ("cy", 6_000, 5, ClockChange.rewind_in(1, 15), "stale"),
+    ("cy", 6_000, 6, ClockChange.rewind_in(1, 15), "range"),
+  )
+  saved = GameClockV1 {
+    period: 2,
+    version: 6,
+    length: 6_000,
+    set_to,
+    changed_by,
+    others_version: 5,
+  }
+
+  var clock = GameClock.upgrade(saved), answer = "done"
+  stamp = Stamp { period: 2, left: set_to, version }
+  clock.change(referee, stamp, rewind, Moment.epoch()) catch reason { answer = reason.name }
+  expect answer == outcome
+}
+
 // ## Any history of the clock
 
 type Official = referee | ann | bo

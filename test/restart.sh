@@ -1,6 +1,6 @@
 #!/bin/bash
-# Checks on the built server that an acknowledged event survives a kill, and that SIGTERM stops it.
-# The test runner sets PROGRAM and PORT.
+# Checks on the built server that an acknowledged event survives a kill, that SIGTERM stops it, and
+# that it opens a game that an older build saved. The test runner sets PROGRAM and PORT.
 set -e
 trap 'kill "$pid" 2> /dev/null || true' EXIT
 export TOKENS=referee:referee-0123456789abcdef,ann:ann-0123456789abcdef DATA=data
@@ -31,6 +31,21 @@ wait "$pid" 2> /dev/null || true
 start_server
 exchange 'HELLO ann-0123456789abcdef' 'WELCOME ann next 2' 'STATE p0 0:00.0 v0 stopped score 0-0 fouls 1-0 home - away - held 0'
 exchange '1 p1 9:00 v0 FOUL home 4' 'ACK 1 recorded 1'
+
+kill "$pid"
+wait "$pid"
+
+# This was saved before a rewind could name its period or cross a stop. The referee has made one
+# rewind, and its event 3 is another that waits. The latest change is a scorer's stop at 4:50.
+export DATA=old_data
+python3 -m zipfile -e "$(dirname "$0")/old_game.zip" "$DATA"
+start_server
+rest='stopped score 0-0 fouls 1-0 home - away - held 0'
+exchange 'HELLO referee-0123456789abcdef' 'WELCOME referee next 2' 'RESEND 2' "STATE p1 4:50.0 v5 $rest"
+exchange '1 p1 8:50 v2 REWIND 9:00' 'ACK 1 done'
+exchange '2 p1 4:51 v4 REWIND p1 5:00' 'ACK 2 done' 'ACK 3 done' "STATE p1 5:10.0 v7 $rest"
+exchange 'RECORD' 'PLAY 1 home counted | ann p1 8:55.0 v2 FOUL 4' 'REWIND p1 9:00.0 v3 from 8:50.0' \
+  'REWIND p1 5:00.0 v6 from 4:50.0' 'REWIND p1 5:10.0 v7 from 5:00.0' 'END'
 
 kill "$pid"
 wait "$pid"
