@@ -51,7 +51,8 @@ None.
 - A play that's stamped in a period that was set up keeps that stamp when the game goes back. Another
   console's report can still join it, even after the period is set up afresh.
 - A game that was saved before a rewind could name its period can't go back one until its next
-  `PERIOD`. That's refused as `range`.
+  `PERIOD`. That's refused as `range`. If its latest change was a stop with no time run off, a rewind
+  that crosses that stop is refused as `stale`, and not as `range`.
 - A running clock counts from when its start reached the server, so a late start leaves it behind
   until the next stop. It follows the machine's clock, and runs on while the server is down.
 - A console may have several connections at once, which share its numbers.

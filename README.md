@@ -12,7 +12,8 @@ and rules on doubtful substitutions. NOTES.md has the finer rules.
 
 TOKENS gives each console a name, of letters and digits, and a token. The one named `referee` is the
 referee's. Make real tokens from 16 random bytes, and use a network that you trust, since nothing is
-encrypted. DATA is the folder for one game, so use a new one for the next.
+encrypted. DATA is the folder for one game, so use a new one for the next. A game that an older build
+saved opens in this one, but keep a copy if you may need to go back.
 
 Connect, as with `nc 127.0.0.1 9000`, and type the lines that are marked `>`:
 
@@ -110,13 +111,20 @@ play stays, and once the time has run out again, `PERIOD` sets the next period u
 
 **The clock** (src/clock.stet and src/game.stet)
 - A clock event is `done` just when it isn't stale, suits the clock and, for a rewind, is the
-  referee's. It has then reached the clock. A rewind stops the clock at the referee's time, and is
-  added to the record for good.
+  referee's. It has then reached the clock. A rewind stops the clock at the referee's time, in the
+  period that it names or else the current one, and is added to the record for good.
+- Just after a `PERIOD`, the referee can go back to any time in the period that it ended. Nothing but
+  the referee's rewind takes the game back a period, and once a period's clock has been started, the
+  game is never in an earlier one again.
+- If a scorer's stop crosses a rewind that would be accepted by itself, the clock ends up stopped at
+  the referee's time, whichever arrives first. The stop has to leave the clock within three seconds of
+  the rewind's stamp, and with less time than the rewind gives.
 - Within a period, only the referee's rewind sets the clock to more than it had at its latest start
   or stop. A stop sets it to the stamp's time, up to that limit, so a scorer's stop can give back
   time that has run since the latest start.
 - A clock event is refused as `running`, `stopped` or `expired` only if the clock is so.
-- No console changes the clock with a stamp that's older than another console's change.
+- No console changes the clock with a stamp that's older than another console's change, except by a
+  rewind that missed just one stop. So nothing that a scorer stamped before a rewind changes it after.
 - No clock event, including a rewind, touches a play, the score or a lineup.
 
 **Plays** (src/play.stet and src/game.stet)
@@ -172,4 +180,5 @@ rewind, or moves a tally by more or less than its plays. These are `State.rules`
 - That a late disagreement about a substitution that was made holds the same plays as a prompt one.
 - Sending the scoreboard to every console, and each second while the clock runs.
 - That every wrong token gets the same reply.
+- That a game saved by the previous build opens, and takes a rewind that crosses its latest stop.
 - Consoles that send at the same time, the largest game, and surviving crashes and disk faults.
