@@ -116,9 +116,9 @@ play stays, and once the time has run out again, `PERIOD` sets the next period u
 - Just after a `PERIOD`, the referee can go back to any time in the period that it ended. Nothing but
   the referee's rewind takes the game back a period, and once a period's clock has been started, the
   game is never in an earlier one again.
-- If a scorer's stop crosses a rewind that would be accepted by itself, the clock ends up stopped at
-  the referee's time, whichever arrives first. The stop has to leave the clock within three seconds of
-  the rewind's stamp, and with less time than the rewind gives.
+- If a scorer's stop crosses a rewind that has missed nothing else, and would be accepted by itself,
+  the clock ends up stopped at the referee's time, whichever arrives first. The stop has to leave the
+  clock within three seconds of the rewind's stamp, and with less time than the rewind gives.
 - Within a period, only the referee's rewind sets the clock to more than it had at its latest start
   or stop. A stop sets it to the stamp's time, up to that limit, so a scorer's stop can give back
   time that has run since the latest start.
