@@ -15,9 +15,15 @@ None.
 5. A doubtful substitution leaves the lineup as it was, until the referee rules on it. No scorer can
    make it by entering it again.
 6. Once its starters are named, a team has five different players on court.
-7. A play that two scorers report counts once, and two plays that one scorer reports count twice.
+7. A play that two scorers report counts once, and two plays that one scorer reports count twice,
+   unless the referee strikes one.
 8. Only the referee's rewind takes the game back a period, and never once the later period's clock
    has been started.
+9. The score and the fouls are always the sums of the plays as they count now, and the sheet adds up
+   to them, by player and by period.
+10. Only the referee's correction changes what a recorded basket or foul counts for, or clears its
+    query. A rewind never does, and nor does a report that joins it.
+11. A correction loses no report, touches no lineup, clock or other play, and is in the record for good.
 
 ## Other rules
 - A doubt doesn't freeze the whole lineup. Only that substitution is held, with any that depend on it
@@ -37,10 +43,16 @@ None.
 - A ruling may name any two players, and has to fit the lineup as it is when the ruling arrives.
 - After a ruling, an account of that substitution that differs from the ruling and from every earlier
   report is a new substitution.
-- When scorers differ on a basket's player or its worth, the first report counts. The record has both.
-- A report that could be several plays joins one with the same details, or else the oldest.
+- When scorers differ on a basket's player or its worth, the first report counts until the referee
+  corrects it. The record has both.
+- A report that could be several plays joins one with the same details, which include the team, or else
+  the oldest. A struck play is as good a choice as any other.
 - Baskets and fouls count whoever is on court, and the foul counts are for the whole game.
-- Nobody can strike a basket or a foul, so one that's entered by mistake stays in the record.
+- A strike doesn't forget the play's latest `CORRECT`, so late reports still join it that way. An
+  earlier `CORRECT` is forgotten, except in the record.
+- A struck play is queried too if a report with new details joins it, and it stays struck.
+- A `CORRECT` may make a free throw a field goal, or the reverse, and may name any player.
+- A correction's stamp is only recorded. It's never checked, and never moves a play to another period.
 - Baskets and substitutions in restored time stay, as fouls do.
 - A stop's stamp is trusted, and the time that a stop gives back isn't recorded as a rewind.
 - A console that missed a rewind, even the referee's, is taken to mean the first run through that time.
