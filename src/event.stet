@@ -45,6 +45,9 @@ pub fn Swap.overlaps(self, other: Swap) -> Bool {
 // What a console saw a team do.
 pub type Call = basket(Player, Points) | foul(Player) | substitution(Swap)
 
+// One version of a play: whose it was, and what it was.
+pub data Details { team: Team, call: Call }
+
 pub type ClockChange =
   | start
   | stop
@@ -58,11 +61,15 @@ pub type PlayId = Int
 // The referee either says what a held substitution really was, or drops it.
 pub type Ruling = make(Swap) | dismiss
 
+// The referee says that a basket or a foul counts for nothing, or what it counts as.
+pub type Correction = strike | count_as(Details)
+
 pub type Action =
   | clock(ClockChange)
   | play(Team, Call)
   | starters(Team, Lineup)
   | rule(PlayId, Ruling)
+  | correct(PlayId, Correction)
 
 pub data Event { stamp: Stamp, action: Action }
 
@@ -79,3 +86,5 @@ pub type Refusal =
   | not_held          // That play isn't waiting for a ruling.
   | not_on_court      // The ruling's departing player isn't on court.
   | already_on_court  // Its entering player is.
+  | no_play           // No play has that number.
+  | wrong_kind        // It's a substitution, or a basket would become a foul, or the reverse.

@@ -3,9 +3,10 @@ import server/store
 import ./clock { GameClock }
 import ./court { Court, earlier_ones_stay, fits, includes, replay, Substitution, swapped }
 import ./event {
-  Call, ClockChange, Event, Lineup, PlayId, referee, Refusal, Ruling, Stamp, Swap, Team,
+  Call, ClockChange, Correction, Details, Event, Lineup, PlayId, referee, Refusal, Ruling, Stamp,
+  Swap, Team,
 }
-import ./play { Doubt, Play, Report, Rewind, same_play_window, Status }
+import ./play { CorrectionEntry, Doubt, Play, Report, Rewind, same_play_window, Status }
 
 part game_terms
 
@@ -18,6 +19,15 @@ pub type Outcome =
   | refused(Refusal)
 
 pub data Tally { points: Int = 0, fouls: Int = 0 }
+
+// With `times` of -1, this takes the call off again.
+pub fn Tally.add(edit self, call: Call, times: Int = 1) {
+  match call {
+    :basket(_, points) => @points += times * points
+    :foul(_) => @fouls += times
+    :substitution(_) => {}
+  }
+}
 
 pub data PlayIndexes {
   time: store.Index<(Int, Int)>,
@@ -59,6 +69,7 @@ pub type Game {
   pub readonly courts: store.Table<Text, Court> = store.Table(),    // by team, once it has starters
   pub readonly home: Tally = Tally {},
   pub readonly away: Tally = Tally {},
+  pub readonly corrections: store.Table<Int, CorrectionEntry> = store.Table(),  // numbered from 1
 }
 
 pub Game is store.Tables
@@ -77,14 +88,34 @@ pub fn Game.apply(edit self, console: Str, event: Event, now: Moment) -> Outcome
   claim @keeps_record_of(old self)
   claim if (old self).is_valid() { @is_valid() }
 
-  // **The score.** Only a new basket or foul changes a tally, and only its own team's.
+  // **The score.** Apart from a correction, only a new basket or foul changes a tally, and only its
+  // own team's.
   claim if event.action is :play(team, call) and result is :recorded(_) {
     (was, tally) = if team is :home { (old @home, @home) } else { (old @away, @away) }
     tally.points == was.points + (if call is :basket(_, points) { points } else { 0 })
       and tally.fouls == was.fouls + (if call is :foul(_) { 1 } else { 0 })
       and if team is :home { @away == old @away } else { @home == old @home }
   } else {
-    @home == old @home and @away == old @away
+    event.action is :correct(..) or (@home == old @home and @away == old @away)
+  }
+
+  // **Corrections.** Whatever its stamp, one is refused only for these reasons, in this order.
+  claim if event.action is :correct(id, correction) {
+    result == (old self).outcome_of_correction(console, id, correction)
+  }
+
+  // One that's done changes just its own play and the tallies, and is added to the end of the
+  // record. Nothing else is.
+  claim if event.action is :correct(id, correction) and result is :done {
+    @has_corrected(old self, CorrectionEntry { play: id, stamp: event.stamp, correction })
+  } else {
+    identical(@corrections, old @corrections)
+  }
+
+  // Nothing but the referee's correction of it changes what a basket or a foul counts for.
+  claim every id: PlayId {
+    (console == referee and event.action is :correct(named, _) and named == id)
+      or if (old self).is_valid() { @leaves_standing(old self, id) }
   }
 
   // **Rewinds.** No change to the clock touches a foul, the score or a lineup.
@@ -252,6 +283,7 @@ pub fn Game.apply(edit self, console: Str, event: Event, now: Moment) -> Outcome
     }
     :starters(team, starters) => @name_starters(team, starters)
     :rule(id, ruling) => @rule(console, id, ruling)
+    :correct(id, correction) => @correct(console, event.stamp, id, correction)
   }
 }
 
@@ -425,14 +457,36 @@ fn Game.add_play(edit self, team: Team, report: Report) -> Outcome {
   }
 
   @plays.insert(id, play)
-  edit tally = if team is :home { @home } else { @away }
-  match report.call {
-    :basket(_, points) => tally.points += points
-    :foul(_) => tally.fouls += 1
-    :substitution(_) => {}
-  }
-
+  @add_to_tally(play, 1)
   if play.status is :held(_) { :held(id) } else { :recorded(id) }
+}
+
+fn Game.add_to_tally(edit self, play: Play, times: Int) {
+  Details { team, call } = play.counts_as() else return
+  edit tally = if team is :home { @home } else { @away }
+  tally.add(call, times)
+}
+
+fn Game.correct(
+  edit self,
+  console: Str,
+  stamp: Stamp,
+  id: PlayId,
+  correction: Correction,
+) -> Outcome {
+  claim @tallies_follow_plays(old self)
+  claim if (old self).is_valid() { @is_valid() }
+
+  if console != referee { return :refused(:not_referee) }
+  was = @plays.get(id) else return :refused(:no_play)
+  if not was.can_take(correction) { return :refused(:wrong_kind) }
+
+  play = was.after(correction)
+  @plays.put(id, play)
+  @add_to_tally(was, -1)
+  @add_to_tally(play, 1)
+  @corrections.insert(@corrections.size() + 1, CorrectionEntry { play: id, stamp, correction })
+  :done
 }
 
 // Making such a substitution would settle the held one without the referee.

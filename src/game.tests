@@ -78,7 +78,14 @@ test "a scorer who missed the rewind doesn't double the plays after the restored
 }
 
 // Ways to spoil a record whose first play is a foul, for the tests of the stored rules.
-pub type Damage = lose_play | lose_report | change_report | lose_rewind | lose_foul | add_point
+pub type Damage =
+  | lose_play
+  | lose_report
+  | change_report
+  | lose_rewind
+  | lose_correction
+  | lose_foul
+  | add_point
 
 pub fn spoil(edit game: Game, damage: Damage) {
   play = game.play(1)
@@ -87,6 +94,7 @@ pub fn spoil(edit game: Game, damage: Damage) {
     :lose_report => game.plays.put(1, Play { ..play, others: [] })
     :change_report => game.plays.put(1, Play { ..play, others: [play.first] })
     :lose_rewind => game.rewinds.clear()
+    :lose_correction => game.corrections.clear()
     :lose_foul => game.home.fouls -= 1
     :add_point => game.away.points += 1
   }

@@ -33,15 +33,18 @@ pub spec fn Game.tallies_follow_plays(self, was: Game) -> Bool {
   @tally_follows_plays(was, :home) and @tally_follows_plays(was, :away)
 }
 
-// Since `was`, no play has lost a report, and no rewind has changed.
+// Since `was`, no play has lost a report, and no rewind or correction has changed.
 pub spec fn Game.keeps_record_of(self, was: Game) -> Bool {
   (every id: PlayId {
     if was.plays.row(id) is some(earlier) {
       @plays.row(id) is some(play) and play.continues(earlier)
     }
   })
-    and every version: Size {
+    and (every version: Size {
       if was.rewinds.row(version) is some(rewind) { @rewinds.row(version) == rewind }
+    })
+    and every number: Int {
+      if was.corrections.row(number) is some(entry) { @corrections.row(number) == entry }
     }
 }
 
@@ -168,4 +171,53 @@ spec fn Game.accepts_ruling(self, console: Str, id: PlayId, ruling: Ruling) -> B
     and @plays.row(id) is some(play)
     and play.status is :held(_)
     and if ruling is :make(swap) { @has_room_for(play.team, swap) }
+}
+
+spec fn Game.outcome_of_correction(
+  self,
+  console: Str,
+  id: PlayId,
+  correction: Correction,
+) -> Outcome {
+  if console != referee { return :refused(:not_referee) }
+  play = @plays.row(id) else return :refused(:no_play)
+  call = if correction is :count_as(details) { details.call } else { play.first.call }
+  match (play.first.call, call) {
+    (:basket(..), :basket(..)) | (:foul(_), :foul(_)) => :done
+    else => :refused(:wrong_kind)
+  }
+}
+
+// Since `was`, this correction has been made and listed last. No report, lineup or other play has
+// changed, and nor has the clock.
+spec fn Game.has_corrected(self, was: Game, entry: CorrectionEntry) -> Bool {
+  earlier = was.plays.row(entry.play) else return false
+  play = @plays.row(entry.play) else return false
+  number = was.corrections.count_in(:all) + 1
+  stands = match entry.correction {
+    :strike => play.status is :struck and play.corrected == earlier.corrected
+    :count_as(details) => play.status is :counted and play.corrected == details
+  }
+
+  stands
+    and (play.team, play.first, play.others) == (earlier.team, earlier.first, earlier.others)
+    and @plays.differs_only_at(was.plays, entry.play)
+    and @corrections.differs_only_at(was.corrections, number)
+    and @corrections.row(number) == entry
+    and identical(self, Game {
+      ..was,
+      plays: @plays,
+      home: @home,
+      away: @away,
+      corrections: @corrections,
+    })
+}
+
+// If this play was a basket or a foul in `was`, it still counts for the same.
+spec fn Game.leaves_standing(self, was: Game, id: PlayId) -> Bool {
+  if was.plays.row(id) is some(earlier) and earlier.first.call is not :substitution(_) {
+    @plays.row(id) is some(play)
+      and (play.team, play.first) == (earlier.team, earlier.first)
+      and (play.status, play.corrected) == (earlier.status, earlier.corrected)
+  }
 }

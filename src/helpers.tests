@@ -20,3 +20,7 @@ pub fn running_game() -> Game {
 pub fn clock_after(game: Game, elapsed: Duration) -> Text {
   output.clock_text(game.clock, Moment.epoch() + elapsed)
 }
+
+pub fn totals(game: Game) -> Text {
+  "score {game.home.points}-{game.away.points} fouls {game.home.fouls}-{game.away.fouls}"
+}

@@ -1,8 +1,8 @@
 // Writes the lines that the server sends. README.md describes them.
 import ./clock { GameClock }
-import ./event { Call, PlayId, Stamp, Swap, Team, Tenths }
+import ./event { Call, Correction, PlayId, Stamp, Swap, Team, Tenths }
 import ./game { Game, Outcome }
-import ./play { Play, Report, Rewind, Status }
+import ./play { CorrectionEntry, Play, Report, Rewind }
 import ./state { Reply, State }
 
 // A scoreboard lists only this many held substitutions, so that it stays small.
@@ -65,20 +65,34 @@ pub fn record(game: Game) -> Text {
     )
   }
 
+  for row in game.corrections.all() {
+    CorrectionEntry { play, stamp, correction } = row.value()
+    text.add("CORRECTION {play} {stamp_text(stamp)} {correction_text(correction)}\n")
+  }
+
   text + "END\n"
 }
 
 fn play_text(id: PlayId, play: Play) -> Text {
   reports = ([play.first] + play.others).map(report => report_text(report))
-  "{id} {play.team.name} {status_text(play.status)} | {reports.join(" | ")}"
+  "{id} {play.team.name} {status_text(play)} | {reports.join(" | ")}"
 }
 
-fn status_text(status: Status) -> Text {
-  match status {
+fn status_text(play: Play) -> Text {
+  match play.status {
+    :counted if play.corrected is some(details) => correction_text(:count_as(details))
     :counted => "counted"
+    :struck => correction_text(:strike)
     :held(doubt) => "held {doubt.name}"
     :ruled(:make(swap)) => "ruled {swap_text(swap)}"
     :ruled(:dismiss) => "dismissed"
+  }
+}
+
+fn correction_text(correction: Correction) -> Text {
+  match correction {
+    :strike => "struck"
+    :count_as(details) => "corrected {details.team.name} {call_text(details.call)}"
   }
 }
 

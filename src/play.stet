@@ -1,5 +1,5 @@
 // One line of the game record: a play, and who reported it.
-import ./event { Call, Period, Ruling, Stamp, Swap, Team, Tenths }
+import ./event { Call, Correction, Details, Period, PlayId, Ruling, Stamp, Swap, Team, Tenths }
 
 // How far apart two scorers' times for the same play may be, in tenths of a second.
 pub const same_play_window = 30
@@ -27,11 +27,38 @@ pub type Doubt =
   | already_on_court  // The entering player is.
   | player_in_doubt   // A held substitution takes the same player off, or brings the same one on.
 
-// Only a substitution can be anything but `:counted`.
-pub type Status = counted | held(Doubt) | ruled(Ruling)
+// Only a substitution is held or ruled on, and only a basket or a foul is struck.
+pub type Status = counted | held(Doubt) | ruled(Ruling) | struck
 
-// A play that's `:counted` counts as it was first reported.
-pub data Play { team: Team, first: Report, others: List<Report> = [], status: Status = :counted }
+pub data Play {
+  team: Team,  // as it was first reported
+  first: Report,
+  others: List<Report> = [],
+  status: Status = :counted,
+  corrected: Details? = none,  // What the referee last said that it was. A strike leaves this.
+}
+
+// What this play counts as now, if it's `:counted`.
+pub fn Play.counts_as(self) -> Details? {
+  if @status is not :counted { return none }
+  @corrected else Details { team: @team, call: @first.call }
+}
+
+pub fn Play.can_take(self, correction: Correction) -> Bool {
+  match (@first.call, correction) {
+    (:substitution(_), _) => false
+    (_, :strike) => true
+    (:basket(..), :count_as(details)) => details.call is :basket(..)
+    (:foul(_), :count_as(details)) => details.call is :foul(_)
+  }
+}
+
+pub fn Play.after(self, correction: Correction) -> Play {
+  match correction {
+    :strike => Play { ..self, status: :struck }
+    :count_as(details) => Play { ..self, status: :counted, corrected: details }
+  }
+}
 
 // The substitution that this play stands for, unless it's held or dismissed.
 pub spec fn Play.settled_swap(self) -> Swap? {
@@ -41,12 +68,18 @@ pub spec fn Play.settled_swap(self) -> Swap? {
   }
 }
 
-// A basket or a foul always counts. A substitution that's in dispute never counts as reported.
+// A basket or a foul counts unless it's struck, and stays a basket or a foul. A substitution is
+// never corrected, and one that's in dispute never counts as reported.
 pub spec fn Play.is_valid(self) -> Bool {
   if @first.call is :substitution(_) {
-    @status is not :counted or every report in @others { report.call == @first.call }
+    @status is not :struck
+      and @corrected is none
+      and (@status is not :counted or every report in @others { report.call == @first.call })
   } else {
-    @status is :counted
+    @status is :counted | :struck
+      and if @corrected is some(details) {
+        (@first.call, details.call) is (:basket(..), :basket(..)) | (:foul(_), :foul(_))
+      }
   }
 }
 
@@ -162,12 +195,17 @@ pub fn Play.continues(self, was: Play) -> Bool {
 // These two are what the tallies are checked against, so the code that keeps them mustn't call
 // them.
 pub fn Play.points_for(self, team: Team) -> Int {
-  if @team == team and @first.call is :basket(_, points) { points } else { 0 }
+  if @status is not :counted or (@corrected?.team else @team) != team { return 0 }
+  if (@corrected?.call else @first.call) is :basket(_, points) { points } else { 0 }
 }
 
 pub fn Play.fouls_by(self, team: Team) -> Int {
-  if @team == team and @first.call is :foul(_) { 1 } else { 0 }
+  if @status is not :counted or (@corrected?.team else @team) != team { return 0 }
+  if (@corrected?.call else @first.call) is :foul(_) { 1 } else { 0 }
 }
+
+// A correction as the record lists it, with the referee's stamp.
+pub data CorrectionEntry { play: PlayId, stamp: Stamp, correction: Correction }
 
 // The clock showed `from`, and the referee set it back to `to`.
 pub data Rewind { period: Period, from: Tenths, to: Tenths }

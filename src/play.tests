@@ -1,4 +1,5 @@
-import ./helpers { running_game, say }
+import ./helpers { running_game, say, totals }
+import ./output
 
 test "a report is merged only if it could be the same play" {
   (text, outcome) = each(
@@ -51,4 +52,68 @@ test "a report that could be either of two plays joins the older, whichever is n
   expect say(edit game, "bo", "p1 {second} v2 BASKET home 4 2") == "merged 1"
   expect say(edit game, "bo", "p1 {first} v2 BASKET home 4 2") == "merged 2"
   expect say(edit game, "bo", "p1 {first} v2 BASKET home 4 2") == "recorded 3"
+}
+
+// ## Corrections
+
+test "the latest correction stands, whatever its stamp, and each is listed after the rewinds" {
+  var game = running_game()
+  _ = say(edit game, "ann", "p1 9:00 v2 BASKET home 4 2")
+  steps = [
+    ("p1 8:50 v2 CORRECT 1 BASKET home 4 2", "2-0", "corrected home BASKET 4 2"),
+    ("p1 8:40 v0 STRIKE 1", "0-0", "struck"),
+    ("p0 0:00 v0 STRIKE 1", "0-0", "struck"),
+    ("p9 8:30 v99 CORRECT 1 BASKET away 20 3", "0-3", "corrected away BASKET 20 3"),
+    ("p1 8:20 v2 CORRECT 1 BASKET home 5 1", "1-0", "corrected home BASKET 5 1"),
+  ]
+  for (text, score, status) in steps {
+    expect say(edit game, "referee", text) == "done"
+    expect totals(game) == "score {score} fouls 0-0"
+    expect output.record(game).lines()[0] == "PLAY 1 home {status} | ann p1 9:00.0 v2 BASKET 4 2"
+  }
+
+  expect say(edit game, "referee", "p1 8:00 v2 REWIND 9:30") == "done"
+  expect output.record(game).lines() == [
+    "PLAY 1 home corrected home BASKET 5 1 | ann p1 9:00.0 v2 BASKET 4 2",
+    "REWIND p1 9:30.0 v3 from 8:00.0",
+    "CORRECTION 1 p1 8:50.0 v2 corrected home BASKET 4 2",
+    "CORRECTION 1 p1 8:40.0 v0 struck",
+    "CORRECTION 1 p0 0:00.0 v0 struck",
+    "CORRECTION 1 p9 8:30.0 v99 corrected away BASKET 20 3",
+    "CORRECTION 1 p1 8:20.0 v2 corrected home BASKET 5 1",
+    "END",
+  ]
+}
+
+test "a correction that's refused gives the first reason, and isn't recorded" {
+  (console, action, reason) = each(
+    ("ann", "STRIKE 1", "not_referee"),
+    ("ann", "STRIKE 9", "not_referee"),
+    ("ann", "CORRECT 1 FOUL home 4", "not_referee"),
+    ("referee", "STRIKE 0", "no_play"),
+    ("referee", "STRIKE 3", "no_play"),
+    ("referee", "CORRECT 3 FOUL home 4", "no_play"),
+    ("referee", "STRIKE 2", "wrong_kind"),
+    ("referee", "CORRECT 2 BASKET home 4 2", "wrong_kind"),
+    ("referee", "CORRECT 1 FOUL home 4", "wrong_kind"),
+    ("referee", "DISMISS 1", "not_held"),
+  )
+  var game = running_game()
+  _ = say(edit game, "cy", "p0 0:00 v0 STARTERS home 4,5,6,7,8")
+  _ = say(edit game, "ann", "p1 9:00 v2 BASKET home 4 2")
+  expect say(edit game, "ann", "p1 8:00 v2 SUB home 9 12") == "held 2"
+  before = output.record(game)
+  expect say(edit game, console, "p1 8:00 v2 {action}") == "refused {reason}"
+  expect output.record(game) == before
+}
+
+test "a struck foul can come back for the other team, but not as a basket or by a ruling" {
+  var game = running_game()
+  _ = say(edit game, "ann", "p1 9:00 v2 FOUL home 4")
+  _ = say(edit game, "referee", "p1 8:00 v2 STRIKE 1")
+  expect say(edit game, "referee", "p1 8:00 v2 CORRECT 1 BASKET home 4 2") == "refused wrong_kind"
+  expect say(edit game, "referee", "p1 8:00 v2 RULE 1 4 12") == "refused not_held"
+  expect totals(game) == "score 0-0 fouls 0-0"
+  expect say(edit game, "referee", "p1 8:00 v2 CORRECT 1 FOUL away 9") == "done"
+  expect totals(game) == "score 0-0 fouls 0-1"
 }

@@ -1,5 +1,7 @@
 // Reads the lines that consoles send. README.md describes them.
-import ./event { Action, Event, Lineup, Number, Period, Player, Points, Stamp, Swap, Team, Tenths }
+import ./event {
+  Action, Details, Event, Lineup, Number, Period, Player, Points, Stamp, Swap, Team, Tenths,
+}
 
 pub type Request = event(Number, Event) | record
 
@@ -33,17 +35,33 @@ fn parse_action(words: [Str]) -> Action? {
     ["PERIOD", length] => :clock(:next_period(try parse_time(length)))
     ["REWIND", to] => :clock(:rewind(try parse_time(to)))
     ["REWIND", period, to] => :clock(:rewind_in(try parse_tagged("p", period), try parse_time(to)))
-    ["BASKET", team, player, points] => :play(
-      try Team.from_name(team),
-      :basket(try Player.of(player), try Points.of(try points.parse_digits(10))),
-    )
-    ["FOUL", team, player] => :play(try Team.from_name(team), :foul(try Player.of(player)))
+    ["BASKET" | "FOUL", ..] => {
+      Details { team, call } = try parse_basket_or_foul(words)
+      :play(team, call)
+    }
     ["SUB", team, leaving, entering] =>
       :play(try Team.from_name(team), :substitution(try parse_swap(leaving, entering)))
     ["STARTERS", team, players] => :starters(try Team.from_name(team), try parse_lineup(players))
     ["RULE", play, leaving, entering] =>
       :rule(try parse_whole(play), :make(try parse_swap(leaving, entering)))
     ["DISMISS", play] => :rule(try parse_whole(play), :dismiss)
+    ["STRIKE", play] => :correct(try parse_whole(play), :strike)
+    ["CORRECT", play, ..] =>
+      :correct(try parse_whole(play), :count_as(try parse_basket_or_foul(words[2..])))
+    else => none
+  }
+}
+
+fn parse_basket_or_foul(words: [Str]) -> Details? {
+  match words {
+    ["BASKET", team, player, points] => Details {
+      team: try Team.from_name(team),
+      call: :basket(try Player.of(player), try Points.of(try points.parse_digits(10))),
+    }
+    ["FOUL", team, player] => Details {
+      team: try Team.from_name(team),
+      call: :foul(try Player.of(player)),
+    }
     else => none
   }
 }
@@ -102,6 +120,14 @@ test "a malformed event is refused" {
     "1 p1 9:00 v2 BASKET home 4 0",
     "1 p1 9:00 v2 BASKET home 4 4",
     "1 p1 9:00 v2 SUB home 4",
+    "1 p1 8:00 v2 STRIKE",
+    "1 p1 8:00 v2 STRIKE -1",
+    "1 p1 8:00 v2 STRIKE 1 2",
+    "1 p1 8:00 v2 CORRECT 1",
+    "1 p1 8:00 v2 CORRECT FOUL home 4",
+    "1 p1 8:00 v2 CORRECT 1 FOUL home 4 2",
+    "1 p1 8:00 v2 CORRECT 1 BASKET home 4 4",
+    "1 p1 8:00 v2 CORRECT 2 SUB home 4 12",
     "1 p2 9:00 v2 REWIND p1",
     "1 p2 9:00 v2 REWIND 1 0:01",
     "1 p2 9:00 v2 REWIND p 0:01",

@@ -46,6 +46,11 @@ pub State is saved_state.Stored {
     kept_rewinds_stay = tx.keeps_rule("a recorded rewind is never changed", rewinds_stay)
     proved require kept_rewinds_stay
 
+    corrections_stay = after.game.corrections.all_old_rows(before.game.corrections, _ => false)
+    kept_corrections_stay =
+      tx.keeps_rule("a recorded correction is never changed", corrections_stay)
+    proved require kept_corrections_stay
+
     tallies_add_up = tally_adds_up(before.game, after.game, :home)
       and tally_adds_up(before.game, after.game, :away)
     kept_tallies_add_up =

@@ -22,6 +22,7 @@ fn broken_rule(make_edit: fn(edit State)) -> Text? {
     _ = deliver(edit before, console, 1, "p1 4:55 v2 FOUL home 4")
   }
 
+  _ = deliver(edit before, "referee", 4, "p1 5:00 v3 CORRECT 1 FOUL home 5")
   var after = copy before, tx = saved_state.fake_tx("", Moment.epoch())
   make_edit(edit after)
   saved_state.run_rules(before, after, edit tx)
@@ -34,6 +35,7 @@ test "the stored rules refuse a change that spoils the record" {
     (Damage.lose_report, "a recorded play keeps all of its reports"),
     (Damage.change_report, "a recorded play keeps all of its reports"),
     (Damage.lose_rewind, "a recorded rewind is never changed"),
+    (Damage.lose_correction, "a recorded correction is never changed"),
     (Damage.lose_foul, "the score and the fouls are the sums of the plays"),
     (Damage.add_point, "the score and the fouls are the sums of the plays"),
   )
