@@ -349,7 +349,7 @@ fn Game.report_play(edit self, team: Team, report: Report) -> Outcome {
 
   id = @find_same_play(team, report) else return @add_play(team, report)
   play = @play(id)
-  @plays.put(id, Play { ..play, others: play.others + [report] })
+  @plays.put(id, play.joined_by(team, report))
   if report.call is :substitution(rival)
       and report.call != play.first.call
       and play.status is not :ruled(_) {
@@ -360,7 +360,7 @@ fn Game.report_play(edit self, team: Team, report: Report) -> Outcome {
   if play.status is :held(_) { :held(id) } else { :merged(id) }
 }
 
-// Of the plays that a report could be, prefers one with just the same call, and then the oldest.
+// Of the plays that a report could be, prefers one with just the same details, and then the oldest.
 fn Game.find_same_play(self, team: Team, report: Report) -> PlayId? {
   claim if result is some(id) { @is_best_match(id, team, report) }
   claim if result is none {
@@ -371,19 +371,18 @@ fn Game.find_same_play(self, team: Team, report: Report) -> PlayId? {
   var best: (Bool, PlayId)? = none
   for done, id in nearby {
     invariant if best is some((differs, chosen)) {
-      @has_match(chosen, team, report)
-        and differs == (@plays.row(chosen)?.first.call != report.call)
+      @has_match(chosen, team, report) and differs == not @has_exact_match(chosen, team, report)
     }
 
     invariant every seen in nearby[..done] {
       if @plays.row(seen) is some(play) and play.matches(team, report) {
-        best is some(best_rank) and best_rank <= (play.first.call != report.call, seen)
+        best is some(best_rank) and best_rank <= (not play.matches_exactly(team, report.call), seen)
       }
     }
 
     play = @play(id)
     if not play.could_be(team, report) { continue }
-    rank = (play.first.call != report.call, id)
+    rank = (not play.has_details(team, report.call), id)
     if best is some(best_rank) and best_rank < rank { continue }
     best = rank
   }

@@ -52,12 +52,17 @@ spec fn Game.has_match(self, id: PlayId, team: Team, report: Report) -> Bool {
   @plays.row(id) is some(play) and play.matches(team, report)
 }
 
-// Of the plays that match a report, the best has just the same call if any does, and is the oldest.
+spec fn Game.has_exact_match(self, id: PlayId, team: Team, report: Report) -> Bool {
+  @plays.row(id) is some(play) and play.matches_exactly(team, report.call)
+}
+
+// Of the plays that match a report, the best has just the same details if any does, and is the
+// oldest.
 spec fn Game.is_best_match(self, id: PlayId, team: Team, report: Report) -> Bool {
   @has_match(id, team, report) and every other: PlayId {
     if @has_match(other, team, report) {
-      is_exact = @plays.row(id)?.first.call == report.call
-      is_other_exact = @plays.row(other)?.first.call == report.call
+      is_exact = @has_exact_match(id, team, report)
+      is_other_exact = @has_exact_match(other, team, report)
       if is_exact == is_other_exact { id <= other } else { is_exact }
     }
   }
@@ -67,9 +72,10 @@ spec fn Game.is_best_match(self, id: PlayId, team: Team, report: Report) -> Bool
 // play. No other play has been added, or has gained a report.
 spec fn Game.has_filed(self, was: Game, id: PlayId, team: Team, report: Report) -> Bool {
   play = @plays.row(id) else return false
+  other_team: Team? = if team == play.team { none } else { team }
   is_filed = match was.plays.row(id) {
-    some(earlier) =>
-      was.is_best_match(id, team, report) and play.others == earlier.others + [report]
+    some(earlier) => was.is_best_match(id, team, report)
+      and play.others == earlier.others + [Report { ..report, other_team }]
     none => (every other: PlayId { not was.has_match(other, team, report) })
       and play.team == team
       and play.first == report

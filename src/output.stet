@@ -97,7 +97,8 @@ fn correction_text(correction: Correction) -> Text {
 }
 
 fn report_text(report: Report) -> Text {
-  "{report.console} {stamp_text(report.stamp)} {call_text(report.call)}"
+  team = if report.other_team is some(other) { "{other.name} " } else { "" }
+  "{report.console} {stamp_text(report.stamp)} {team}{call_text(report.call)}"
 }
 
 fn call_text(call: Call) -> Text {

@@ -10,6 +10,7 @@ pub data Report {
   call: Call,
   // If it's in time that a rewind had restored, that rewind's version, or else 0.
   replayed_since: Size,
+  other_team: Team? = none,  // The team that it names, if it has joined a play of the other's.
 }
 
 // Restored time is played twice, so the same time on the clock can mean two different moments.
@@ -136,23 +137,34 @@ pub spec fn Play.matches(self, team: Team, report: Report) -> Bool {
   is_new_console = report.console != @first.console
     and every earlier in @others { earlier.console != report.console }
   is_same_run = one.version >= report.replayed_since and other.version >= @first.replayed_since
-  is_same_kind = match (@first.call, report.call) {
+  is_like_either = (team == @team and are_same_kind(@first.call, report.call))
+    or (@corrected is some(details)
+      and team == details.team
+      and are_same_kind(details.call, report.call))
+  is_known = report.call == @first.call
+    or (any earlier in @others { earlier.call == report.call })
+    or (@status is :ruled(:make(swap)) and report.call == :substitution(swap))
+  is_new_console
+    and one.period == other.period
+    and -30 <= one.left - other.left <= 30
+    and is_same_run
+    and is_like_either
+    and (@status is not :ruled(_) or is_known)
+}
+
+spec fn are_same_kind(one: Call, other: Call) -> Bool {
+  match (one, other) {
     (:basket(_, 1), :basket(_, 1)) | (:basket(_, 2 | 3), :basket(_, 2 | 3)) => true
     (:foul(player), :foul(other_player)) => player == other_player
     (:substitution(swap), :substitution(other_swap)) => swap.entering == other_swap.entering
     else => false
   }
+}
 
-  is_known = report.call == @first.call
-    or (any earlier in @others { earlier.call == report.call })
-    or (@status is :ruled(:make(swap)) and report.call == :substitution(swap))
-  team == @team
-    and is_new_console
-    and one.period == other.period
-    and -30 <= one.left - other.left <= 30
-    and is_same_run
-    and is_same_kind
-    and (@status is not :ruled(_) or is_known)
+// README.md's "just the same details", for the claims.
+pub spec fn Play.matches_exactly(self, team: Team, call: Call) -> Bool {
+  (team == @team and call == @first.call)
+    or (@corrected is some(details) and team == details.team and call == details.call)
 }
 
 // Whether a report could be another console's account of this play. No console reports a play
@@ -160,11 +172,27 @@ pub spec fn Play.matches(self, team: Team, report: Report) -> Bool {
 pub fn Play.could_be(self, team: Team, report: Report) -> Bool {
   claim result == @matches(team, report)
 
-  team == @team
+  is_alike = (team == @team and are_alike(report.call, @first.call))
+    or (@corrected is some(details)
+      and team == details.team
+      and are_alike(report.call, details.call))
+  is_alike
     and report.is_simultaneous_with(@first)
-    and are_alike(report.call, @first.call)
     and not @is_reported_by(report.console)
     and not @is_news_to_referee(report.call)
+}
+
+// Whether it has just these details, either as first reported or as last corrected.
+pub fn Play.has_details(self, team: Team, call: Call) -> Bool {
+  claim result == @matches_exactly(team, call)
+
+  (team == @team and call == @first.call) or (@corrected?.team == team and @corrected?.call == call)
+}
+
+// This play, with another console's report of it for that team.
+pub fn Play.joined_by(self, team: Team, report: Report) -> Play {
+  other_team: Team? = if team == @team { none } else { team }
+  Play { ..self, others: @others + [Report { ..report, other_team }] }
 }
 
 // A ruling only covers the accounts that the referee knew of. Any other has to stand by itself, or

@@ -117,3 +117,56 @@ test "a struck foul can come back for the other team, but not as a basket or by 
   expect say(edit game, "referee", "p1 8:00 v2 CORRECT 1 FOUL away 9") == "done"
   expect totals(game) == "score 0-0 fouls 0-1"
 }
+
+// ## Late reports
+
+test "a report joins a play as first reported or as last corrected, even once it's struck" {
+  (text, outcome) = each(
+    ("p1 9:00 v2 BASKET home 4 2", "merged 1"),
+    ("p1 9:00 v2 BASKET home 5 3", "merged 1"),
+    ("p1 9:03 v2 BASKET away 20 1", "merged 1"),
+    ("p1 8:57 v2 BASKET away 21 1", "merged 1"),
+    ("p1 9:00 v2 BASKET home 4 1", "recorded 2"),   // the first team, and the latest kind
+    ("p1 9:00 v2 BASKET away 20 3", "recorded 2"),  // as the earlier correction gave it
+    ("p1 8:00 v2 BASKET away 20 1", "recorded 2"),  // at the referee's stamp
+  )
+  var game = running_game()
+  _ = say(edit game, "ann", "p1 9:00 v2 BASKET home 4 2")
+  for points in [3, 1] {
+    _ = say(edit game, "referee", "p1 8:00 v2 CORRECT 1 BASKET away 20 {points}")
+  }
+
+  if each(false, true) { _ = say(edit game, "referee", "p1 8:00 v2 STRIKE 1") }
+  before = totals(game)
+  expect say(edit game, "bo", text) == outcome
+  expect (totals(game) == before) == (outcome == "merged 1")
+}
+
+test "both ways count for just the same details, and the team is one of them" {
+  (details, outcome) = each(
+    ("away 7 2", "merged 2"),
+    ("away 21 3", "merged 2"),
+    ("away 4 2", "merged 3"),
+    ("away 9 2", "merged 1"),
+  )
+  var game = running_game()
+  for basket in ["home 4 2", "away 7 2", "away 4 2"] {
+    _ = say(edit game, "ann", "p1 9:00 v2 BASKET {basket}")
+  }
+
+  _ = say(edit game, "referee", "p1 8:00 v2 CORRECT 1 BASKET away 20 2")
+  _ = say(edit game, "referee", "p1 8:00 v2 CORRECT 2 BASKET away 21 3")
+  expect say(edit game, "bo", "p1 9:00 v2 BASKET {details}") == outcome
+}
+
+test "a report for the other team than its line's is shown with its team" {
+  var game = running_game()
+  _ = say(edit game, "ann", "p1 9:00 v2 FOUL home 4")
+  _ = say(edit game, "referee", "p1 8:00 v2 CORRECT 1 FOUL away 20")
+  expect say(edit game, "bo", "p1 9:00 v2 FOUL away 20") == "merged 1"
+  expect say(edit game, "cy", "p1 9:00 v2 FOUL home 4") == "merged 1"
+  expect say(edit game, "di", "p1 9:00 v2 FOUL away 4") == "recorded 2"
+  expect output.record(game).lines()[0]
+    == "PLAY 1 home corrected away FOUL 20 | ann p1 9:00.0 v2 FOUL 4"
+      + " | bo p1 9:00.0 v2 away FOUL 20 | cy p1 9:00.0 v2 FOUL 4"
+}
