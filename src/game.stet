@@ -34,6 +34,7 @@ pub data PlayIndexes {
   held: store.Index<Text>,
   held_leaving: store.Index<(Text, Text)>,  // by team and player
   held_entering: store.Index<(Text, Text)>,
+  queried: store.Index<Text>,
 }
 
 pub PlayIndexes is store.Indexes<PlayId, Play> {
@@ -51,6 +52,7 @@ pub PlayIndexes is store.Indexes<PlayId, Play> {
 
     @time.add((play.first.stamp.period, play.first.stamp.left))
     if play.status is :held(_) { @held.add("") }
+    if play.is_queried { @queried.add("") }
     add_each(edit @held_leaving, play.held_leaving())
     add_each(edit @held_entering, play.held_entering())
   }
@@ -83,6 +85,11 @@ pub fn Game.oldest_held(self, limit: Size) -> List<(PlayId, Play)> {
   @plays.all_with_key(it => it.held, "").limit(limit).to_list()
 }
 
+// The oldest baskets and fouls that the referee is asked to check.
+pub fn Game.oldest_queried(self, limit: Size) -> List<(PlayId, Play)> {
+  @plays.all_with_key(it => it.queried, "").limit(limit).to_list()
+}
+
 pub fn Game.apply(edit self, console: Str, event: Event, now: Moment) -> Outcome {
   claim @tallies_follow_plays(old self)
   claim @keeps_record_of(old self)
@@ -112,10 +119,29 @@ pub fn Game.apply(edit self, console: Str, event: Event, now: Moment) -> Outcome
     identical(@corrections, old @corrections)
   }
 
-  // Nothing but the referee's correction of it changes what a basket or a foul counts for.
+  // Nothing but the referee's correction of it changes what a basket or a foul counts for, or
+  // clears its query.
   claim every id: PlayId {
     (console == referee and event.action is :correct(named, _) and named == id)
       or if (old self).is_valid() { @leaves_standing(old self, id) }
+  }
+
+  // **Queries.** A basket's or a foul's report raises one on its own play, in just two cases.
+  // Nothing else raises one.
+  claim every id: PlayId {
+    if event.action is :play(team, call)
+        and call is not :substitution(_)
+        and result is :recorded(filed) | :merged(filed) | :held(filed)
+        and filed == id {
+      replayed_since = (old self).replayed_since(event.stamp)
+      report = Report { console, stamp: event.stamp, call, replayed_since }
+      @is_queried(id) == match (old @plays).row(id) {
+        some(earlier) => earlier.is_queried or not earlier.knows_of(team, call)
+        none => (old self).has_lookalike(report)
+      }
+    } else {
+      if @is_queried(id) { (old self).is_queried(id) }
+    }
   }
 
   // **Rewinds.** No change to the clock touches a foul, the score or a lineup.
@@ -347,7 +373,11 @@ fn Game.report_play(edit self, team: Team, report: Report) -> Outcome {
   claim @tallies_follow_plays(old self)
   claim if (old self).is_valid() { @is_valid() }
 
-  id = @find_same_play(team, report) else return @add_play(team, report)
+  id = match @find_same_play(team, report) {
+    :same(id) => id
+    :new(has_lookalike) => return @add_play(team, report, is_queried: has_lookalike)
+  }
+
   play = @play(id)
   @plays.put(id, play.joined_by(team, report))
   if report.call is :substitution(rival)
@@ -360,15 +390,18 @@ fn Game.report_play(edit self, team: Team, report: Report) -> Outcome {
   if play.status is :held(_) { :held(id) } else { :merged(id) }
 }
 
+// Which play a report is of. A new one has a lookalike if it may be a slip for a recorded one.
+type Found = same(PlayId) | new(has_lookalike: Bool)
+
 // Of the plays that a report could be, prefers one with just the same details, and then the oldest.
-fn Game.find_same_play(self, team: Team, report: Report) -> PlayId? {
-  claim if result is some(id) { @is_best_match(id, team, report) }
-  claim if result is none {
-    every id: PlayId { not @has_match(id, team, report) }
+fn Game.find_same_play(self, team: Team, report: Report) -> Found {
+  claim if result is :same(id) { @is_best_match(id, team, report) }
+  claim if result is :new(is_doubtful) {
+    is_doubtful == @has_lookalike(report) and every id: PlayId { not @has_match(id, team, report) }
   }
 
   nearby = @plays_near(report.stamp)
-  var best: (Bool, PlayId)? = none
+  var best: (Bool, PlayId)? = none, has_lookalike = false
   for done, id in nearby {
     invariant if best is some((differs, chosen)) {
       @has_match(chosen, team, report) and differs == not @has_exact_match(chosen, team, report)
@@ -380,15 +413,17 @@ fn Game.find_same_play(self, team: Team, report: Report) -> PlayId? {
       }
     }
 
+    invariant has_lookalike == any seen in nearby[..done] { @has_near_match(seen, report) }
+
     play = @play(id)
+    if play.looks_like(report) { has_lookalike = true }
     if not play.could_be(team, report) { continue }
     rank = (not play.has_details(team, report.call), id)
     if best is some(best_rank) and best_rank < rank { continue }
     best = rank
   }
 
-  (_, id) = try best
-  id
+  if best is some((_, id)) { :same(id) } else { :new(has_lookalike) }
 }
 
 fn Game.plays_near(self, stamp: Stamp) -> List<PlayId> {
@@ -441,12 +476,12 @@ fn Game.replayed_since(self, stamp: Stamp) -> Size {
 
 fn Game.play(self, id: PlayId) -> Play { @plays.get(id) else panic("a play is never removed") }
 
-fn Game.add_play(edit self, team: Team, report: Report) -> Outcome {
+fn Game.add_play(edit self, team: Team, report: Report, is_queried: Bool) -> Outcome {
   claim @tallies_follow_plays(old self)
   claim if (old self).is_valid() { @is_valid() }
 
   id = @plays.size() + 1
-  var play = Play { team, first: report }
+  var play = Play { team, first: report, is_queried }
   if report.call is :substitution(swap) {
     if @overlaps_held(team, swap) {
       play.status = :held(:player_in_doubt)

@@ -52,6 +52,18 @@ spec fn Game.has_match(self, id: PlayId, team: Team, report: Report) -> Bool {
   @plays.row(id) is some(play) and play.matches(team, report)
 }
 
+spec fn Game.has_near_match(self, id: PlayId, report: Report) -> Bool {
+  @plays.row(id) is some(play) and play.nearly_matches(report)
+}
+
+spec fn Game.has_lookalike(self, report: Report) -> Bool {
+  any id: PlayId { @has_near_match(id, report) }
+}
+
+spec fn Game.is_queried(self, id: PlayId) -> Bool {
+  @plays.row(id) is some(play) and play.is_queried
+}
+
 spec fn Game.has_exact_match(self, id: PlayId, team: Team, report: Report) -> Bool {
   @plays.row(id) is some(play) and play.matches_exactly(team, report.call)
 }
@@ -206,6 +218,7 @@ spec fn Game.has_corrected(self, was: Game, entry: CorrectionEntry) -> Bool {
   }
 
   stands
+    and not play.is_queried
     and (play.team, play.first, play.others) == (earlier.team, earlier.first, earlier.others)
     and @plays.differs_only_at(was.plays, entry.play)
     and @corrections.differs_only_at(was.corrections, number)
@@ -219,11 +232,12 @@ spec fn Game.has_corrected(self, was: Game, entry: CorrectionEntry) -> Bool {
     })
 }
 
-// If this play was a basket or a foul in `was`, it still counts for the same.
+// If this play was a basket or a foul in `was`, it still counts for the same, and keeps any query.
 spec fn Game.leaves_standing(self, was: Game, id: PlayId) -> Bool {
   if was.plays.row(id) is some(earlier) and earlier.first.call is not :substitution(_) {
     @plays.row(id) is some(play)
       and (play.team, play.first) == (earlier.team, earlier.first)
       and (play.status, play.corrected) == (earlier.status, earlier.corrected)
+      and if earlier.is_queried { play.is_queried }
   }
 }

@@ -24,3 +24,7 @@ pub fn clock_after(game: Game, elapsed: Duration) -> Text {
 pub fn totals(game: Game) -> Text {
   "score {game.home.points}-{game.away.points} fouls {game.home.fouls}-{game.away.fouls}"
 }
+
+pub fn queried(game: Game) -> List<Int> {
+  game.oldest_queried(game.plays.size()).map(((id, _)) => id)
+}

@@ -43,7 +43,7 @@ fn send_together(lines: [(Str, Str)]) -> List<List<Text>> {
 fn without_scoreboards(received: [u8]) -> List<Text> {
   received.utf8_lossy()
     .lines()
-    .filter(reply => not reply.starts_with("STATE") and not reply.starts_with("HELD"))
+    .filter(reply => not ["STATE", "HELD", "QUERY"].any(word => reply.starts_with(word)))
     .map(reply => copy reply)
 }
 
@@ -393,6 +393,60 @@ test "the referee is shown a disputed substitution, even after a restart, and ru
     ]
     expect exchange("referee", "1 p0 0:00 v0 RULE 1 5 12\n")
       == ["ACK 1 done", "{state} home 1,2,3,4,12 away - held 0"]
+  })
+}
+
+test "a basket for the wrong team is queried, even after a restart, and the referee mends it" {
+  with_server(() => {
+    tip_off()
+    _ = send("cy", "4 p1 8:50 v2 STOP")  // so that each scoreboard is known exactly
+    for console in ["ann", "bo"] { _ = sign_in(console) }
+
+    (clock, rest) = ("STATE p1 8:50.0 v3 stopped", "fouls 0-0 home 4,5,6,7,8 away - held 0")
+    query = "QUERY 2 away counted | bo p1 8:57.0 v2 BASKET 4 2"
+    expect send("ann", "1 p1 9:00 v2 BASKET home 4 2") == ["ACK 1 recorded 1"]
+    expect send("bo", "1 p1 8:57 v2 BASKET away 4 2") == ["ACK 1 recorded 2"]
+    expect exchange("ann", "") == ["{clock} score 2-2 {rest}", query]
+
+    power_loss()
+    start([])
+    expect exchange("referee", "HELLO referee-0123456789abcdef\n")
+      == ["WELCOME referee next 1", "{clock} score 2-2 {rest}", query]
+    strike = "1 p1 8:50 v0 STRIKE 2\n"
+    expect exchange("referee", strike) == ["ACK 1 done", "{clock} score 2-0 {rest}"]
+    _ = reconnect("cy")
+    expect send("cy", "5 p1 8:58 v2 BASKET away 4 2") == ["ACK 5 merged 2"]
+    expect exchange("referee", "") == ["{clock} score 2-0 {rest}"]
+    reports = "bo p1 8:57.0 v2 BASKET 4 2 | cy p1 8:58.0 v2 BASKET 4 2"
+    expect send("cy", "RECORD")[1..]
+      == ["PLAY 2 away struck | {reports}", "CORRECTION 2 p1 8:50.0 v0 struck", "END"]
+    expect exchange("referee", "2 p1 8:00 v2 CORRECT 2 BASKET away 20 3\n")
+      == ["ACK 2 done", "{clock} score 2-3 {rest}"]
+
+    power_loss()
+    start([])
+    _ = reconnect("referee")
+    expect exchange("referee", strike) == ["ACK 1 done"]
+    expect exchange("again", "HELLO bo-0123456789abcdef\n")[1..] == ["{clock} score 2-3 {rest}"]
+    expect send("again", "RECORD")[1..] == [
+      "PLAY 2 away corrected away BASKET 20 3 | {reports}",
+      "CORRECTION 2 p1 8:50.0 v0 struck",
+      "CORRECTION 2 p1 8:00.0 v2 corrected away BASKET 20 3",
+      "END",
+    ]
+  })
+}
+
+test "a strike and late reports that arrive together leave the play struck" {
+  with_server(() => {
+    for console in ["referee", "ann", "bo", "cy"] { _ = sign_in(console) }
+
+    basket = "1 p1 9:00 v0 BASKET home 4 2"
+    _ = send("ann", basket)
+    expect send_together([("referee", "1 p1 8:50 v0 STRIKE 1"), ("bo", basket), ("cy", basket)])
+      == [["ACK 1 done"], ["ACK 1 merged 1"], ["ACK 1 merged 1"]]
+    expect exchange("again", "HELLO bo-0123456789abcdef\n")[1..]
+      == ["STATE p0 0:00.0 v0 stopped score 0-0 fouls 0-0 home - away - held 0"]
   })
 }
 

@@ -5,8 +5,9 @@ import ./game { Game, Outcome }
 import ./play { CorrectionEntry, Play, Report, Rewind }
 import ./state { Reply, State }
 
-// A scoreboard lists only this many held substitutions, so that it stays small.
+// A scoreboard lists only this many held substitutions and queried plays, so that it stays small.
 const max_held_shown = 20
+const max_queried_shown = 20
 
 pub fn welcome(state: State, console: Str) -> Text {
   "WELCOME {console} next {state.next_number(console)}\n" + replies(state.ask_for_skipped(console))
@@ -39,6 +40,9 @@ pub fn scoreboard(game: Game, now: Moment) -> Text {
   lineups = "home {lineup_text(game, :home)} away {lineup_text(game, :away)}"
   var text = "STATE {clock_text(game.clock, now)} {score} {lineups} held {game.held_count()}\n"
   for (id, play) in game.oldest_held(max_held_shown) { text.add("HELD {play_text(id, play)}\n") }
+  for (id, play) in game.oldest_queried(max_queried_shown) {
+    text.add("QUERY {play_text(id, play)}\n")
+  }
 
   text
 }

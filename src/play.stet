@@ -37,6 +37,7 @@ pub data Play {
   others: List<Report> = [],
   status: Status = :counted,
   corrected: Details? = none,  // What the referee last said that it was. A strike leaves this.
+  is_queried: Bool = false,    // Whether the referee is asked to check it.
 }
 
 // What this play counts as now, if it's `:counted`.
@@ -56,8 +57,8 @@ pub fn Play.can_take(self, correction: Correction) -> Bool {
 
 pub fn Play.after(self, correction: Correction) -> Play {
   match correction {
-    :strike => Play { ..self, status: :struck }
-    :count_as(details) => Play { ..self, status: :counted, corrected: details }
+    :strike => Play { ..self, status: :struck, is_queried: false }
+    :count_as(details) => Play { ..self, status: :counted, corrected: details, is_queried: false }
   }
 }
 
@@ -70,11 +71,12 @@ pub spec fn Play.settled_swap(self) -> Swap? {
 }
 
 // A basket or a foul counts unless it's struck, and stays a basket or a foul. A substitution is
-// never corrected, and one that's in dispute never counts as reported.
+// never corrected or queried, and one that's in dispute never counts as reported.
 pub spec fn Play.is_valid(self) -> Bool {
   if @first.call is :substitution(_) {
     @status is not :struck
       and @corrected is none
+      and not @is_queried
       and (@status is not :counted or every report in @others { report.call == @first.call })
   } else {
     @status is :counted | :struck
@@ -130,13 +132,21 @@ pub fn Play.is_reported_by(self, console: Str) -> Bool {
   @first.console == console or @others.any(report => report.console == console)
 }
 
-// README.md's rule for when two reports are the same play. It's for the claims, so it shares no
-// code or constant with `could_be`.
-pub spec fn Play.matches(self, team: Team, report: Report) -> Bool {
+// Whether a report is from a console that hasn't reported this play, and about the same moment.
+spec fn Play.is_open_to(self, report: Report) -> Bool {
   (one, other) = (@first.stamp, report.stamp)
   is_new_console = report.console != @first.console
     and every earlier in @others { earlier.console != report.console }
   is_same_run = one.version >= report.replayed_since and other.version >= @first.replayed_since
+  is_new_console
+    and one.period == other.period
+    and -30 <= one.left - other.left <= 30
+    and is_same_run
+}
+
+// README.md's rule for when two reports are the same play. It's for the claims, so it shares no
+// code or constant with `could_be`.
+pub spec fn Play.matches(self, team: Team, report: Report) -> Bool {
   is_like_either = (team == @team and are_same_kind(@first.call, report.call))
     or (@corrected is some(details)
       and team == details.team
@@ -144,12 +154,26 @@ pub spec fn Play.matches(self, team: Team, report: Report) -> Bool {
   is_known = report.call == @first.call
     or (any earlier in @others { earlier.call == report.call })
     or (@status is :ruled(:make(swap)) and report.call == :substitution(swap))
-  is_new_console
-    and one.period == other.period
-    and -30 <= one.left - other.left <= 30
-    and is_same_run
-    and is_like_either
-    and (@status is not :ruled(_) or is_known)
+  @is_open_to(report) and is_like_either and (@status is not :ruled(_) or is_known)
+}
+
+// Whether a basket or a foul would match this play if teams and foulers were ignored, and the play
+// isn't struck.
+pub spec fn Play.nearly_matches(self, report: Report) -> Bool {
+  is_like_either = are_nearly_same_kind(@first.call, report.call)
+    or (@corrected is some(details) and are_nearly_same_kind(details.call, report.call))
+  @status is not :struck and @is_open_to(report) and is_like_either
+}
+
+spec fn are_nearly_same_kind(one: Call, other: Call) -> Bool {
+  (one is :foul(_) and other is :foul(_)) or (one is :basket(..) and are_same_kind(one, other))
+}
+
+// Whether a report of this play, or its latest `CORRECT`, has given just these details.
+pub spec fn Play.knows_of(self, team: Team, call: Call) -> Bool {
+  @matches_exactly(team, call) or any report in @others {
+    (report.other_team else @team) == team and report.call == call
+  }
 }
 
 spec fn are_same_kind(one: Call, other: Call) -> Bool {
@@ -189,10 +213,31 @@ pub fn Play.has_details(self, team: Team, call: Call) -> Bool {
   (team == @team and call == @first.call) or (@corrected?.team == team and @corrected?.call == call)
 }
 
-// This play, with another console's report of it for that team.
+// Whether a report could be of this play, if one of the scorers had the wrong team or fouler.
+pub fn Play.looks_like(self, report: Report) -> Bool {
+  claim result == @nearly_matches(report)
+
+  is_alike = look_alike(report.call, @first.call)
+    or (@corrected is some(details) and look_alike(report.call, details.call))
+  is_alike
+    and @status is not :struck
+    and report.is_simultaneous_with(@first)
+    and not @is_reported_by(report.console)
+}
+
+// This play, with another console's report of it for that team. New details of a basket or a foul
+// raise a query.
 pub fn Play.joined_by(self, team: Team, report: Report) -> Play {
   other_team: Team? = if team == @team { none } else { team }
-  Play { ..self, others: @others + [Report { ..report, other_team }] }
+  is_known = @has_details(team, report.call)
+    or @others.any(
+      earlier => (earlier.other_team else @team) == team and earlier.call == report.call
+    )
+  Play {
+    ..self,
+    others: @others + [Report { ..report, other_team }],
+    is_queried: @is_queried or (report.call is not :substitution(_) and not is_known),
+  }
 }
 
 // A ruling only covers the accounts that the referee knew of. Any other has to stand by itself, or
@@ -210,6 +255,12 @@ table are_alike(one: Call, other: Call) -> Bool {
   :foul(player)       | :foul(other_player)       => player == other_player
   :substitution(swap) | :substitution(other_swap) => swap.entering == other_swap.entering
   _                   | _                         => false
+}
+
+table look_alike(one: Call, other: Call) -> Bool {
+  :basket(..) | :basket(..) => are_alike(one, other)
+  :foul(_)    | :foul(_)    => true
+  _           | _           => false
 }
 
 // Whether this is the play `was`, with every report that it had.

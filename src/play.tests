@@ -1,4 +1,4 @@
-import ./helpers { running_game, say, totals }
+import ./helpers { queried, running_game, say, totals }
 import ./output
 
 test "a report is merged only if it could be the same play" {
@@ -169,4 +169,102 @@ test "a report for the other team than its line's is shown with its team" {
   expect output.record(game).lines()[0]
     == "PLAY 1 home corrected away FOUL 20 | ann p1 9:00.0 v2 FOUL 4"
       + " | bo p1 9:00.0 v2 away FOUL 20 | cy p1 9:00.0 v2 FOUL 4"
+}
+
+// ## Queries
+
+test "a report that joins with new details raises a query, until the referee confirms the play" {
+  var game = running_game()
+  _ = say(edit game, "ann", "p1 9:00 v2 BASKET home 4 2")
+  correction = "p1 8:55 v2 CORRECT 1 BASKET away 20 2"
+  expect say(edit game, "referee", correction) == "done"
+  expect totals(game) == "score 0-2 fouls 0-0"
+  expect say(edit game, "bo", "p1 9:01 v2 BASKET away 20 2") == "merged 1"
+  expect queried(game) == []
+  expect say(edit game, "cy", "p1 9:00 v2 BASKET away 20 3") == "merged 1"
+  expect totals(game) == "score 0-2 fouls 0-0"
+  expect output.scoreboard(game, Moment.epoch()).lines()[1..] == [
+    "QUERY 1 home corrected away BASKET 20 2 | ann p1 9:00.0 v2 BASKET 4 2"
+      + " | bo p1 9:01.0 v2 away BASKET 20 2 | cy p1 9:00.0 v2 away BASKET 20 3",
+  ]
+  expect say(edit game, "referee", correction) == "done"
+  expect queried(game) == []
+
+  // The referee has seen cy's details, but not the same ones for the other team.
+  expect say(edit game, "di", "p1 9:00 v2 BASKET away 20 3") == "merged 1"
+  expect queried(game) == []
+  expect say(edit game, "ed", "p1 9:00 v2 BASKET home 20 3") == "merged 1"
+  expect queried(game) == [1]
+}
+
+test "a struck play is queried by new details, but raises no query on a new play" {
+  var game = running_game()
+  _ = say(edit game, "ann", "p1 9:00 v2 BASKET home 4 2")
+  _ = say(edit game, "referee", "p1 8:55 v2 STRIKE 1")
+  expect say(edit game, "bo", "p1 9:00 v2 BASKET away 4 2") == "recorded 2"
+  expect queried(game) == []
+  expect say(edit game, "cy", "p1 9:00 v2 BASKET home 5 2") == "merged 1"
+  expect say(edit game, "di", "p1 9:00 v2 BASKET home 4 2") == "merged 1"
+  expect queried(game) == [1]
+  expect totals(game) == "score 0-2 fouls 0-0"
+}
+
+test "a new play is queried if it looks like another as that was corrected" {
+  var game = running_game()
+  _ = say(edit game, "ann", "p1 9:00 v2 BASKET home 4 2")
+  _ = say(edit game, "referee", "p1 8:55 v2 CORRECT 1 BASKET home 4 1")
+  expect say(edit game, "bo", "p1 9:00 v2 BASKET away 4 {each(1, 2)}") == "recorded 2"
+  expect queried(game) == [2]
+}
+
+test "a query outlasts a rewind, and a strike of the play that raised it" {
+  var game = running_game()
+  _ = say(edit game, "ann", "p1 4:52 v2 FOUL home 4")
+  _ = say(edit game, "bo", "p1 4:52 v2 FOUL home 5")
+  expect say(edit game, "referee", "p1 4:50 v2 REWIND 5:00") == "done"
+  expect totals(game) == "score 0-0 fouls 2-0" and queried(game) == [2]
+  expect say(edit game, "referee", "p1 5:00 v3 STRIKE 1") == "done"
+  expect totals(game) == "score 0-0 fouls 1-0" and queried(game) == [2]
+  expect say(edit game, "referee", "p1 5:00 v3 CORRECT 2 FOUL home 5") == "done"
+  expect totals(game) == "score 0-0 fouls 1-0" and queried(game) == []
+}
+
+test "a double foul isn't queried, and nor are baskets of another time or kind" {
+  var game = running_game()
+  reports = [
+    ("ann", "p1 7:00 v2 FOUL home 4"),
+    ("ann", "p1 7:00 v2 FOUL away 20"),
+    ("bo", "p1 7:00 v2 FOUL home 4"),
+    ("bo", "p1 7:00 v2 FOUL away 20"),
+    ("ann", "p1 6:00 v2 BASKET home 4 2"),
+    ("bo", "p1 5:56.9 v2 BASKET away 20 2"),
+    ("bo", "p1 6:00 v2 BASKET away 20 1"),
+  ]
+  for (console, text) in reports {
+    _ = say(edit game, console, text)
+    expect queried(game) == []
+  }
+
+  expect game.plays.size() == 5
+  expect totals(game) == "score 2-3 fouls 1-1"
+}
+
+test "the scoreboard lists the first 20 queries by play number, after the held substitutions" {
+  var game = running_game()
+  for shirt in 1..=22 {
+    _ = say(edit game, "ann", "p1 {shirt}:00 v2 BASKET home {shirt} 2")
+  }
+
+  for shirt in reverse 1..23 {
+    _ = say(edit game, "bo", "p1 {shirt}:00 v2 BASKET home {shirt} 3")
+  }
+
+  _ = say(edit game, "ann", "p1 0:30 v2 SUB home 9 12")
+  _ = say(edit game, "bo", "p1 0:30 v2 SUB home 8 12")
+  _ = say(edit game, "referee", "p1 0:20 v2 STRIKE 1")
+  scoreboard = output.scoreboard(game, Moment.epoch())
+  lines = scoreboard.lines()
+  expect lines[0].ends_with("held 1") and lines[1].starts_with("HELD 23 ")
+  expect lines[2..].map(line => copy line.cut('|').0)
+    == List.filled_by(20, i => "QUERY {i + 2} home counted ")
 }
