@@ -154,7 +154,7 @@ test "a skipped number is asked for again after a restart, and holds up no other
   })
 }
 
-test "every console is sent the score, and can read the record" {
+test "every console is sent the score, and can read the record and the sheet" {
   with_server(() => {
     expect exchange("bo", "HELLO bo-0123456789abcdef\n") == [
       "WELCOME bo next 1",
@@ -172,6 +172,12 @@ test "every console is sent the score, and can read the record" {
     expect send("bo", "RECORD") == [
       "PLAY 1 away counted | ann p1 9:07.5 v0 BASKET 00 3",
       "PLAY 2 home counted | ann p1 8:00.0 v0 FOUL 4",
+      "END",
+    ]
+    expect send("bo", "SHEET") == [
+      "PLAYER home 4 points 0 fouls 1",
+      "PLAYER away 00 points 3 fouls 0",
+      "PERIOD p1 score 0-3 fouls 1-0",
       "END",
     ]
   })

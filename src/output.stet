@@ -1,8 +1,9 @@
 // Writes the lines that the server sends. README.md describes them.
 import ./clock { GameClock }
-import ./event { Call, Correction, PlayId, Stamp, Swap, Team, Tenths }
-import ./game { Game, Outcome }
+import ./event { Call, Correction, Player, PlayId, Stamp, Swap, Team, Tenths }
+import ./game { Game, Outcome, Tally }
 import ./play { CorrectionEntry, Play, Report, Rewind }
+import ./sheet { Sheet }
 import ./state { Reply, State }
 
 // A scoreboard lists only this many held substitutions and queried plays, so that it stays small.
@@ -36,7 +37,7 @@ pub fn outcome_text(outcome: Outcome) -> Text {
 
 // What every console is sent when the game changes, and each second while the clock runs.
 pub fn scoreboard(game: Game, now: Moment) -> Text {
-  score = "score {game.home.points}-{game.away.points} fouls {game.home.fouls}-{game.away.fouls}"
+  score = totals_text(game.home, game.away)
   lineups = "home {lineup_text(game, :home)} away {lineup_text(game, :away)}"
   var text = "STATE {clock_text(game.clock, now)} {score} {lineups} held {game.held_count()}\n"
   for (id, play) in game.oldest_held(max_held_shown) { text.add("HELD {play_text(id, play)}\n") }
@@ -75,6 +76,37 @@ pub fn record(game: Game) -> Text {
   }
 
   text + "END\n"
+}
+
+// The baskets and fouls that count, by player and then by period.
+pub fn scoresheet(game: Game) -> Text {
+  (home, away) = (Sheet(game, :home), Sheet(game, :away))
+  var text = player_lines(:home, home) + player_lines(:away, away)
+  for period in Set.of(home.periods.keys() + away.periods.keys()).keys().sorted() {
+    totals =
+      totals_text(home.periods.get(period) else Tally {}, away.periods.get(period) else Tally {})
+    text.add("PERIOD p{period} {totals}\n")
+  }
+
+  text + "END\n"
+}
+
+fn player_lines(team: Team, sheet: Sheet) -> Text {
+  sheet.players.entry_list()
+    .sorted_by(line => shirt_order(line.key))
+    .map(
+      line => "PLAYER {team.name} {line.key} points {line.value.points} fouls {line.value.fouls}\n"
+    )
+    .join("")
+}
+
+// By value, and then with 0 before 00.
+fn shirt_order(player: Player) -> (Int, Int) {
+  (player.to_int() else panic("a shirt is one or two digits"), player.size)
+}
+
+fn totals_text(home: Tally, away: Tally) -> Text {
+  "score {home.points}-{away.points} fouls {home.fouls}-{away.fouls}"
 }
 
 fn play_text(id: PlayId, play: Play) -> Text {

@@ -227,6 +227,8 @@ test "a query outlasts a rewind, and a strike of the play that raised it" {
   expect totals(game) == "score 0-0 fouls 1-0" and queried(game) == [2]
   expect say(edit game, "referee", "p1 5:00 v3 CORRECT 2 FOUL home 5") == "done"
   expect totals(game) == "score 0-0 fouls 1-0" and queried(game) == []
+  expect output.scoresheet(game).lines()
+    == ["PLAYER home 5 points 0 fouls 1", "PERIOD p1 score 0-0 fouls 1-0", "END"]
 }
 
 test "a double foul isn't queried, and nor are baskets of another time or kind" {

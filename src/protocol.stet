@@ -3,7 +3,7 @@ import ./event {
   Action, Details, Event, Lineup, Number, Period, Player, Points, Stamp, Swap, Team, Tenths,
 }
 
-pub type Request = event(Number, Event) | record
+pub type Request = event(Number, Event) | record | sheet
 
 // Returns the token in a connection's first line.
 pub fn parse_hello(line: [u8]) -> Str? { (try line.utf8()).strip_prefix("HELLO ") }
@@ -11,6 +11,7 @@ pub fn parse_hello(line: [u8]) -> Str? { (try line.utf8()).strip_prefix("HELLO "
 pub fn parse_request(line: [u8]) -> Request? {
   text = try line.utf8()
   if text == "RECORD" { return :record }
+  if text == "SHEET" { return :sheet }
 
   (number, event) = text.cut(' ')
   :event(try Number.of(try number.parse_digits(10)), try parse_event(try event))

@@ -80,6 +80,7 @@ fn serve_console(edit connection: listener.Connection, console: Str) {
     request = protocol.parse_request(line) else return connection.send("ERR syntax\n")
     match request {
       :record => connection.send(output.record(database.state().game))
+      :sheet => connection.send(output.scoresheet(database.state().game))
       :event(number, event) => {
         replies = save_event(console, number, event) catch e {
           Log.line("can't save an event: {e}")
