@@ -123,7 +123,7 @@ pub fn Game.apply(edit self, console: Str, event: Event, now: Moment) -> Outcome
   // clears its query.
   claim every id: PlayId {
     (console == referee and event.action is :correct(named, _) and named == id)
-      or if (old self).is_valid() { @leaves_standing(old self, id) }
+      or @leaves_standing(old self, id)
   }
 
   // **Queries.** A basket's or a foul's report raises one on its own play, in just two cases.

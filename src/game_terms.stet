@@ -213,13 +213,14 @@ spec fn Game.has_corrected(self, was: Game, entry: CorrectionEntry) -> Bool {
   play = @plays.row(entry.play) else return false
   number = was.corrections.count_in(:all) + 1
   stands = match entry.correction {
-    :strike => play.status is :struck and play.corrected == earlier.corrected
-    :count_as(details) => play.status is :counted and play.corrected == details
+    :strike => play.is_struck and play.corrected == earlier.corrected
+    :count_as(details) => not play.is_struck and play.corrected == details
   }
 
   stands
     and not play.is_queried
     and (play.team, play.first, play.others) == (earlier.team, earlier.first, earlier.others)
+    and play.status == earlier.status
     and @plays.differs_only_at(was.plays, entry.play)
     and @corrections.differs_only_at(was.corrections, number)
     and @corrections.row(number) == entry
@@ -232,12 +233,12 @@ spec fn Game.has_corrected(self, was: Game, entry: CorrectionEntry) -> Bool {
     })
 }
 
-// If this play was a basket or a foul in `was`, it still counts for the same, and keeps any query.
+// If `was` had this play, it still counts for the same, and keeps any query.
 spec fn Game.leaves_standing(self, was: Game, id: PlayId) -> Bool {
-  if was.plays.row(id) is some(earlier) and earlier.first.call is not :substitution(_) {
+  if was.plays.row(id) is some(earlier) {
     @plays.row(id) is some(play)
       and (play.team, play.first) == (earlier.team, earlier.first)
-      and (play.status, play.corrected) == (earlier.status, earlier.corrected)
+      and (play.is_struck, play.corrected) == (earlier.is_struck, earlier.corrected)
       and if earlier.is_queried { play.is_queried }
   }
 }

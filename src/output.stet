@@ -115,10 +115,10 @@ fn play_text(id: PlayId, play: Play) -> Text {
 }
 
 fn status_text(play: Play) -> Text {
+  if play.is_struck { return correction_text(:strike) }
+  if play.corrected is some(details) { return correction_text(:count_as(details)) }
   match play.status {
-    :counted if play.corrected is some(details) => correction_text(:count_as(details))
     :counted => "counted"
-    :struck => correction_text(:strike)
     :held(doubt) => "held {doubt.name}"
     :ruled(:make(swap)) => "ruled {swap_text(swap)}"
     :ruled(:dismiss) => "dismissed"

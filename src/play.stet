@@ -28,8 +28,8 @@ pub type Doubt =
   | already_on_court  // The entering player is.
   | player_in_doubt   // A held substitution takes the same player off, or brings the same one on.
 
-// Only a substitution is held or ruled on, and only a basket or a foul is struck.
-pub type Status = counted | held(Doubt) | ruled(Ruling) | struck
+// Only a substitution can be anything but `:counted`. No status changes what a play is worth.
+pub type Status = counted | held(Doubt) | ruled(Ruling)
 
 pub data Play {
   team: Team,  // as it was first reported
@@ -37,12 +37,13 @@ pub data Play {
   others: List<Report> = [],
   status: Status = :counted,
   corrected: Details? = none,  // What the referee last said that it was. A strike leaves this.
-  is_queried: Bool = false,    // Whether the referee is asked to check it.
+  is_struck: Bool = false,
+  is_queried: Bool = false,  // Whether the referee is asked to check it.
 }
 
-// What this play counts as now, if it's `:counted`.
+// What this play counts as now, unless it's struck.
 pub fn Play.counts_as(self) -> Details? {
-  if @status is not :counted { return none }
+  if @is_struck { return none }
   @corrected else Details { team: @team, call: @first.call }
 }
 
@@ -57,8 +58,8 @@ pub fn Play.can_take(self, correction: Correction) -> Bool {
 
 pub fn Play.after(self, correction: Correction) -> Play {
   match correction {
-    :strike => Play { ..self, status: :struck, is_queried: false }
-    :count_as(details) => Play { ..self, status: :counted, corrected: details, is_queried: false }
+    :strike => Play { ..self, is_struck: true, is_queried: false }
+    :count_as(details) => Play { ..self, is_struck: false, corrected: details, is_queried: false }
   }
 }
 
@@ -74,12 +75,12 @@ pub spec fn Play.settled_swap(self) -> Swap? {
 // never corrected or queried, and one that's in dispute never counts as reported.
 pub spec fn Play.is_valid(self) -> Bool {
   if @first.call is :substitution(_) {
-    @status is not :struck
+    not @is_struck
       and @corrected is none
       and not @is_queried
       and (@status is not :counted or every report in @others { report.call == @first.call })
   } else {
-    @status is :counted | :struck
+    @status is :counted
       and if @corrected is some(details) {
         (@first.call, details.call) is (:basket(..), :basket(..)) | (:foul(_), :foul(_))
       }
@@ -162,7 +163,7 @@ pub spec fn Play.matches(self, team: Team, report: Report) -> Bool {
 pub spec fn Play.nearly_matches(self, report: Report) -> Bool {
   is_like_either = are_nearly_same_kind(@first.call, report.call)
     or (@corrected is some(details) and are_nearly_same_kind(details.call, report.call))
-  @status is not :struck and @is_open_to(report) and is_like_either
+  not @is_struck and @is_open_to(report) and is_like_either
 }
 
 spec fn are_nearly_same_kind(one: Call, other: Call) -> Bool {
@@ -220,7 +221,7 @@ pub fn Play.looks_like(self, report: Report) -> Bool {
   is_alike = look_alike(report.call, @first.call)
     or (@corrected is some(details) and look_alike(report.call, details.call))
   is_alike
-    and @status is not :struck
+    and not @is_struck
     and report.is_simultaneous_with(@first)
     and not @is_reported_by(report.console)
 }
@@ -274,12 +275,12 @@ pub fn Play.continues(self, was: Play) -> Bool {
 // These two are what the tallies are checked against, so the code that keeps them mustn't call
 // them.
 pub fn Play.points_for(self, team: Team) -> Int {
-  if @status is not :counted or (@corrected?.team else @team) != team { return 0 }
+  if @is_struck or (@corrected?.team else @team) != team { return 0 }
   if (@corrected?.call else @first.call) is :basket(_, points) { points } else { 0 }
 }
 
 pub fn Play.fouls_by(self, team: Team) -> Int {
-  if @status is not :counted or (@corrected?.team else @team) != team { return 0 }
+  if @is_struck or (@corrected?.team else @team) != team { return 0 }
   if (@corrected?.call else @first.call) is :foul(_) { 1 } else { 0 }
 }
 
