@@ -45,8 +45,8 @@ pub fn Swap.overlaps(self, other: Swap) -> Bool {
 // What a console saw a team do.
 pub type Call = basket(Player, Points) | foul(Player) | substitution(Swap)
 
-// One version of a play: whose it was, and what it was.
-pub data Details { team: Team, call: Call }
+// One version of a basket or a foul: whose it was, and what it was.
+pub data Details { team: Team, call: Call } where call is not :substitution(_)
 
 pub type ClockChange =
   | start

@@ -6,7 +6,9 @@ import ./event {
   Call, ClockChange, Correction, Details, Event, Lineup, PlayId, referee, Refusal, Ruling, Stamp,
   Swap, Team,
 }
-import ./play { CorrectionEntry, Doubt, Play, Report, Rewind, same_play_window, Status }
+import ./play {
+  CorrectionEntry, Doubt, fouls_in, Play, points_in, Report, Rewind, same_play_window, Status,
+}
 
 part game_terms
 
@@ -477,6 +479,7 @@ fn Game.replayed_since(self, stamp: Stamp) -> Size {
 fn Game.play(self, id: PlayId) -> Play { @plays.get(id) else panic("a play is never removed") }
 
 fn Game.add_play(edit self, team: Team, report: Report, is_queried: Bool) -> Outcome {
+  proved require if is_queried { report.call is not :substitution(_) }
   claim @tallies_follow_plays(old self)
   claim if (old self).is_valid() { @is_valid() }
 
@@ -490,9 +493,15 @@ fn Game.add_play(edit self, team: Team, report: Report, is_queried: Bool) -> Out
     }
   }
 
+  @insert_play(id, play)
+  if play.status is :held(_) { :held(id) } else { :recorded(id) }
+}
+
+fn Game.insert_play(edit self, id: PlayId, play: Play) {
+  claim @tallies_follow_plays(old self)
+
   @plays.insert(id, play)
   @add_to_tally(play, 1)
-  if play.status is :held(_) { :held(id) } else { :recorded(id) }
 }
 
 fn Game.add_to_tally(edit self, play: Play, times: Int) {

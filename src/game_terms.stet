@@ -27,6 +27,19 @@ pub spec fn Game.tally_follows_plays(self, was: Game, team: Team) -> Bool {
   (earlier, tally) = if team is :home { (was.home, @home) } else { (was.away, @away) }
   @plays.sum_change(was.plays, play => play.points_for(team)) == tally.points - earlier.points
     and @plays.sum_change(was.plays, play => play.fouls_by(team)) == tally.fouls - earlier.fouls
+    and @tally_error(team) == was.tally_error(team)
+}
+
+// How far the team's points and fouls are from the sums of its plays. The sheet's proof needs sums
+// over a list, which the prover doesn't relate to the store's `sum_change`.
+spec fn Game.tally_error(self, team: Team) -> (Int, Int) {
+  tally = if team is :home { @home } else { @away }
+  (tally.points - points_in(@plays.entries(), team), tally.fouls - fouls_in(@plays.entries(), team))
+}
+
+// The score and the fouls are the sums of the plays as they count now.
+pub spec fn Game.adds_up(self) -> Bool {
+  @tally_error(:home) == (0, 0) and @tally_error(:away) == (0, 0)
 }
 
 pub spec fn Game.tallies_follow_plays(self, was: Game) -> Bool {

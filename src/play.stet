@@ -41,10 +41,11 @@ pub data Play {
   is_queried: Bool = false,  // Whether the referee is asked to check it.
 }
 
-// What this play counts as now, unless it's struck.
+// The basket or the foul that this play counts as now, if any.
 pub fn Play.counts_as(self) -> Details? {
   if @is_struck { return none }
-  @corrected else Details { team: @team, call: @first.call }
+  if @corrected is some(details) { return details }
+  if @first.call is :substitution(_) { none } else { Details { team: @team, call: @first.call } }
 }
 
 pub fn Play.can_take(self, correction: Correction) -> Bool {
@@ -282,6 +283,14 @@ pub fn Play.points_for(self, team: Team) -> Int {
 pub fn Play.fouls_by(self, team: Team) -> Int {
   if @is_struck or (@corrected?.team else @team) != team { return 0 }
   if (@corrected?.call else @first.call) is :foul(_) { 1 } else { 0 }
+}
+
+pub spec fn points_in(plays: [(PlayId, Play)], team: Team) -> Int {
+  plays.sum(((_, play)) => play.points_for(team))
+}
+
+pub spec fn fouls_in(plays: [(PlayId, Play)], team: Team) -> Int {
+  plays.sum(((_, play)) => play.fouls_by(team))
 }
 
 // A correction as the record lists it, with the referee's stamp.

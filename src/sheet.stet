@@ -1,19 +1,75 @@
 // The scoresheet. It's worked out from the plays each time, so there's nothing of it to correct.
 import ./event { Call, Period, Player, Team }
 import ./game { Game, Tally }
+import ./play { fouls_in, Play, points_in }
 
 // One team's half. Only the players and the periods that have a basket or a foul are in it.
 pub data Sheet { players: Map<Player, Tally> = Map(), periods: Map<Period, Tally> = Map() }
 
 pub fn Sheet.new(game: Game, team: Team) -> Sheet {
+  // It adds up to the scoreboard, by player and by period.
+  spec tally = if team is :home { game.home } else { game.away }
+  claim if game.adds_up() { result.adds_up_to(tally.points, tally.fouls) }
+
+  // Each line is the sum of that player's or that period's plays.
+  claim every player: Player { result.has_player_right(game.plays.entries(), team, player) }
+  claim every period: Period { result.has_period_right(game.plays.entries(), team, period) }
+
+  plays = game.plays.all().to_list()
   var sheet = Sheet {}
-  for play in game.plays.all().values() {
+  for done, (_, play) in plays {
+    invariant sheet.adds_up_to(points_in(plays[..done], team), fouls_in(plays[..done], team))
+    invariant every player: Player { sheet.has_player_right(plays[..done], team, player) }
+    invariant every period: Period { sheet.has_period_right(plays[..done], team, period) }
+
     details = play.counts_as() else continue
     if details.team != team { continue }
-    (:basket(player, _) | :foul(player)) = details.call else continue
+    (:basket(player, _) | :foul(player)) = details.call else panic("it's a basket or a foul")
     sheet.players.get_or_insert(player, Tally {}).add(details.call)
     sheet.periods.get_or_insert(play.first.stamp.period, Tally {}).add(details.call)
   }
 
   sheet
+}
+
+spec fn Sheet.adds_up_to(self, points: Int, fouls: Int) -> Bool {
+  @players.values().sum(line => line.points) == points
+    and @players.values().sum(line => line.fouls) == fouls
+    and @periods.values().sum(line => line.points) == points
+    and @periods.values().sum(line => line.fouls) == fouls
+}
+
+spec fn is_by(play: Play, player: Player) -> Bool {
+  (play.corrected?.call else play.first.call) is :basket(named, _) | :foul(named)
+    and named == player
+}
+
+spec fn Sheet.has_player_right(self, plays: [(Int, Play)], team: Team, player: Player) -> Bool {
+  is_line_for(
+    @players.get(player),
+    plays.sum(((_, play)) => if is_by(play, player) { play.points_for(team) } else { 0 }),
+    plays.sum(((_, play)) => if is_by(play, player) { play.fouls_by(team) } else { 0 }),
+  )
+}
+
+spec fn Sheet.has_period_right(self, plays: [(Int, Play)], team: Team, period: Period) -> Bool {
+  is_line_for(
+    @periods.get(period),
+    plays.sum(((_, play)) => if play.first.stamp.period == period {
+      play.points_for(team)
+    } else {
+      0
+    }),
+    plays.sum(((_, play)) => if play.first.stamp.period == period {
+      play.fouls_by(team)
+    } else {
+      0
+    }),
+  )
+}
+
+// There's a line just when there's something to put on it.
+spec fn is_line_for(line: Tally?, points: Int, fouls: Int) -> Bool {
+  tally = line else return points == 0 and fouls == 0
+  tally.points == points and tally.fouls == fouls and points + fouls > 0
 }

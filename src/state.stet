@@ -76,7 +76,7 @@ spec fn State.is_numbered(self, console: Str) -> Bool {
 }
 
 spec fn State.is_valid(self) -> Bool {
-  @game.is_valid() and every console: Text { @is_numbered(console) }
+  @game.is_valid() and @game.adds_up() and every console: Text { @is_numbered(console) }
 }
 
 // The event that's saved under a key, whether it has been applied or waits.
