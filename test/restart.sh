@@ -49,3 +49,26 @@ exchange 'RECORD' 'PLAY 1 home counted | ann p1 8:55.0 v2 FOUL 4' 'REWIND p1 9:0
 
 kill "$pid"
 wait "$pid"
+
+# This was saved before plays could be corrected. It has a basket that two consoles differ on, and a foul.
+export DATA=uncorrected_data
+python3 -m zipfile -e "$(dirname "$0")/uncorrected_game.zip" "$DATA"
+start_server
+state() { echo "STATE p0 0:00.0 v0 stopped score $1 fouls $2 home - away - held 0"; }
+exchange 'HELLO referee-0123456789abcdef' 'WELCOME referee next 2' "$(state 2-0 1-0)"
+exchange 'SHEET' 'PLAYER home 4 points 2 fouls 1' 'PERIOD p1 score 2-0 fouls 1-0' 'END'
+exchange '2 p1 7:00 v0 CORRECT 1 BASKET away 5 3' 'ACK 2 done' "$(state 0-3 1-0)"
+exchange '3 p1 7:00 v0 STRIKE 2' 'ACK 3 done' "$(state 0-3 0-0)"
+
+kill -9 "$pid"
+wait "$pid" 2> /dev/null || true
+start_server
+exchange 'HELLO referee-0123456789abcdef' 'WELCOME referee next 4' "$(state 0-3 0-0)"
+exchange 'SHEET' 'PLAYER away 5 points 3 fouls 0' 'PERIOD p1 score 0-3 fouls 0-0' 'END'
+exchange 'RECORD' \
+  'PLAY 1 home corrected away BASKET 5 3 | ann p1 9:00.0 v0 BASKET 4 2 | referee p1 9:00.0 v0 BASKET 5 3' \
+  'PLAY 2 home struck | ann p1 8:00.0 v0 FOUL 4' \
+  'CORRECTION 1 p1 7:00.0 v0 corrected away BASKET 5 3' 'CORRECTION 2 p1 7:00.0 v0 struck' 'END'
+
+kill "$pid"
+wait "$pid"
