@@ -2,7 +2,7 @@
 
 A TCP server that merges numbered events from basketball scorers' consoles into one game record, and
 sends every console the clock, the score and the players on court. The referee can rewind the clock,
-and rules on doubtful substitutions. NOTES.md has the finer rules.
+rules on doubtful substitutions, and corrects baskets and fouls. NOTES.md has the finer rules.
 
 ## Running it
 
@@ -34,8 +34,8 @@ Connect, as with `nc 127.0.0.1 9000`, and type the lines that are marked `>`:
 
 ## The protocol
 
-Each message is a line. A console sends `HELLO token` within ten seconds, and after that `RECORD` or
-events. An event is `number stamp action`, as in `12 p2 4:58.3 v17 FOUL home 23`.
+Each message is a line. A console sends `HELLO token` within ten seconds, and after that `RECORD`,
+`SHEET` or events. An event is `number stamp action`, as in `12 p2 4:58.3 v17 FOUL home 23`.
 
 - The **number** counts that console's events, from 1 to 5,000.
 - The **stamp** is what the console's clock showed when the event happened: the period, the time
@@ -54,6 +54,8 @@ events. An event is `number stamp action`, as in `12 p2 4:58.3 v17 FOUL home 23`
 | `REWIND period time` | The same, as in `REWIND p1 0:01.5`, in this period or the one before. |
 | `RULE play leaving entering` | Referee only. This is what the held substitution was. |
 | `DISMISS play` | Referee only. The held substitution didn't happen. |
+| `STRIKE play` | Referee only. The basket or foul counts for nothing. |
+| `CORRECT play BASKET team player points`, `CORRECT play FOUL team player` | Referee only. It counts as that instead. This can also confirm a play, or bring back a struck one. |
 
 | The server sends | Meaning |
 |-|-|
@@ -64,7 +66,9 @@ events. An event is `number stamp action`, as in `12 p2 4:58.3 v17 FOUL home 23`
 | `CONFLICT n` | That number was used for a different event, which stands. |
 | `STATE …` | The scoreboard. It's sent when an event applies, and each second while the clock runs. |
 | `HELD play team status \| report \| …` | One follows `STATE` for each held substitution, up to the oldest 20. |
-| `PLAY …`, `REWIND …`, `END` | The answer to `RECORD`: every play with its reports, and then every rewind. |
+| `QUERY play team status \| report \| …` | One follows those for each queried basket or foul, by play number, up to the first 20. |
+| `PLAY …`, `REWIND …`, `CORRECTION play stamp status`, `END` | The answer to `RECORD`: every play with its reports, then every rewind, and then every correction, oldest first. |
+| `PLAYER home 4 points 7 fouls 2`, `PERIOD p1 score 10-8 fouls 3-2`, `END` | The answer to `SHEET`: the baskets and fouls as they count now, for each player and then each period that has any. Home comes first, and shirts go 0, 00, 4, 12. |
 | `ERR word` | The connection closes. The word is `syntax`, `token`, `busy`, or `down` if the disk failed. Reconnect and resend after the last two. |
 
 An outcome is `done`, `recorded play` for a new play, `merged play` for one that another console has
@@ -74,7 +78,20 @@ refused event uses up its number. `Doubt` in src/play.stet explains each reason 
 **Two reports are the same play** if they come from different consoles, are for the same team, are
 within three seconds on the game clock, and aren't from different runs through restored time. They
 also have to be two field goals, two free throws, two fouls by the same player, or two substitutions
-that bring on the same player.
+that bring on the same player. A report joins a play if it's the same as that play either as first
+reported or as its latest `CORRECT` gave it, even once it's struck. The play's stamp stays that of its
+first report, and joining never changes what a basket or a foul counts for.
+
+**The referee can correct any period's baskets and fouls,** and the latest correction stands. One is
+never stale, and is only refused as `not_referee`, `no_play` or `wrong_kind`, in that order. The `PLAY`
+line keeps its first team and every report, and its status becomes `struck` or, for example,
+`corrected away BASKET 20 3`. A report for the other team is shown with its team, as in
+`bo p1 9:00.0 v2 away BASKET 20 2`.
+
+**A basket or a foul is queried** if a report joins it with a team, player and points that neither an
+earlier report nor its latest `CORRECT` gave. A new one is queried if, with teams and foulers ignored,
+it could have joined a play that isn't struck. It counts as it otherwise would, and only its next
+`STRIKE` or `CORRECT` clears the query.
 
 **A clock event is refused as `stale`** if another console has changed the clock since the version
 in its stamp. So when two scorers stop the clock, the first to arrive sets the time. But a rewind
@@ -93,7 +110,7 @@ play stays, and once the time has run out again, `PERIOD` sets the next period u
   shows 0:00, with no rewind in the record. One that's stamped too low takes time off.
 - **A console that missed a rewind is taken to mean the first run through that time.** So its report of
   a play from the second run counts twice if another console reports it too, or is lost in a like play
-  from the first run. A basket or a foul that counts twice can't be struck.
+  from the first run. A basket or a foul that counts twice this way isn't queried, but can be struck.
 - **A console with a valid token is taken not to be hostile.** One that is can enter false plays, and
   run the clock. If it has thousands of plays wait behind a skipped number, all stamped with one time,
   it stalls every console when they apply: for about 30 s if four others have done the same.
@@ -130,8 +147,18 @@ play stays, and once the time has run out again, `PERIOD` sets the next period u
 **Plays** (src/play.stet and src/game.stet)
 - No report of a play is refused. It joins a recorded play if any is the same play by the rule above,
   preferring one with just the same details and then the oldest. Otherwise it's a new play.
-- A recorded play keeps its team and all of its reports, and a basket or a foul always counts.
-- A team's score and foul count change by just its new baskets and fouls, as first reported.
+- A recorded play keeps its first team and all of its reports.
+- A team's score and foul count are always the sums of its plays as they count now. A new basket or
+  foul counts as it was reported.
+
+**Corrections, queries and the sheet** (src/game.stet and src/sheet.stet)
+- A correction is `done`, whatever its stamp, unless one of its three refusals applies, and then it
+  gets the first. The play is then struck, or counts as the referee said, and isn't queried.
+- It changes no report, lineup, clock or other play, and is added to the record for good.
+- Nothing but the referee's correction of a play changes what it counts for, or clears its query.
+- A query is raised in just the two cases above, and only on the play that the report is filed under.
+- The sheet has a player's or a period's totals just when it has a basket or a foul that counts, and
+  they're the sums of those plays. They add up to the score and the fouls, by player and by period.
 
 **Lineups** (src/court.stet and src/game.stet)
 - A team with starters has five different players on court. They're its first starters after each of
@@ -159,7 +186,7 @@ play stays, and once the time has run out again, `PERIOD` sets the next period u
 - They begin at a parsed event, and end at the saved state and the list of replies. They're about
   calls that return, so they don't rule out a panic, which would save nothing.
 - They take the store's word for its tables, its indexes and its disk, and the library's for tokens.
-- Several, such as those about numbers and lineups, start from a valid state. A new game's is proved
+- Several, such as those about numbers, lineups and sums, start from a valid state. A new game's is proved
   valid, and every change is proved to keep it so, but a data folder isn't checked when it's opened.
 - They trust a console's stamp, and follow the rule above for what's the same play. Two reports of one
   real play that don't meet that rule count twice.
@@ -167,12 +194,14 @@ play stays, and once the time has run out again, `PERIOD` sets the next period u
 ## What's also checked at run time
 
 A change isn't saved if it alters a receipt, applies a number out of order, loses a report, alters a
-rewind, or moves a tally by more or less than its plays. These are `State.rules`, and are proved too.
+rewind or a correction, or moves a tally by more or less than its plays. These are `State.rules`, and
+are proved too.
 
 ## What's only tested
 
-- Reading and writing the protocol's lines, including that `STATE`, `HELD` and `RECORD` show what's
-  saved, and that `WELCOME` asks again for a skipped number.
+- Reading and writing the protocol's lines, including that `STATE`, `HELD`, `QUERY` and `RECORD` show
+  what's saved, that `SHEET` shows the sheet's totals in order, and that `WELCOME` asks again for a
+  skipped number.
 - That the rule for the same play recovers the real game. Generated games have two scorers,
   substitutions, disagreements, rewinds, resends and skipped numbers.
 - That a timekeeper who was offline can catch the clock up, and which reason a refusal or a hold gives,
@@ -180,5 +209,5 @@ rewind, or moves a tally by more or less than its plays. These are `State.rules`
 - That a late disagreement about a substitution that was made holds the same plays as a prompt one.
 - Sending the scoreboard to every console, and each second while the clock runs.
 - That every wrong token gets the same reply.
-- That a game saved by the previous build opens, and takes a rewind that crosses its latest stop.
+- That games saved by older builds open, and take corrections, and a rewind that crosses their latest stop.
 - Consoles that send at the same time, the largest game, and surviving crashes and disk faults.
