@@ -111,6 +111,9 @@ play stays, and once the time has run out again, `PERIOD` sets the next period u
 - **A console that missed a rewind is taken to mean the first run through that time.** So its report of
   a play from the second run counts twice if another console reports it too, or is lost in a like play
   from the first run. A basket or a foul that counts twice this way isn't queried, but can be struck.
+- **Not every slip is queried.** A free throw that one scorer enters as a field goal, a basket as a foul,
+  or a play that's stamped more than three seconds out counts as a second play, with no query. The
+  referee has to find it in the sheet or the record, and strike it.
 - **A console with a valid token is taken not to be hostile.** One that is can enter false plays, and
   run the clock. If it has thousands of plays wait behind a skipped number, all stamped with one time,
   it stalls every console when they apply: for about 30 s if four others have done the same.
@@ -204,6 +207,8 @@ are proved too.
   skipped number.
 - That the rule for the same play recovers the real game. Generated games have two scorers,
   substitutions, disagreements, rewinds, resends and skipped numbers.
+- That one scorer's slip in the team, the player, or two points for three is queried, and that a referee
+  who only answers the queries ends up with the real sheet. Those generated plays are ten seconds apart.
 - That a timekeeper who was offline can catch the clock up, and which reason a refusal or a hold gives,
   apart from the three above.
 - That a late disagreement about a substitution that was made holds the same plays as a prompt one.

@@ -1,4 +1,5 @@
-import ./helpers { running_game, say, totals }
+import ./event { Points }
+import ./helpers { queried, running_game, say, totals }
 import ./output
 
 test "the sheet has each player's and each period's baskets and fouls, as they count now" {
@@ -53,4 +54,65 @@ test "the sheet is in order, and leaves out substitutions and struck plays" {
     "PERIOD p10 score 0-0 fouls 1-1",
     "END",
   ]
+}
+
+// ## Scorers who slip
+
+type Shirt = Int where 4 <= it <= 5
+
+// A basket, or with no points a foul.
+data Entry { team: Team, shirt: Shirt, points: Points? }
+
+fn Entry.text(self) -> Text {
+  points = @points else return "FOUL {@team.name} {@shirt}"
+  "BASKET {@team.name} {@shirt} {points}"
+}
+
+// A free throw that's entered as a field goal is another play by the rules, so it isn't among
+// these.
+data Slip { in_team: Bool, in_shirt: Bool, in_two_or_three: Bool }
+
+fn Entry.misread(self, slip: Slip) -> Entry {
+  var entry = self
+  if slip.in_team {
+    entry.team = if @team is :home { :away } else { :home }
+  }
+
+  if slip.in_shirt { entry.shirt = 9 - @shirt }
+  if slip.in_two_or_three and @points is some(points) and points > 1 { entry.points = 5 - points }
+  entry
+}
+
+data Happening { real: Entry, slip: Slip, is_slip_first: Bool }
+
+test "a referee who only answers the queries ends up with the real sheet" (
+  happenings: List<Happening>,
+) {
+  var game = running_game(), perfect = running_game()
+  for i, happening in happenings {
+    stamp = "p{i % 4 + 1} {i / 24}:{i / 4 % 6}0 v2"  // ten seconds apart, in four periods
+    (real, misread) = (happening.real.text(), happening.real.misread(happening.slip).text())
+    _ = say(edit perfect, "ann", "{stamp} {real}")
+
+    (by_ann, by_bo) = if happening.is_slip_first { (misread, real) } else { (real, misread) }
+    first = game.plays.size() + 1
+    expect say(edit game, "ann", "{stamp} {by_ann}") == "recorded {first}"
+    _ = say(edit game, "bo", "{stamp} {by_bo}")
+    expect queried(game).size == if misread == real { 0 } else { 1 }
+    for id in queried(game) {
+      if id != first {
+        expect say(edit game, "referee", "{stamp} STRIKE {id}") == "done"
+      }
+
+      expect say(edit game, "referee", "{stamp} CORRECT {first} {real}") == "done"
+    }
+
+    // Scorers who were offline add nothing, whichever way they saw it.
+    expect say(edit game, "cy", "{stamp} {real}") == "merged {first}"
+    expect say(edit game, "di", "{stamp} {misread}").starts_with("merged")
+    expect queried(game) == []
+  }
+
+  expect totals(game) == totals(perfect)
+  expect output.scoresheet(game) == output.scoresheet(perfect)
 }

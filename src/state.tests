@@ -332,6 +332,8 @@ type Deed =
   | restart
   | rule(FewNumbers, Squad, Squad)
   | dismiss(FewNumbers)
+  | strike(FewNumbers)
+  | correct(FewNumbers, Team)
 
 type Move = act(Sender, Minute, Version, Deed, is_lost: Bool) | resend(Sender, pick: u8)
 
@@ -343,6 +345,8 @@ fn Deed.text(self) -> Text {
     :restart => "START"
     :rule(play, leaving, entering) => "RULE {play} {leaving} {entering}"
     :dismiss(play) => "DISMISS {play}"
+    :strike(play) => "STRIKE {play}"
+    :correct(play, team) => "CORRECT {play} FOUL {team.name} 5"
   }
 }
 
