@@ -69,16 +69,21 @@ def play():
     assert sum(line.startswith("PLAY") for line in read_until(lines, "END")) == 2 * QUOTA
 
 
-tokens = ",".join(f"{name}:{name}-0123456789abcdef" for name in NAMES)
-server = subprocess.Popen(
-    [os.environ["PROGRAM"], "--listen", f"127.0.0.1:{PORT}"],
-    env={**os.environ, "TOKENS": tokens, "DATA": "data"},
-    stdout=subprocess.PIPE,
-)
-try:
-    server.stdout.readline()
-    play()
-    server.terminate()
-    assert server.wait(30) == 0
-finally:
-    server.kill()
+def with_server(play):
+    tokens = ",".join(f"{name}:{name}-0123456789abcdef" for name in NAMES)
+    server = subprocess.Popen(
+        [os.environ["PROGRAM"], "--listen", f"127.0.0.1:{PORT}"],
+        env={**os.environ, "TOKENS": tokens, "DATA": "data"},
+        stdout=subprocess.PIPE,
+    )
+    try:
+        server.stdout.readline()
+        play()
+        server.terminate()
+        assert server.wait(30) == 0
+    finally:
+        server.kill()
+
+
+if __name__ == "__main__":
+    with_server(play)
