@@ -307,6 +307,7 @@ fn State.apply_from(edit self, console: Str, first: Number, now: Moment) -> List
 
   var replies = List<Reply>()
   for number in first..max_events + 1 {
+    // Each event before this one has been applied, acknowledged and played, in order.
     invariant @follows_applied(console, number)
     invariant replies.size == number - first
       and @has_released(old self, console, first, replies.size)
