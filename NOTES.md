@@ -1,7 +1,10 @@
 # Notes
 
 ## Open questions
-None.
+- Should a player who has fouled out go back into the lineup when the substitution that took them off
+  is taken back? The ticket for five fouls says that once off court they stay off, but SPEC.md and
+  rule 5 say that a disputed substitution leaves the lineup as it was. Rule 5 is kept, so the player
+  is shown as `OUT … on_court` until a ruling or another substitution takes them off.
 
 ## What must always hold
 1. An event counts once, however often I resend it, and once it's acknowledged it's never lost.
@@ -24,6 +27,9 @@ None.
 10. Only the referee's correction changes what a recorded basket or foul counts for, or clears its
     query. A rewind never does, and nor does a report that joins it.
 11. A correction loses no report, touches no lineup, clock or other play, and is in the record for good.
+12. No new substitution and no ruling brings on a player who has fouled out, which is one for whom five
+    or more fouls count when that event applies. Later fouls never undo a substitution.
+13. The `OUT` lines name just the players who have five or more fouls on the sheet, with the same counts.
 
 ## Other rules
 - A doubt doesn't freeze the whole lineup. Only that substitution is held, with any that depend on it
@@ -39,8 +45,11 @@ None.
 - A substitution is also held if its entering player is already on court, or the team has no starters.
 - One that overlaps any account of a held one is held as `player_in_doubt`, even a scorer's correction
   of its own slip. Each needs its own ruling.
-- Neither a third scorer nor a later change of lineup settles a held substitution.
-- A ruling may name any two players, and has to fit the lineup as it is when the ruling arrives.
+- Neither a third scorer, a later change of lineup nor a correction settles a held substitution. One
+  that's held as `fouled_out` keeps that reason when a foul is struck, though a ruling can then make it.
+- A ruling may name any two players, and has to fit the lineup as it is when the ruling arrives. It
+  can't bring on one who has fouled out, even to confirm a substitution from before the fifth foul.
+- A report that joins a substitution isn't a new one, so it's never held for the entering player's fouls.
 - After a ruling, an account of that substitution that differs from the ruling and from every earlier
   report is a new substitution.
 - When scorers differ on a basket's player or its worth, the first report counts until the referee
