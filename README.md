@@ -67,6 +67,7 @@ Each message is a line. A console sends `HELLO token` within ten seconds, and af
 | `STATE …` | The scoreboard. It's sent when an event applies, and each second while the clock runs. |
 | `HELD play team status \| report \| …` | One follows `STATE` for each held substitution, up to the oldest 20. |
 | `QUERY play team status \| report \| …` | One follows those for each queried basket or foul, by play number, up to the first 20. |
+| `OUT home 4 fouls 5 on_court` | One follows those for each player who has fouled out, in the sheet's order. It ends in `off_court` unless that `STATE` has the player in the team's lineup. |
 | `PLAY …`, `REWIND …`, `CORRECTION play stamp status`, `END` | The answer to `RECORD`: every play with its reports, then every rewind, and then every correction, oldest first. |
 | `PLAYER home 4 points 7 fouls 2`, `PERIOD p1 score 10-8 fouls 3-2`, `END` | The answer to `SHEET`: the baskets and fouls as they count now, for each player and then each period that has any. Home comes first, and shirts go 0, 00, 4, 12. |
 | `ERR word` | The connection closes. The word is `syntax`, `token`, `busy`, or `down` if the disk failed. Reconnect and resend after the last two. |
@@ -92,6 +93,10 @@ line keeps its first team and every report, and its status becomes `struck` or, 
 earlier report nor its latest `CORRECT` gave. A new one is queried if, with teams and foulers ignored,
 it could have joined a play that isn't struck. It counts as it otherwise would, and only its next
 `STRIKE` or `CORRECT` clears the query.
+
+**A player has fouled out** while five or more fouls count for them, over the whole game, as `SHEET`
+counts them. The limit is always five. A fifth foul takes nobody off by itself, so the scorers enter the
+substitution as usual, and the player's further baskets and fouls still count.
 
 **A clock event is refused as `stale`** if another console has changed the clock since the version
 in its stamp. So when two scorers stop the clock, the first to arrive sets the time. But a rewind

@@ -3,6 +3,9 @@
 // A console's quota. A busy game takes about a fifth of it.
 pub const max_events = 5_000
 
+// A player has fouled out while this many fouls count for them, or more.
+pub const foul_limit = 5
+
 // The referee's console has this name. Any other is a scorer's.
 pub const referee = "referee"
 

@@ -3,8 +3,8 @@ import server/store
 import ./clock { GameClock }
 import ./court { Court, earlier_ones_stay, fits, includes, replay, Substitution, swapped }
 import ./event {
-  Call, ClockChange, Correction, Details, Event, Lineup, PlayId, referee, Refusal, Ruling, Stamp,
-  Swap, Team,
+  Call, ClockChange, Correction, Details, Event, Lineup, PlayId, Player, referee, Refusal, Ruling,
+  Stamp, Swap, Team,
 }
 import ./play {
   CorrectionEntry, Doubt, fouls_in, Play, points_in, Report, Rewind, same_play_window, Status,
@@ -37,6 +37,7 @@ pub data PlayIndexes {
   held_leaving: store.Index<(Text, Text)>,  // by team and player
   held_entering: store.Index<(Text, Text)>,
   queried: store.Index<Text>,
+  fouler: store.Index<(Text, Text)>,  // the fouls as they count now, by team and player
 }
 
 pub PlayIndexes is store.Indexes<PlayId, Play> {
@@ -55,6 +56,10 @@ pub PlayIndexes is store.Indexes<PlayId, Play> {
     @time.add((play.first.stamp.period, play.first.stamp.left))
     if play.status is :held(_) { @held.add("") }
     if play.is_queried { @queried.add("") }
+    if play.counts_as() is some(details) and details.call is :foul(player) {
+      @fouler.add((details.team.name, player))
+    }
+
     add_each(edit @held_leaving, play.held_leaving())
     add_each(edit @held_entering, play.held_entering())
   }
@@ -90,6 +95,11 @@ pub fn Game.oldest_held(self, limit: Size) -> List<(PlayId, Play)> {
 // The oldest baskets and fouls that the referee is asked to check.
 pub fn Game.oldest_queried(self, limit: Size) -> List<(PlayId, Play)> {
   @plays.all_with_key(it => it.queried, "").limit(limit).to_list()
+}
+
+// How many fouls count for a player now, over the whole game.
+pub fn Game.foul_count(self, team: Team, player: Player) -> Int {
+  @plays.count_by(it => it.fouler, (team.name, player))
 }
 
 pub fn Game.apply(edit self, console: Str, event: Event, now: Moment) -> Outcome {

@@ -28,3 +28,23 @@ pub fn totals(game: Game) -> Text {
 pub fn queried(game: Game) -> List<Int> {
   game.oldest_queried(game.plays.size()).map(((id, _)) => id)
 }
+
+// A game with the home team's starters, whose clock was stopped at 4:00, and is at version 3.
+pub fn stopped_game() -> Game {
+  var game = Game.new()
+  _ = say(edit game, "cy", "p0 0:00 v0 STARTERS home 4,5,6,7,8")
+  _ = say(edit game, "cy", "p0 0:00 v0 PERIOD 10:00")
+  _ = say(edit game, "cy", "p1 10:00 v1 START")
+  _ = say(edit game, "cy", "p1 4:00 v2 STOP")
+  game
+}
+
+// Has ann report fouls by a player, such as "home 4", one each minute from 9:00 down.
+pub fn give_fouls(edit game: Game, player: Str, count: Int) {
+  for i in 0..count { _ = say(edit game, "ann", "p1 {9 - i}:00 v2 FOUL {player}") }
+}
+
+// The scoreboard's lines after `STATE`.
+pub fn notices(game: Game) -> List<Text> {
+  output.scoreboard(game, Moment.epoch()).lines()[1..].map(line => copy line)
+}

@@ -43,7 +43,7 @@ fn send_together(lines: [(Str, Str)]) -> List<List<Text>> {
 fn without_scoreboards(received: [u8]) -> List<Text> {
   received.utf8_lossy()
     .lines()
-    .filter(reply => not ["STATE", "HELD", "QUERY"].any(word => reply.starts_with(word)))
+    .filter(reply => not ["STATE", "HELD", "QUERY", "OUT"].any(word => reply.starts_with(word)))
     .map(reply => copy reply)
 }
 

@@ -3,7 +3,7 @@ import ./clock { GameClock }
 import ./event { Call, Correction, Player, PlayId, Stamp, Swap, Team, Tenths }
 import ./game { Game, Outcome, Tally }
 import ./play { CorrectionEntry, Play, Report, Rewind }
-import ./sheet { Sheet }
+import ./sheet { fouled_out, Sheet }
 import ./state { Reply, State }
 
 // A scoreboard lists only this many held substitutions and queried plays, so that it stays small.
@@ -43,6 +43,20 @@ pub fn scoreboard(game: Game, now: Moment) -> Text {
   for (id, play) in game.oldest_held(max_held_shown) { text.add("HELD {play_text(id, play)}\n") }
   for (id, play) in game.oldest_queried(max_queried_shown) {
     text.add("QUERY {play_text(id, play)}\n")
+  }
+
+  text + out_lines(game, :home) + out_lines(game, :away)
+}
+
+fn out_lines(game: Game, team: Team) -> Text {
+  players = fouled_out(game, team)
+  if players.is_empty() { return "" }
+
+  court = game.courts.get(team.name)
+  var text = ""
+  for line in players.entry_list().sorted_by(line => shirt_order(line.key)) {
+    place = if court?.players.has(line.key) == true { "on_court" } else { "off_court" }
+    text.add("OUT {team.name} {line.key} fouls {line.value} {place}\n")
   }
 
   text

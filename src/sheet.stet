@@ -1,5 +1,5 @@
 // The scoresheet. It's worked out from the plays each time, so there's nothing of it to correct.
-import ./event { Call, Period, Player, Team }
+import ./event { Call, foul_limit, Period, Player, Team }
 import ./game { Game, Tally }
 import ./play { fouls_in, Play, points_in }
 
@@ -30,6 +30,24 @@ pub fn Sheet.new(game: Game, team: Team) -> Sheet {
   }
 
   sheet
+}
+
+const shirts: List<Player> = all_shirts()
+
+fn all_shirts() -> List<Player> {
+  List.filled_by(100, number => "{number}") + List.filled_by(10, number => "0{number}")
+}
+
+// The team's players who have fouled out, with their fouls. Every scoreboard needs these, so it
+// looks up each shirt, where a whole sheet would read every play.
+pub fn fouled_out(game: Game, team: Team) -> Map<Player, Int> {
+  var players = Map<Player, Int>()
+  for player in shirts {
+    fouls = game.foul_count(team, player)
+    if fouls >= foul_limit { players[player] = fouls }
+  }
+
+  players
 }
 
 spec fn Sheet.adds_up_to(self, points: Int, fouls: Int) -> Bool {

@@ -1,5 +1,5 @@
 import ./event { Points }
-import ./helpers { queried, running_game, say, totals }
+import ./helpers { give_fouls, notices, queried, running_game, say, stopped_game, totals }
 import ./output
 
 test "the sheet has each player's and each period's baskets and fouls, as they count now" {
@@ -54,6 +54,88 @@ test "the sheet is in order, and leaves out substitutions and struck plays" {
     "PERIOD p10 score 0-0 fouls 1-1",
     "END",
   ]
+}
+
+// ## Players who have fouled out
+
+test "a player is out from the fifth foul, however many scorers report each, and plays on" {
+  var game = stopped_game()
+  for minute in reverse 5..10 {
+    for console in ["ann", "bo"] {
+      _ = say(edit game, console, "p1 {minute}:00 v2 FOUL home 4")
+      expect notices(game) == if minute > 5 { [] } else { ["OUT home 4 fouls 5 on_court"] }
+    }
+  }
+
+  expect output.scoreboard(game, Moment.epoch()).lines()[0]
+    == "STATE p1 4:00.0 v3 stopped score 0-0 fouls 5-0 home 4,5,6,7,8 away - held 0"
+  expect say(edit game, "ann", "p1 4:00 v3 BASKET home 4 2") == "recorded 6"
+  expect say(edit game, "ann", "p1 4:00 v3 FOUL home 4") == "recorded 7"
+  expect totals(game) == "score 2-0 fouls 6-0"
+  expect say(edit game, "ann", "p1 4:00 v3 SUB home 4 12") == "recorded 8"
+  expect notices(game) == ["OUT home 4 fouls 6 off_court"]
+}
+
+test "a strike lets a player come on again, and a foul that's brought back takes nobody off" {
+  var game = stopped_game()
+  give_fouls(edit game, "home 12", 5)
+  expect notices(game) == ["OUT home 12 fouls 5 off_court"]
+  expect say(edit game, "referee", "p1 4:00 v3 STRIKE 5") == "done"
+  expect notices(game) == []
+  expect say(edit game, "ann", "p1 4:00 v3 SUB home 4 12") == "recorded 6"
+  expect say(edit game, "referee", "p1 4:00 v3 CORRECT 5 FOUL home 12") == "done"
+  expect notices(game) == ["OUT home 12 fouls 5 on_court"]
+}
+
+test "those who are out are listed in the sheet's order, and each shirt and team is apart" {
+  var game = stopped_game()
+  for player in ["away 0", "home 12", "home 00"] { give_fouls(edit game, player, 5) }
+
+  lines: List<Text> = [
+    "OUT home 00 fouls 5 off_court",
+    "OUT home 12 fouls 5 off_court",
+    "OUT away 0 fouls 5 off_court",
+  ]
+  expect notices(game) == lines
+  expect say(edit game, "ann", "p1 4:00 v3 SUB home 4 0") == "recorded 16"
+  expect notices(game) == lines
+}
+
+test "any shirt can be out, and every one is listed, as the sheet has it" {
+  var game = stopped_game()
+  for team in ["away", "home"] {
+    for number in reverse 0..100 {
+      for shirt in Set.of([number.zero_pad(2), "{number}"]) {
+        give_fouls(edit game, "{team} {shirt}", 5)
+      }
+    }
+  }
+
+  sheet = output.scoresheet(game)
+  players = sheet.lines().filter(line => line.starts_with("PLAYER"))
+  expect players.size == 220
+  expect notices(game).map(line => copy line.cut_last(' ').0)
+    == players.map(line => line.replace("PLAYER", "OUT").replace(" points 0", ""))
+}
+
+test "a queried foul in a later period can be the fifth, until it's corrected" {
+  var game = stopped_game()
+  give_fouls(edit game, "home 5", 4)
+  for text in [
+    "p1 4:00 v3 START",
+    "p1 0:00 v4 PERIOD 10:00",
+    "p2 10:00 v5 START",
+    "p2 9:00 v6 STOP",
+  ] {
+    expect say(edit game, "cy", text) == "done"
+  }
+
+  _ = say(edit game, "ann", "p2 9:00 v7 FOUL home 6")
+  _ = say(edit game, "bo", "p2 9:00 v7 FOUL home 5")
+  expect notices(game)
+    == ["QUERY 6 home counted | bo p2 9:00.0 v7 FOUL 5", "OUT home 5 fouls 5 on_court"]
+  expect say(edit game, "referee", "p2 9:00 v7 CORRECT 6 FOUL away 5") == "done"
+  expect notices(game) == []
 }
 
 // ## Scorers who slip

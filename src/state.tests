@@ -139,12 +139,25 @@ type Turn =
 // What really happened to a team.
 type Side {
   points: Int = 0,
-  fouls: Int = 0,
+  foulers: List<Int> = [],  // a shirt for each foul
   on_court: List<Int> = [1, 2, 3, 4, 5],
   bench: List<Int> = [11, 12],
 }
 
 fn Side.lineup(self) -> Text { @on_court.map(player => "{player}").join(",") }
+
+fn Side.fouls_by(self, shirt: Int) -> Int { @foulers.count(fouler => fouler == shirt) }
+
+fn Side.out_lines(self, team: Team) -> Text {
+  var text = ""
+  for shirt in Set.of(@foulers).keys().sorted() {
+    if @fouls_by(shirt) < 5 { continue }
+    place = if @on_court.has(shirt) { "on_court" } else { "off_court" }
+    text.add("OUT {team.name} {shirt} fouls {@fouls_by(shirt)} {place}\n")
+  }
+
+  text
+}
 
 // A server, the real game, and the events that each console has numbered so far.
 type Arena {
@@ -192,7 +205,7 @@ fn Arena.watch(edit self, happening: Happening) {
       @scorers_see(call, call, lag)
     }
     :foul(team, shirt, lag) => {
-      @sides[Int(team)].fouls += 1
+      @sides[Int(team)].foulers.push(shirt)
       call = "FOUL {team.name} {shirt}"
       @scorers_see(call, call, lag)
     }
@@ -260,9 +273,11 @@ test "the scoreboard ends up as the real game, however its events arrive" (turns
 
   (home, away) = (arena.sides[0], arena.sides[1])
   clock = "{stamp(arena.left, arena.version + 1)} stopped"
-  score = "score {home.points}-{away.points} fouls {home.fouls}-{away.fouls}"
+  score = "score {home.points}-{away.points} fouls {home.foulers.size}-{away.foulers.size}"
   expect output.scoreboard(arena.state.game, Moment.epoch())
     == "STATE {clock} {score} home {home.lineup()} away {away.lineup()} held 0\n"
+      + home.out_lines(:home)
+      + away.out_lines(:away)
 
   plays = arena.state.game.plays.all().values()
   expect plays.size == arena.play_count and plays.all(play => play.others.size == 1)
