@@ -96,7 +96,11 @@ it could have joined a play that isn't struck. It counts as it otherwise would, 
 
 **A player has fouled out** while five or more fouls count for them, over the whole game, as `SHEET`
 counts them. The limit is always five. A fifth foul takes nobody off by itself, so the scorers enter the
-substitution as usual, and the player's further baskets and fouls still count.
+substitution as usual, and the player's further baskets and fouls still count. But a new substitution
+that would bring the player on is held as `fouled_out`, and a `RULE` that would is refused as
+`fouled_out`, if no other reason applies. Both go by the fouls that count when the event applies, whatever
+the stamps say, so a correction that leaves fewer than five lets the player come on again. Later fouls
+never undo a substitution, and `STARTERS` isn't checked.
 
 **A clock event is refused as `stale`** if another console has changed the clock since the version
 in its stamp. So when two scorers stop the clock, the first to arrive sets the time. But a rewind

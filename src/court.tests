@@ -1,5 +1,5 @@
 import ./game { Game }
-import ./helpers { running_game, say }
+import ./helpers { give_fouls, notices, running_game, say, stopped_game }
 import ./output
 
 fn game_with_starters() -> Game {
@@ -246,4 +246,91 @@ test "a disagreement has the same effect however late it arrives" (later: List<(
   }
 
   expect home(late) == by_ann
+}
+
+// ## Players who have fouled out
+
+// Home 4 has six fouls and has left for 12, and ann has tried to send 4 on again as play 9.
+fn game_with_return_held() -> Game {
+  var game = stopped_game()
+  give_fouls(edit game, "home 4", 5)
+  for action in ["BASKET home 4 2", "FOUL home 4", "SUB home 4 12"] {
+    _ = say(edit game, "ann", "p1 4:00 v3 {action}")
+  }
+
+  expect say(edit game, "ann", "p1 4:00 v3 SUB home 5 4") == "held 9"
+  game
+}
+
+test "neither a scorer nor the referee brings on a player who has fouled out" {
+  var game = game_with_return_held()
+  expect home(game) == "12,5,6,7,8"
+  expect notices(game)
+    == ["HELD 9 home held fouled_out | ann p1 4:00.0 v3 SUB 5 4", "OUT home 4 fouls 6 off_court"]
+  expect say(edit game, "ann", "p1 4:00 v3 RULE 9 5 4") == "refused not_referee"
+  expect say(edit game, "referee", "p1 4:00 v3 RULE 9 9 4") == "refused not_on_court"
+  expect say(edit game, "referee", "p1 4:00 v3 RULE 9 5 4") == "refused fouled_out"
+  expect say(edit game, "referee", "p1 4:00 v3 RULE 9 5 13") == "done"
+  expect home(game) == "12,13,6,7,8"
+}
+
+test "the other reasons for a hold or a refusal come before fouling out" {
+  var game = stopped_game()
+  for player in ["home 4", "home 12"] { give_fouls(edit game, player, 5) }
+  for swap in ["5 4", "9 12", "6 12"] { _ = say(edit game, "ann", "p1 4:00 v3 SUB home {swap}") }
+
+  expect notices(game)[..3].map(line => copy line.cut_text(" |").0) == [
+    "HELD 11 home held already_on_court",
+    "HELD 12 home held not_on_court",
+    "HELD 13 home held player_in_doubt",
+  ]
+  expect say(edit game, "referee", "p1 4:00 v3 RULE 11 5 4") == "refused already_on_court"
+  expect say(edit game, "referee", "p1 4:00 v3 RULE 1 5 12") == "refused not_held"
+}
+
+test "a substitution goes by the fouls that count when it arrives, whatever its stamp" {
+  var game = stopped_game()
+  for player in ["away 0", "home 12", "home 00"] { give_fouls(edit game, player, 5) }
+
+  expect say(edit game, "ann", "p1 4:00 v3 SUB home 4 0") == "recorded 16"
+  expect say(edit game, "bo", "p1 9:30 v2 SUB home 5 12") == "held 17"
+  expect notices(game)[0] == "HELD 17 home held fouled_out | bo p1 9:30.0 v2 SUB 5 12"
+}
+
+test "with fewer than five fouls again, a held return still waits, and a ruling can make it" {
+  var game = game_with_return_held()
+  expect say(edit game, "referee", "p1 4:00 v3 STRIKE 1") == "done"
+  expect say(edit game, "referee", "p1 4:00 v3 RULE 9 5 4") == "refused fouled_out"
+  expect say(edit game, "referee", "p1 4:00 v3 CORRECT 2 FOUL home 6") == "done"
+  expect notices(game) == ["HELD 9 home held fouled_out | ann p1 4:00.0 v3 SUB 5 4"]
+  expect say(edit game, "referee", "p1 4:00 v3 RULE 9 5 4") == "done"
+  expect home(game) == "12,4,6,7,8"
+}
+
+test "later fouls don't undo a substitution, when it's reported again or an earlier one is disputed" {
+  var game = stopped_game()
+  _ = say(edit game, "ann", "p1 9:40 v2 SUB home 6 13")
+  _ = say(edit game, "ann", "p1 9:30 v2 SUB home 4 12")
+  give_fouls(edit game, "home 12", 5)
+  expect say(edit game, "bo", "p1 9:30 v2 SUB home 4 12") == "merged 2"
+  expect say(edit game, "bo", "p1 9:40 v2 SUB home 7 13") == "held 1"
+  expect home(game) == "12,5,6,7,8" and game.held_count() == 1
+}
+
+// This is the open question in NOTES.md.
+test "a dispute about who left puts a player who has fouled out back, until the ruling" {
+  var game = stopped_game()
+  give_fouls(edit game, "home 4", 5)
+  _ = say(edit game, "ann", "p1 4:00 v3 SUB home 4 12")
+  expect say(edit game, "bo", "p1 4:00 v3 SUB home 5 12") == "held 6"
+  expect notices(game)[1..] == ["OUT home 4 fouls 5 on_court"]
+  expect say(edit game, "referee", "p1 4:00 v3 RULE 6 4 12") == "done"
+  expect notices(game) == ["OUT home 4 fouls 5 off_court"]
+}
+
+test "a starter isn't checked for fouls" {
+  var game = stopped_game()
+  give_fouls(edit game, "away 4", 5)
+  expect say(edit game, "cy", "p1 4:00 v3 STARTERS away 4,5,6,7,8") == "done"
+  expect notices(game) == ["OUT away 4 fouls 5 on_court"]
 }

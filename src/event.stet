@@ -91,3 +91,4 @@ pub type Refusal =
   | already_on_court  // Its entering player is.
   | no_play           // No play has that number.
   | wrong_kind        // It's a substitution, or a basket would become a foul, or the reverse.
+  | fouled_out        // The ruling's entering player has five fouls, or more.

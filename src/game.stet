@@ -3,8 +3,8 @@ import server/store
 import ./clock { GameClock }
 import ./court { Court, earlier_ones_stay, fits, includes, replay, Substitution, swapped }
 import ./event {
-  Call, ClockChange, Correction, Details, Event, Lineup, PlayId, Player, referee, Refusal, Ruling,
-  Stamp, Swap, Team,
+  Call, ClockChange, Correction, Details, Event, foul_limit, Lineup, PlayId, Player, referee,
+  Refusal, Ruling, Stamp, Swap, Team,
 }
 import ./play {
   CorrectionEntry, Doubt, fouls_in, Play, points_in, Report, Rewind, same_play_window, Status,
@@ -553,6 +553,9 @@ fn Game.overlaps_held(self, team: Team, swap: Swap) -> Bool {
 fn Game.substitute(edit self, team: Team, substitution: Substitution) -> Doubt? {
   var court = @courts.get(team.name) else return :not_on_court
   if court.substitute(substitution) is some(doubt) { return doubt }
+
+  // This isn't the court's job, since it also replays substitutions that later fouls mustn't undo.
+  if @foul_count(team, substitution.swap.entering) >= foul_limit { return :fouled_out }
   @courts.put(team.name, court)
   none
 }
@@ -595,7 +598,11 @@ fn Game.rule(edit self, console: Str, id: PlayId, ruling: Ruling) -> Outcome {
 
   if ruling is :make(swap)
       and @substitute(play.team, Substitution { play: id, swap }) is some(doubt) {
-    return :refused(if doubt is :not_on_court { :not_on_court } else { :already_on_court })
+    return :refused(match doubt {
+      :not_on_court => :not_on_court
+      :fouled_out => :fouled_out
+      else => :already_on_court
+    })
   }
 
   @set_status(id, :ruled(ruling))

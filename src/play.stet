@@ -27,6 +27,7 @@ pub type Doubt =
   | not_on_court      // The departing player isn't on court.
   | already_on_court  // The entering player is.
   | player_in_doubt   // A held substitution takes the same player off, or brings the same one on.
+  | fouled_out        // The entering player had five fouls, or more, when it was first reported.
 
 // Only a substitution can be anything but `:counted`. No status changes what a play is worth.
 pub type Status = counted | held(Doubt) | ruled(Ruling)
