@@ -456,6 +456,70 @@ test "a strike and late reports that arrive together leave the play struck" {
   })
 }
 
+// Has cy stop the clock at 4:00, and ann report fouls by a home player, one each minute from 9:00
+// down.
+fn stop_after_fouls(player: Str, count: Int) {
+  tip_off()
+  _ = send("cy", "4 p1 4:00 v2 STOP")
+  for console in ["ann", "bo"] { _ = sign_in(console) }
+  for i in 0..count {
+    _ = send("ann", "{i + 1} p1 {9 - i}:00 v2 FOUL home {player}")
+  }
+}
+
+test "every console is told of a fifth foul, even after a restart" {
+  with_server(() => {
+    stop_after_fouls("4", 4)
+    _ = exchange("bo", "")
+    expect send("ann", "5 p1 5:00 v2 FOUL home 4") == ["ACK 5 recorded 5"]
+    expect exchange("bo", "") == [
+      "STATE p1 4:00.0 v3 stopped score 0-0 fouls 5-0 home 4,5,6,7,8 away - held 0",
+      "OUT home 4 fouls 5 on_court",
+    ]
+
+    for i, action in ["BASKET home 4 2", "FOUL home 4", "SUB home 4 12"] {
+      expect send("ann", "{6 + i} p1 4:00 v3 {action}") == ["ACK {6 + i} recorded {6 + i}"]
+    }
+
+    power_loss()
+    start([])
+    expect exchange("referee", "HELLO referee-0123456789abcdef\n") == [
+      "WELCOME referee next 1",
+      "STATE p1 4:00.0 v3 stopped score 2-0 fouls 6-0 home 12,5,6,7,8 away - held 0",
+      "OUT home 4 fouls 6 off_court",
+    ]
+  })
+}
+
+test "a substitution that's sent together with the fifth foul is made just if it applies first" {
+  with_server(() => {
+    stop_after_fouls("12", 4)
+    replies =
+      send_together([("ann", "5 p1 5:00 v2 FOUL home 12"), ("bo", "1 p1 4:00 v3 SUB home 4 12")])
+    shown = exchange("referee", "HELLO referee-0123456789abcdef\n")[1..]
+    state = "STATE p1 4:00.0 v3 stopped score 0-0 fouls 5-0"
+    if replies[0] == ["ACK 5 recorded 5"] {
+      expect replies[1] == ["ACK 1 held 6"]
+      expect shown == [
+        "{state} home 4,5,6,7,8 away - held 1",
+        "HELD 6 home held fouled_out | bo p1 4:00.0 v3 SUB 4 12",
+        "OUT home 12 fouls 5 off_court",
+      ]
+    } else {
+      expect replies == [["ACK 5 recorded 6"], ["ACK 1 recorded 5"]]
+      expect shown == ["{state} home 12,5,6,7,8 away - held 0", "OUT home 12 fouls 5 on_court"]
+    }
+  })
+}
+
+test "a substitution that waits for a skipped number goes by the fouls that count when it applies" {
+  with_server(() => {
+    stop_after_fouls("12", 4)
+    expect send("ann", "6 p1 4:00 v3 SUB home 4 12") == ["WAIT 6", "RESEND 5"]
+    expect send("ann", "5 p1 5:00 v2 FOUL home 12") == ["ACK 5 recorded 5", "ACK 6 held 6"]
+  })
+}
+
 test "an event that can't be saved isn't acknowledged or shown" {
   with_server(() => {
     _ = sign_in("ann")

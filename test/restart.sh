@@ -72,3 +72,27 @@ exchange 'RECORD' \
 
 kill "$pid"
 wait "$pid"
+
+# This was saved before a player could foul out. 12 was sent on for 4 with five fouls, and 4 then got
+# five too, the last by a correction of play 11.
+export DATA=fouled_data
+python3 -m zipfile -e "$(dirname "$0")/fouled_game.zip" "$DATA"
+start_server
+state() { echo "STATE p0 0:00.0 v0 stopped score 0-0 fouls $1 home $2 away - held $3"; }
+out_4='OUT home 4 fouls 5 off_court'
+out_12='OUT home 12 fouls 5 on_court'
+held='HELD 12 home held fouled_out | referee p1 3:00.0 v0 SUB 5 4'
+exchange 'HELLO referee-0123456789abcdef' 'WELCOME referee next 2' "$(state 10-0 12,5,6,7,8 0)" "$out_4" "$out_12"
+exchange '2 p1 3:00 v0 SUB home 5 4' 'ACK 2 held 12' "$(state 10-0 12,5,6,7,8 1)" "$held" "$out_4" "$out_12"
+exchange '3 p1 3:00 v0 RULE 12 5 4' 'ACK 3 refused fouled_out'
+
+kill -9 "$pid"
+wait "$pid" 2> /dev/null || true
+start_server
+exchange 'HELLO referee-0123456789abcdef' 'WELCOME referee next 4' "$(state 10-0 12,5,6,7,8 1)" "$held" "$out_4" "$out_12"
+exchange '4 p1 3:00 v0 STRIKE 11' 'ACK 4 done' "$(state 9-0 12,5,6,7,8 1)" "$held" "$out_12"
+exchange '3 p1 3:00 v0 RULE 12 5 4' 'ACK 3 refused fouled_out'
+exchange '5 p1 3:00 v0 RULE 12 5 4' 'ACK 5 done' "$(state 9-0 12,4,6,7,8 0)" "$out_12"
+
+kill "$pid"
+wait "$pid"
