@@ -138,6 +138,63 @@ test "a queried foul in a later period can be the fifth, until it's corrected" {
   expect notices(game) == []
 }
 
+type Squad = Int where 7 <= it <= 10  // Two of these start, and two are on the bench.
+type Scorer = ann | bo
+
+type Step =
+  | foul(Scorer, Team, Squad)
+  | strike(pick: u8)
+  | correct(pick: u8, Team, Squad)
+  | sub(Scorer, leaving: Squad, entering: Squad)
+  | rule(leaving: Squad, entering: Squad)
+
+// The `OUT` lines that the ticket asks for, going only by the text of the sheet and the lineups.
+fn out_lines_by_sheet(game: Game) -> List<Text> {
+  sheet = output.scoresheet(game)
+  sheet.lines().filter_map(line => {
+    ["PLAYER", team, shirt, "points", _, "fouls", fouls] = line.words().list() else return none
+    if (try fouls.to_int()) < 5 { return none }
+    is_on = output.lineup_text(game, try Team.from_name(team)).split(',').has(shirt)
+    "OUT {team} {shirt} fouls {fouls} {if is_on { "on_court" } else { "off_court" }}"
+  })
+}
+
+// Everyone starts with four or five fouls, so that a few steps take them over the limit and back.
+test "whoever the sheet gives five fouls is listed, and isn't brought on" (steps: List<Step>) {
+  var game = stopped_game()
+  for player in ["home 7", "home 8", "home 9", "away 9"] { give_fouls(edit game, player, 4) }
+
+  give_fouls(edit game, "home 10", 5)
+  for step in steps {
+    (lineup, out) = (output.lineup_text(game, :home), out_lines_by_sheet(game))
+    (plays, held) = (game.plays.size(), game.oldest_held(1).first()?.0 else 0)
+    (console, action): (Str, Text) = match step {
+      :foul(scorer, team, shirt) => (scorer.name, "FOUL {team.name} {shirt}")
+      :strike(pick) => ("referee", "STRIKE {Int(pick) % plays + 1}")
+      :correct(pick, team, shirt) =>
+        ("referee", "CORRECT {Int(pick) % plays + 1} FOUL {team.name} {shirt}")
+      :sub(scorer, leaving, entering) => (scorer.name, "SUB home {leaving} {entering}")
+      :rule(leaving, entering) => ("referee", "RULE {held} {leaving} {entering}")
+    }
+
+    outcome = say(edit game, console, "p1 4:00 v3 {action}")
+    expect notices(game).filter(line => line.starts_with("OUT")) == out_lines_by_sheet(game)
+
+    (:sub(_, _, entering) | :rule(_, entering)) = step else {
+      expect output.lineup_text(game, :home) == lineup
+      continue
+    }
+
+    if step is :sub(..) and game.plays.size() == plays { continue }  // It joined an earlier one.
+    if out.any(line => line.starts_with("OUT home {entering} ")) {
+      expect output.lineup_text(game, :home) == lineup
+    } else {
+      expect outcome != "refused fouled_out"
+      expect game.plays.get(plays + 1)?.status != :held(:fouled_out)
+    }
+  }
+}
+
 // ## Scorers who slip
 
 type Shirt = Int where 4 <= it <= 5
