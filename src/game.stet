@@ -7,7 +7,8 @@ import ./event {
   Refusal, Ruling, Stamp, Swap, Team,
 }
 import ./play {
-  CorrectionEntry, Doubt, fouls_in, Play, points_in, Report, Rewind, same_play_window, Status,
+  CorrectionEntry, Doubt, fouls_in, fouls_on, Play, points_in, Report, Rewind, same_play_window,
+  Status,
 }
 
 part game_terms
@@ -51,6 +52,12 @@ pub PlayIndexes is store.Indexes<PlayId, Play> {
       @held_leaving.has(key) == ((old @held_leaving).has(key) or play.held_leaving().has(key))
         and @held_entering.has(key)
           == ((old @held_entering).has(key) or play.held_entering().has(key))
+    }
+
+    claim every team: Team, player: Player {
+      @fouler.has((team.name, player))
+        == ((old @fouler).has((team.name, player))
+          or (play.is_by(player) and play.fouls_by(team) == 1))
     }
 
     @time.add((play.first.stamp.period, play.first.stamp.left))
@@ -99,6 +106,11 @@ pub fn Game.oldest_queried(self, limit: Size) -> List<(PlayId, Play)> {
 
 // How many fouls count for a player now, over the whole game.
 pub fn Game.foul_count(self, team: Team, player: Player) -> Int {
+  // The store counts no higher than this.
+  claim result == min(fouls_on(@plays.entries(), team, player), 1 << 50) by {
+    @counts_each_foul(team, player, @plays.rows_with(it => it.fouler, (team.name, player)))
+  }
+
   @plays.count_by(it => it.fouler, (team.name, player))
 }
 
@@ -208,6 +220,32 @@ pub fn Game.apply(edit self, console: Str, event: Event, now: Moment) -> Outcome
     }
   }
 
+  // **Fouling out.** No new play and no ruling puts a player with five fouls in a lineup.
+  claim if event.action is :rule(..)
+      or (result is :recorded(id) | :merged(id) | :held(id) and (old @plays).row(id) is none) {
+    every team: Team, player: Player {
+      if (old self).has_fouled_out(team, player) and @is_on_court(team, player) {
+        (old self).is_on_court(team, player)
+      }
+    }
+  }
+
+  // That's the reason for a hold or a refusal just when there's no other.
+  claim if event.action is :play(team, :substitution(swap))
+      and result is :held(id)
+      and (old @plays).row(id) is none {
+    (@plays.row(id)?.status == :held(:fouled_out))
+      == ((old self).has_room_for(team, swap) and not (old self).is_in_doubt(team, swap))
+  }
+
+  claim (result == :refused(:fouled_out))
+    == (event.action is :rule(id, :make(swap))
+      and console == referee
+      and (old self).is_held(id)
+      and (old @plays).row(id) is some(play)
+      and (old self).has_room_for(play.team, swap)
+      and (old self).has_fouled_out(play.team, swap.entering))
+
   // A new substitution is held unless its departing player is on court, and then changes no lineup.
   claim if event.action is :play(team, :substitution(swap)) and result is :recorded(_) {
     (old @courts).row(team.name) is some(court) and court.players.has(swap.leaving)
@@ -227,22 +265,23 @@ pub fn Game.apply(edit self, console: Str, event: Event, now: Moment) -> Outcome
     }
   }
 
-  // A new substitution is made if it fits and its players aren't in doubt, and is otherwise held.
-  // No other new play touches a lineup.
+  // A new substitution is made if it fits, its players aren't in doubt and the one who enters
+  // hasn't fouled out. Otherwise it's held. No other new play touches a lineup.
   claim if event.action is :play(team, call)
       and result is :recorded(id) | :held(id)
       and (old @plays).row(id) is none {
     @keeps_statuses_of(old self) and match call {
       :substitution(swap)
-        if (old self).has_room_for(team, swap) and not (old self).is_in_doubt(team, swap) =>
+        if (old self).allows(team, swap) and not (old self).is_in_doubt(team, swap) =>
           result is :recorded(_) and @has_made(old self, team, Substitution { play: id, swap })
       :substitution(_) => result is :held(_) and identical(@courts, old @courts)
       else => result is :recorded(_) and identical(@courts, old @courts)
     }
   }
 
-  // **Rulings.** One is accepted if it's the referee's and it fits. It settles just the play that
-  // it names, and makes just the substitution that it names.
+  // **Rulings.** One is accepted if it's the referee's, it fits, and it brings on nobody who has
+  // fouled out. It settles just the play that it names, and makes just the substitution that it
+  // names.
   claim if event.action is :rule(id, ruling) {
     if (old self).accepts_ruling(console, id, ruling) {
       result is :done

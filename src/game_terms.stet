@@ -172,6 +172,36 @@ spec fn Game.has_room_for(self, team: Team, swap: Swap) -> Bool {
   @courts.row(team.name) is some(court) and fits(court.players, swap)
 }
 
+spec fn Game.is_on_court(self, team: Team, player: Player) -> Bool {
+  @courts.row(team.name) is some(court) and court.players.has(player)
+}
+
+// This is README.md's limit, so it doesn't share the code's constant.
+spec fn Game.has_fouled_out(self, team: Team, player: Player) -> Bool {
+  fouls_on(@plays.entries(), team, player) >= 5
+}
+
+spec fn Game.allows(self, team: Team, swap: Swap) -> Bool {
+  @has_room_for(team, swap) and not @has_fouled_out(team, swap.entering)
+}
+
+// If just a player's fouls are found, there are as many as the sheet counts.
+proof fn Game.counts_each_foul(self, team: Team, player: Player, found: SpecMap<PlayId, Play>) {
+  require every id: PlayId {
+    found.has(id)
+      == (@plays.row(id) is some(play) and play.is_by(player) and play.fouls_by(team) == 1)
+  }
+
+  claim found.size() == fouls_on(@plays.entries(), team, player)
+
+  spec fouls =
+    @plays.entries().filter(((_, play)) => play.is_by(player) and play.fouls_by(team) == 1)
+  prove fouls.size == fouls_on(@plays.entries(), team, player)
+  prove fouls.all_distinct(((id, _)) => id)
+  pigeonhole(fouls, ((id, _)) => id, found.keys())
+  pigeonhole(found.keys(), id => id, fouls.map(((id, _)) => id))
+}
+
 // Since `was`, this is the only substitution that has been made, and none has been taken back.
 spec fn Game.has_made(self, was: Game, team: Team, made: Substitution) -> Bool {
   @courts.differs_only_at(was.courts, team.name)
@@ -201,7 +231,7 @@ spec fn Game.accepts_ruling(self, console: Str, id: PlayId, ruling: Ruling) -> B
   console == referee
     and @plays.row(id) is some(play)
     and play.status is :held(_)
-    and if ruling is :make(swap) { @has_room_for(play.team, swap) }
+    and if ruling is :make(swap) { @allows(play.team, swap) }
 }
 
 spec fn Game.outcome_of_correction(

@@ -1,5 +1,7 @@
 // One line of the game record: a play, and who reported it.
-import ./event { Call, Correction, Details, Period, PlayId, Ruling, Stamp, Swap, Team, Tenths }
+import ./event {
+  Call, Correction, Details, Period, Player, PlayId, Ruling, Stamp, Swap, Team, Tenths,
+}
 
 // How far apart two scorers' times for the same play may be, in tenths of a second.
 pub const same_play_window = 30
@@ -292,6 +294,15 @@ pub spec fn points_in(plays: [(PlayId, Play)], team: Team) -> Int {
 
 pub spec fn fouls_in(plays: [(PlayId, Play)], team: Team) -> Int {
   plays.sum(((_, play)) => play.fouls_by(team))
+}
+
+pub spec fn Play.is_by(self, player: Player) -> Bool {
+  (@corrected?.call else @first.call) is :basket(named, _) | :foul(named) and named == player
+}
+
+// A player's fouls, as the sheet counts them.
+pub spec fn fouls_on(plays: [(PlayId, Play)], team: Team, player: Player) -> Int {
+  plays.sum(((_, play)) => if play.is_by(player) { play.fouls_by(team) } else { 0 })
 }
 
 // A correction as the record lists it, with the referee's stamp.

@@ -1,7 +1,7 @@
 // The scoresheet. It's worked out from the plays each time, so there's nothing of it to correct.
 import ./event { Call, foul_limit, Period, Player, Team }
 import ./game { Game, Tally }
-import ./play { fouls_in, Play, points_in }
+import ./play { fouls_in, fouls_on, Play, points_in }
 
 // One team's half. Only the players and the periods that have a basket or a foul are in it.
 pub data Sheet { players: Map<Player, Tally> = Map(), periods: Map<Period, Tally> = Map() }
@@ -57,16 +57,11 @@ spec fn Sheet.adds_up_to(self, points: Int, fouls: Int) -> Bool {
     and @periods.values().sum(line => line.fouls) == fouls
 }
 
-spec fn is_by(play: Play, player: Player) -> Bool {
-  (play.corrected?.call else play.first.call) is :basket(named, _) | :foul(named)
-    and named == player
-}
-
 spec fn Sheet.has_player_right(self, plays: [(Int, Play)], team: Team, player: Player) -> Bool {
   is_line_for(
     @players.get(player),
-    plays.sum(((_, play)) => if is_by(play, player) { play.points_for(team) } else { 0 }),
-    plays.sum(((_, play)) => if is_by(play, player) { play.fouls_by(team) } else { 0 }),
+    plays.sum(((_, play)) => if play.is_by(player) { play.points_for(team) } else { 0 }),
+    fouls_on(plays, team, player),
   )
 }
 
