@@ -38,13 +38,16 @@ fn all_shirts() -> List<Player> {
   List.filled_by(100, number => "{number}") + List.filled_by(10, number => "0{number}")
 }
 
-// The team's players who have fouled out, with their fouls. Every scoreboard needs these, so it
-// looks up each shirt, where a whole sheet would read every play.
+// The team's players who have fouled out, with their fouls. Every scoreboard needs these, and a
+// whole sheet would read every play. So this looks up each shirt, until too few fouls are left.
 pub fn fouled_out(game: Game, team: Team) -> Map<Player, Int> {
   var players = Map<Player, Int>()
+  var fouls_left = if team is :home { game.home.fouls } else { game.away.fouls }
   for player in shirts {
+    if fouls_left < foul_limit { break }
     fouls = game.foul_count(team, player)
     if fouls >= foul_limit { players[player] = fouls }
+    fouls_left -= fouls
   }
 
   players
