@@ -41,9 +41,30 @@ fn all_shirts() -> List<Player> {
 // The team's players who have fouled out, with their fouls. Every scoreboard needs these, and a
 // whole sheet would read every play. So this looks up each shirt, until too few fouls are left.
 pub fn fouled_out(game: Game, team: Team) -> Map<Player, Int> {
+  spec plays = game.plays.entries()
+  claim every player: Player {
+    if game.adds_up() {
+      is_listed_for(result.get(player), fouls_on(plays, team, player))
+    }
+  } by {
+    is_a_shirt(player)
+  }
+
   var players = Map<Player, Int>()
   var fouls_left = if team is :home { game.home.fouls } else { game.away.fouls }
-  for player in shirts {
+  for done, player in shirts {
+    invariant if game.adds_up() { fouls_left >= fouls_apart_from(plays, team, shirts[..done]) }
+    invariant every other: Player {
+      if shirts[..done].has(other) {
+        is_listed_for(players.get(other), fouls_on(plays, team, other))
+      } else {
+        not players.has(other) and if game.adds_up() { fouls_on(plays, team, other) <= fouls_left }
+      }
+    } by {
+      if not shirts[..done].has(other) { one_more_shirt(plays, team, shirts[..done], other) }
+    }
+
+    proof one_more_shirt(plays, team, shirts[..done], player)
     if fouls_left < foul_limit { break }
     fouls = game.foul_count(team, player)
     if fouls >= foul_limit { players[player] = fouls }
@@ -51,6 +72,47 @@ pub fn fouled_out(game: Game, team: Team) -> Map<Player, Int> {
   }
 
   players
+}
+
+// A player is listed just if the sheet has five fouls or more, and with as many as the store can
+// count.
+spec fn is_listed_for(listed: Int?, fouls: Int) -> Bool {
+  count = listed else return fouls < 5
+  fouls >= 5 and count == min(fouls, 1 << 50)
+}
+
+proof fn is_a_shirt(player: Player) {
+  claim shirts.has(player)
+
+  spec first = Int(player[0]) - '0'
+  spec last = Int(player[player.size - 1]) - '0'
+  spec at = if player.size == 1 {
+    last
+  } else if first == 0 {
+    100 + last
+  } else {
+    10 * first + last
+  }
+
+  prove shirts[at] == player by {
+    cases first
+    cases last
+  }
+}
+
+spec fn fouls_apart_from(plays: [(Int, Play)], team: Team, players: [Player]) -> Int {
+  plays.sum(((_, play)) => if any player in players { play.is_by(player) } {
+    0
+  } else {
+    play.fouls_by(team)
+  })
+}
+
+proof fn one_more_shirt(plays: [(Int, Play)], team: Team, seen: [Player], player: Player) {
+  require not seen.has(player)
+  claim fouls_apart_from(plays, team, seen)
+    == fouls_apart_from(plays, team, seen + [player]) + fouls_on(plays, team, player)
+  claim fouls_apart_from(plays, team, seen) >= fouls_on(plays, team, player)
 }
 
 spec fn Sheet.adds_up_to(self, points: Int, fouls: Int) -> Bool {
