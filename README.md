@@ -2,7 +2,8 @@
 
 A TCP server that merges numbered events from basketball scorers' consoles into one game record, and
 sends every console the clock, the score and the players on court. The referee can rewind the clock,
-rules on doubtful substitutions, and corrects baskets and fouls. NOTES.md has the finer rules.
+rules on doubtful substitutions, and corrects baskets and fouls. A player with five fouls can't be sent
+on again. NOTES.md has the finer rules.
 
 ## Running it
 
@@ -123,6 +124,8 @@ play stays, and once the time has run out again, `PERIOD` sets the next period u
 - **Not every slip is queried.** A free throw that one scorer enters as a field goal, a basket as a foul,
   or a play that's stamped more than three seconds out counts as a second play, with no query. The
   referee has to find it in the sheet or the record, and strike it.
+- **A dispute can put a player who has fouled out back in the lineup.** If the substitution that took
+  them off is taken back, they're `on_court` again until a ruling or another substitution takes them off.
 - **A console with a valid token is taken not to be hostile.** One that is can enter false plays, and
   run the clock. If it has thousands of plays wait behind a skipped number, all stamped with one time,
   it stalls every console when they apply: for about 30 s if four others have done the same.
@@ -175,8 +178,9 @@ play stays, and once the time has run out again, `PERIOD` sets the next period u
 **Lineups** (src/court.stet and src/game.stet)
 - A team with starters has five different players on court. They're its first starters after each of
   the record's counted and ruled substitutions, made once, and after no held or dismissed one.
-- A new substitution is made if it fits the lineup, and no account of a held one takes the same player
-  off or brings the same one on. Otherwise it's held, and no lineup changes.
+- A new substitution is made if it fits the lineup, its entering player hasn't fouled out, and no account
+  of a held one takes the same player off or brings the same one on. Otherwise it's held, and no lineup
+  changes.
 - Each account of a held substitution that fits the lineup still fits it after any new play.
 - When a report disagrees about who left, and there has been no ruling, the substitution is held. If it
   had been made, it's taken back. So is each later one that no longer fits, or that moves a player
@@ -185,8 +189,15 @@ play stays, and once the time has run out again, `PERIOD` sets the next period u
 - However late a substitution is taken back, the player that it took off is then on court, and the one
   that it brought on isn't.
 - Nothing that a scorer sends releases a held substitution. The referee's ruling on one is accepted
-  just when it fits. It settles that play alone, and makes just the substitution that it names, or
-  none for a dismissal.
+  just when it fits and brings on nobody who has fouled out. It settles that play alone, and makes just
+  the substitution that it names, or none for a dismissal.
+
+**Fouling out** (src/game.stet and src/sheet.stet)
+- No new substitution and no ruling brings on a player who has five or more fouls on the sheet when it
+  applies. It's held or refused as `fouled_out` just when that's the only thing against it.
+- No foul and no correction changes a lineup, and what a dispute takes back doesn't depend on the fouls.
+- The players who are found to be out are just those with five or more fouls on the sheet, with the same
+  counts. Writing them as `OUT` lines is only tested.
 
 **Connections** (src/talk.stet)
 - A connection reads nothing of the game until its token has been accepted. Its events are saved as
@@ -214,14 +225,16 @@ are proved too.
 - Reading and writing the protocol's lines, including that `STATE`, `HELD`, `QUERY` and `RECORD` show
   what's saved, that `SHEET` shows the sheet's totals in order, and that `WELCOME` asks again for a
   skipped number.
+- That each player who is out gets an `OUT` line, in the sheet's order and with the right ending.
 - That the rule for the same play recovers the real game. Generated games have two scorers,
   substitutions, disagreements, rewinds, resends and skipped numbers.
 - That one scorer's slip in the team, the player, or two points for three is queried, and that a referee
   who only answers the queries ends up with the real sheet. Those generated plays are ten seconds apart.
 - That a timekeeper who was offline can catch the clock up, and which reason a refusal or a hold gives,
-  apart from the three above.
+  apart from those above.
 - That a late disagreement about a substitution that was made holds the same plays as a prompt one.
 - Sending the scoreboard to every console, and each second while the clock runs.
 - That every wrong token gets the same reply.
-- That games saved by older builds open, and take corrections, and a rewind that crosses their latest stop.
+- That games saved by older builds open, and take corrections, and a rewind that crosses their latest stop,
+  and that their fouls count toward the five.
 - Consoles that send at the same time, the largest game, and surviving crashes and disk faults.
