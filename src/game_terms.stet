@@ -196,8 +196,6 @@ proof fn Game.counts_each_foul(self, team: Team, player: Player, found: SpecMap<
 
   spec fouls =
     @plays.entries().filter(((_, play)) => play.is_by(player) and play.fouls_by(team) == 1)
-  prove fouls.size == fouls_on(@plays.entries(), team, player)
-  prove fouls.all_distinct(((id, _)) => id)
   pigeonhole(fouls, ((id, _)) => id, found.keys())
   pigeonhole(found.keys(), id => id, fouls.map(((id, _)) => id))
 }

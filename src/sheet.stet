@@ -32,6 +32,7 @@ pub fn Sheet.new(game: Game, team: Team) -> Sheet {
   sheet
 }
 
+// Every shirt that a console can name. 4 and 04 are different players, as 0 and 00 are.
 const shirts: List<Player> = all_shirts()
 
 fn all_shirts() -> List<Player> {
@@ -94,10 +95,7 @@ proof fn is_a_shirt(player: Player) {
     10 * first + last
   }
 
-  prove shirts[at] == player by {
-    cases first
-    cases last
-  }
+  prove shirts[at] == player
 }
 
 spec fn fouls_apart_from(plays: [(Int, Play)], team: Team, players: [Player]) -> Int {
@@ -108,6 +106,7 @@ spec fn fouls_apart_from(plays: [(Int, Play)], team: Team, players: [Player]) ->
   })
 }
 
+// Each foul is one player's, so nobody who is yet to be looked up has more than are left.
 proof fn one_more_shirt(plays: [(Int, Play)], team: Team, seen: [Player], player: Player) {
   require not seen.has(player)
   claim fouls_apart_from(plays, team, seen)
