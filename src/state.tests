@@ -226,9 +226,41 @@ fn Arena.substitute(edit self, team: Team, leaving: Place, entering: Place) -> (
   (side.bench[entering], side.on_court[leaving])
 }
 
+fn Arena.has_fouled_out(self, team: Team, seat: Place) -> Bool {
+  side = @sides[Int(team)]
+  side.fouls_by(side.bench[seat]) >= 5
+}
+
+// The scorers enter the return of a player who has fouled out. It's held, and the referee can't
+// make it, so dismisses it.
+fn Arena.turn_away(edit self, team: Team, place: Place, seat: Place, wrong: Int?, lag: Int) {
+  side = @sides[Int(team)]
+  (leaving, entering) = (side.on_court[place], side.bench[seat])
+  @scorers_see(
+    "SUB {team.name} {leaving} {entering}",
+    "SUB {team.name} {wrong else leaving} {entering}",
+    lag,
+  )
+
+  @catch_up()
+  expect output.lineup_text(@state.game, team) == side.lineup()
+  expect @state.game.oldest_held(2).map(((id, play)) => (id, play.status))
+    == [(@play_count, :held(if wrong is none { :fouled_out } else { :disagreement }))]
+
+  now = stamp(@left, @version)
+  var game = copy @state.game  // so that the referee's numbered events are all `done`
+  expect say(edit game, "referee", "{now} RULE {@play_count} {leaving} {entering}")
+    == "refused fouled_out"
+  @referee_says("{now} DISMISS {@play_count}")
+}
+
 fn Arena.take_turn(edit self, turn: Turn) {
   match turn {
     :happen(happening) => @watch(happening)
+    :sub(team, place, seat, lag) if @has_fouled_out(team, seat) =>
+      @turn_away(team, place, seat, none, lag)
+    :misread_sub(team, place, seat, wrong, _) if @has_fouled_out(team, seat) =>
+      @turn_away(team, place, seat, [5, 99][wrong], 0)
     :sub(team, place, seat, lag) => {
       (leaving, entering) = @substitute(team, place, seat)
       call = "SUB {team.name} {leaving} {entering}"
@@ -260,6 +292,26 @@ fn Arena.take_turn(edit self, turn: Turn) {
 }
 
 test "the scoreboard ends up as the real game, however its events arrive" (turns: List<Turn>) {
+  play_out(turns)
+}
+
+test "the real game goes on without a player who is sent back on after a fifth foul" {
+  (foul, misread) = (Turn.happen(:foul(:home, 1, 0)), Turn.misread_sub(:home, 0, 0, 0, false))
+  play_out([
+    foul,
+    foul,
+    misread,
+    foul,
+    foul,
+    misread,
+    :misread_sub(:home, 0, 1, 0, false),
+    foul,
+    :sub(:home, 0, 1, 0),
+    :misread_sub(:home, 0, each(0, 1), 0, false),
+  ])
+}
+
+fn play_out(turns: [Turn]) {
   var arena = Arena {}
   for team in Team.all {
     arena.referee_says("p0 0:00 v0 STARTERS {team.name} 1,2,3,4,5")
