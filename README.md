@@ -125,7 +125,8 @@ play stays, and once the time has run out again, `PERIOD` sets the next period u
   or a play that's stamped more than three seconds out counts as a second play, with no query. The
   referee has to find it in the sheet or the record, and strike it.
 - **A dispute can put a player who has fouled out back in the lineup.** If the substitution that took
-  them off is taken back, they're `on_court` again until a ruling or another substitution takes them off.
+  them off is taken back, they're `on_court` again. No scorer can take them off until the referee has
+  ruled on it.
 - **A console with a valid token is taken not to be hostile.** One that is can enter false plays, and
   run the clock. If it has thousands of plays wait behind a skipped number, all stamped with one time,
   it stalls every console when they apply: for about 30 s if four others have done the same.
@@ -142,19 +143,22 @@ play stays, and once the time has run out again, `PERIOD` sets the next period u
   outcome that the game gave it. An event that's refused changes nothing in the game.
 
 **The clock** (src/clock.stet and src/game.stet)
-- A clock event is `done` just when it isn't stale, suits the clock and, for a rewind, is the
-  referee's. It has then reached the clock. A rewind stops the clock at the referee's time, in the
-  period that it names or else the current one, and is added to the record for good.
+- A clock event is `done` just when it isn't stale and makes sense for the clock as it is. A `START`, for
+  example, needs a stopped clock with time left. One that's `done` changes the clock as the table says.
+- Only the referee can rewind. A rewind stops the clock at the referee's time, in the period that it
+  names or else the current one, and is added to the record for good.
 - Just after a `PERIOD`, the referee can go back to any time in the period that it ended. Nothing but
   the referee's rewind takes the game back a period, and once a period's clock has been started, the
   game is never in an earlier one again.
-- If a scorer's stop crosses a rewind that has missed nothing else, and would be accepted by itself,
-  the clock ends up stopped at the referee's time, whichever arrives first. The stop has to leave the
-  clock within three seconds of the rewind's stamp, and with less time than the rewind gives.
+- If a scorer stops the clock and the referee rewinds it at one whistle, the referee's time stands,
+  whichever arrives first. Each has to be acceptable by itself, and the referee has to have seen every
+  earlier change. The stop has to be within three seconds of the rewind's stamp, and leave less time
+  than the rewind gives.
 - Within a period, only the referee's rewind sets the clock to more than it had at its latest start
   or stop. A stop sets it to the stamp's time, up to that limit, so a scorer's stop can give back
   time that has run since the latest start.
-- A clock event is refused as `running`, `stopped` or `expired` only if the clock is so.
+- The clock refuses an event as `running`, `stopped` or `expired` only if that's true. That the `ACK`
+  gives the clock's reason is only tested.
 - No console changes the clock with a stamp that's older than another console's change, except by a
   rewind that missed just one stop. So nothing that a scorer stamped before a rewind changes it after.
 - No clock event, including a rewind, touches a play, the score or a lineup.
@@ -162,9 +166,11 @@ play stays, and once the time has run out again, `PERIOD` sets the next period u
 **Plays** (src/play.stet and src/game.stet)
 - No report of a play is refused. It joins a recorded play if any is the same play by the rule above,
   preferring one with just the same details and then the oldest. Otherwise it's a new play.
+- That has two exceptions. A report never joins a play that its own console has reported. And it joins
+  a ruled or dismissed substitution only if it also repeats the ruling or an earlier report.
 - A recorded play keeps its first team and all of its reports.
 - A team's score and foul count are always the sums of its plays as they count now. A new basket or
-  foul counts as it was reported.
+  foul is recorded as it was reported, and adds just that to its team's total.
 
 **Corrections, queries and the sheet** (src/game.stet and src/sheet.stet)
 - A correction is `done`, whatever its stamp, unless one of its three refusals applies, and then it
@@ -176,18 +182,20 @@ play stays, and once the time has run out again, `PERIOD` sets the next period u
   they're the sums of those plays. They add up to the score and the fouls, by player and by period.
 
 **Lineups** (src/court.stet and src/game.stet)
-- A team with starters has five different players on court. They're its first starters after each of
-  the record's counted and ruled substitutions, made once, and after no held or dismissed one.
-- A new substitution is made if it fits the lineup, its entering player hasn't fouled out, and no account
-  of a held one takes the same player off or brings the same one on. Otherwise it's held, and no lineup
-  changes.
-- Each account of a held substitution that fits the lineup still fits it after any new play.
-- When a report disagrees about who left, and there has been no ruling, the substitution is held. If it
-  had been made, it's taken back. So is each later one that no longer fits, or that moves a player
-  the same way as either account or as another that's taken back, and those are held too. If nothing
-  came between the two reports, the lineup is just as it was before the first.
-- However late a substitution is taken back, the player that it took off is then on court, and the one
-  that it brought on isn't.
+
+A substitution *fits* if its departing player is on court and its entering player isn't. Two *overlap* if
+they take the same player off, or bring the same one on.
+- A team with starters has five different players on court. They're its starters, changed once by each
+  counted or ruled substitution in the record, and by no held or dismissed one.
+- A new substitution is made if it fits, its entering player hasn't fouled out, and it overlaps no report
+  of a held one. Otherwise it's held, and no lineup changes.
+- If a report of a held substitution fits, no new play stops it from fitting.
+- When a report joins a substitution that has had no ruling, and disagrees about who left, the
+  substitution is held. If it had been made, it's taken back, however late: the player that it took off
+  is on court again, and the one that it brought on isn't. If nothing came between the two reports, the
+  lineup is just as it was before the first.
+- When a disputed one is taken back, each later one is taken back and held too if it no longer fits, or
+  if it overlaps either of the two reports or another that's taken back.
 - Nothing that a scorer sends releases a held substitution. The referee's ruling on one is accepted
   just when it fits and brings on nobody who has fouled out. It settles that play alone, and makes just
   the substitution that it names, or none for a dismissal.
@@ -195,14 +203,14 @@ play stays, and once the time has run out again, `PERIOD` sets the next period u
 **Fouling out** (src/game.stet and src/sheet.stet)
 - No new substitution and no ruling brings on a player who has five or more fouls on the sheet when it
   applies. It's held or refused as `fouled_out` just when that's the only thing against it.
-- No foul and no correction changes a lineup, and what a dispute takes back doesn't depend on the fouls.
+- No foul and no correction changes a lineup. A dispute ignores fouls, so it can put such a player back.
 - The players who are found to be out are just those with five or more fouls on the sheet, with the same
   counts. Writing them as `OUT` lines is only tested.
 
 **Connections** (src/talk.stet)
 - A connection reads nothing of the game until its token has been accepted. Its events are saved as
-  they were parsed, in the name of that token's owner, and their replies come from a change that the
-  store has accepted.
+  they were parsed, in the name of that token's owner. An event's replies are ready only once it's
+  saved. Sending them is only tested.
 
 ### Where the proofs stop
 
@@ -212,7 +220,8 @@ play stays, and once the time has run out again, `PERIOD` sets the next period u
 - Several, such as those about numbers, lineups and sums, start from a valid state. A new game's is proved
   valid, and every change is proved to keep it so, but a data folder isn't checked when it's opened.
 - They trust a console's stamp, and follow the rule above for what's the same play. Two reports of one
-  real play that don't meet that rule count twice.
+  real play that don't meet that rule count twice. So if they name different entering players, a late one
+  can make a substitution a second time, even when it agrees with the referee's ruling.
 
 ## What's also checked at run time
 
