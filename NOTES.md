@@ -1,11 +1,5 @@
 # Notes
 
-## Open questions
-- Should a player who has fouled out go back into the lineup when the substitution that took them off
-  is taken back? The ticket for five fouls says that once off court they stay off, but SPEC.md and
-  rule 5 say that a disputed substitution leaves the lineup as it was. Rule 5 is kept, so the player
-  is shown as `OUT … on_court` until a ruling or another substitution takes them off.
-
 ## What must always hold
 1. An event counts once, however often I resend it, and once it's acknowledged it's never lost.
 2. If my console skips a number, it's asked for that number, and none of its later events apply first.
@@ -28,7 +22,8 @@
     query. A rewind never does, and nor does a report that joins it.
 11. A correction loses no report, touches no lineup, clock or other play, and is in the record for good.
 12. No new substitution and no ruling brings on a player who has fouled out, which is one for whom five
-    or more fouls count when that event applies. Later fouls never undo a substitution.
+    or more fouls count when that event applies. Later fouls never undo a substitution. Such a player is
+    back in the lineup if the substitution that took them off is taken back.
 13. The `OUT` lines name just the players who have five or more fouls on the sheet, with the same counts.
 
 ## Other rules

@@ -317,7 +317,6 @@ test "later fouls don't undo a substitution, when it's reported again or an earl
   expect home(game) == "12,5,6,7,8" and game.held_count() == 1
 }
 
-// This is the open question in NOTES.md.
 test "a dispute about who left puts a player who has fouled out back, until the ruling" {
   var game = stopped_game()
   give_fouls(edit game, "home 4", 5)
