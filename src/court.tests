@@ -176,6 +176,36 @@ test "a new account of a substitution isn't dropped because of an earlier ruling
   expect home(game) == lineup
 }
 
+// ann mistyped who came on for 5, the referee ruled that it was 13, and later 5 came back.
+fn game_with_mended_entry() -> Game {
+  var game = stopped_game()
+  expect say(edit game, "ann", "p1 9:00 v2 SUB home 5 6") == "held 1"
+  expect say(edit game, "referee", "p1 4:00 v3 RULE 1 5 13") == "done"
+  expect say(edit game, "ann", "p1 7:00 v2 SUB home 13 5") == "recorded 2"
+  game
+}
+
+test "a late report of what the referee ruled joins that play, whoever was first said to enter" {
+  var game = game_with_mended_entry()
+  expect say(edit game, "bo", "p1 9:00 v2 SUB home 5 13") == "merged 1"
+  expect say(edit game, "bo", "p1 7:00 v2 SUB home 13 5") == "merged 2"
+  expect output.record(game).lines()[0]
+    == "PLAY 1 home ruled 5 13 | ann p1 9:00.0 v2 SUB 5 6 | bo p1 9:00.0 v2 SUB 5 13"
+  expect home(game) == "4,5,6,7,8"
+}
+
+test "a report of what the referee ruled joins only on the usual terms" {
+  (console, text, outcome) = each(
+    ("bo", "p1 8:57 v2 SUB home 5 13", "merged 1"),
+    ("bo", "p1 9:00 v2 SUB home 5 6", "merged 1"),
+    ("bo", "p1 8:56.9 v2 SUB home 5 13", "recorded 3"),
+    ("bo", "p1 9:00 v2 SUB away 5 13", "held 3"),
+    ("ann", "p1 9:00 v2 SUB home 5 13", "recorded 3"),
+  )
+  var game = game_with_mended_entry()
+  expect say(edit game, console, text) == outcome
+}
+
 test "a scorer can't get around a held substitution with a new one" {
   (console, text) = each(
     // She sees that the lineup hasn't changed, and tries again.
