@@ -333,6 +333,20 @@ pub fn Game.apply(edit self, console: Str, event: Event, now: Moment) -> Outcome
     every id: PlayId { @plays.row(id)?.others == (old @plays).row(id)?.others }
   }
 
+  // A console that hasn't reported a play adds none by saying, at that play's moment, just what the
+  // referee ruled or corrected.
+  claim if event.action is :play(team, call) and (old self).is_valid() {
+    replayed_since = (old self).replayed_since(event.stamp)
+    report = Report { console, stamp: event.stamp, call, replayed_since }
+    every id: PlayId {
+      if (old @plays).row(id) is some(play)
+          and play.is_open_to(report)
+          and play.is_settled_as(team, call) {
+        result is :merged(joined) | :held(joined) and (old @plays).row(joined) is not none
+      }
+    }
+  }
+
   // No report of a play is refused, and a new play is recorded just as it was reported.
   claim if event.action is :play(team, call) {
     result is :merged(_)

@@ -138,7 +138,7 @@ pub fn Play.is_reported_by(self, console: Str) -> Bool {
 }
 
 // Whether a report is from a console that hasn't reported this play, and about the same moment.
-spec fn Play.is_open_to(self, report: Report) -> Bool {
+pub spec fn Play.is_open_to(self, report: Report) -> Bool {
   (one, other) = (@first.stamp, report.stamp)
   is_new_console = report.console != @first.console
     and every earlier in @others { earlier.console != report.console }
@@ -188,6 +188,12 @@ spec fn are_same_kind(one: Call, other: Call) -> Bool {
     (:substitution(swap), :substitution(other_swap)) => swap.entering == other_swap.entering
     else => false
   }
+}
+
+// Whether its ruling, or its latest `CORRECT`, gives just these details.
+pub spec fn Play.is_settled_as(self, team: Team, call: Call) -> Bool {
+  (@status is :ruled(:make(swap)) and team == @team and call == :substitution(swap))
+    or (@corrected is some(details) and team == details.team and call == details.call)
 }
 
 // README.md's "just the same details", for the claims.
