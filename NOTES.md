@@ -1,5 +1,11 @@
 # Notes
 
+## Open questions
+- Should a ruling still draw late reports once it has been taken back? A dispute of an earlier
+  substitution can hold a ruled one again, and its ruling is then forgotten, as an earlier `CORRECT` is.
+  Rule 14 is taken to mean a ruling or a `CORRECT` that still stands. So a late report of the forgotten
+  ruling is a new substitution if the first report named another entering player.
+
 ## What must always hold
 1. An event counts once, however often I resend it, and once it's acknowledged it's never lost.
 2. If my console skips a number, it's asked for that number, and none of its later events apply first.
@@ -25,6 +31,8 @@
     or more fouls count when that event applies. Later fouls never undo a substitution. Such a player is
     back in the lineup if the substitution that took them off is taken back.
 13. The `OUT` lines name just the players who have five or more fouls on the sheet, with the same counts.
+14. My console's first report at a play's moment, if it's just what the referee ruled or corrected, never
+    adds a play.
 
 ## Other rules
 - A doubt doesn't freeze the whole lineup. Only that substitution is held, with any that depend on it

@@ -81,7 +81,8 @@ refused event uses up its number. `Doubt` in src/play.stet explains each reason 
 within three seconds on the game clock, and aren't from different runs through restored time. They
 also have to be two field goals, two free throws, two fouls by the same player, or two substitutions
 that bring on the same player. A report joins a play if it's the same as that play either as first
-reported or as its latest `CORRECT` gave it, even once it's struck. The play's stamp stays that of its
+reported or as its latest `CORRECT` gave it, even once it's struck. A report of just what the referee
+ruled joins that substitution, whoever its first report brought on. The play's stamp stays that of its
 first report, and joining never changes what a basket or a foul counts for.
 
 **The referee can correct any period's baskets and fouls,** and the latest correction stands. One is
@@ -168,6 +169,8 @@ play stays, and once the time has run out again, `PERIOD` sets the next period u
   preferring one with just the same details and then the oldest. Otherwise it's a new play.
 - That has two exceptions. A report never joins a play that its own console has reported. And it joins
   a ruled or dismissed substitution only if it also repeats the ruling or an earlier report.
+- A console that hasn't reported a play adds none by reporting, at that play's moment, just what its
+  ruling or its latest `CORRECT` gives.
 - A recorded play keeps its first team and all of its reports.
 - A team's score and foul count are always the sums of its plays as they count now. A new basket or
   foul is recorded as it was reported, and adds just that to its team's total.
@@ -221,7 +224,7 @@ they take the same player off, or bring the same one on.
   valid, and every change is proved to keep it so, but a data folder isn't checked when it's opened.
 - They trust a console's stamp, and follow the rule above for what's the same play. Two reports of one
   real play that don't meet that rule count twice. So if they name different entering players, a late one
-  can make a substitution a second time, even when it agrees with the referee's ruling.
+  can make a substitution a second time, unless it agrees with the referee's ruling.
 
 ## What's also checked at run time
 

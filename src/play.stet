@@ -156,10 +156,10 @@ pub spec fn Play.matches(self, team: Team, report: Report) -> Bool {
     or (@corrected is some(details)
       and team == details.team
       and are_same_kind(details.call, report.call))
-  is_known = report.call == @first.call
-    or (any earlier in @others { earlier.call == report.call })
-    or (@status is :ruled(:make(swap)) and report.call == :substitution(swap))
-  @is_open_to(report) and is_like_either and (@status is not :ruled(_) or is_known)
+  is_known = report.call == @first.call or any earlier in @others { earlier.call == report.call }
+  is_ruling =
+    @status is :ruled(:make(swap)) and team == @team and report.call == :substitution(swap)
+  @is_open_to(report) and (is_ruling or (is_like_either and (@status is not :ruled(_) or is_known)))
 }
 
 // Whether a basket or a foul would match this play if teams and foulers were ignored, and the play
@@ -211,10 +211,14 @@ pub fn Play.could_be(self, team: Team, report: Report) -> Bool {
     or (@corrected is some(details)
       and team == details.team
       and are_alike(report.call, details.call))
-  is_alike
+  (is_alike or @was_ruled_to_be(team, report.call))
     and report.is_simultaneous_with(@first)
     and not @is_reported_by(report.console)
-    and not @is_news_to_referee(report.call)
+    and not @is_news_to_referee(team, report.call)
+}
+
+fn Play.was_ruled_to_be(self, team: Team, call: Call) -> Bool {
+  @status is :ruled(:make(swap)) and team == @team and call == :substitution(swap)
 }
 
 // Whether it has just these details, either as first reported or as last corrected.
@@ -253,9 +257,8 @@ pub fn Play.joined_by(self, team: Team, report: Report) -> Play {
 
 // A ruling only covers the accounts that the referee knew of. Any other has to stand by itself, or
 // it would be dropped without anyone having looked at it.
-fn Play.is_news_to_referee(self, call: Call) -> Bool {
-  :ruled(ruling) = @status else return false
-  if ruling is :make(swap) and call == :substitution(swap) { return false }
+fn Play.is_news_to_referee(self, team: Team, call: Call) -> Bool {
+  if @status is not :ruled(_) or @was_ruled_to_be(team, call) { return false }
   call != @first.call and @others.all(report => report.call != call)
 }
 
