@@ -1,4 +1,4 @@
-import ./helpers { queried, running_game, say, totals }
+import ./helpers { give_fouls, notices, queried, running_game, say, stopped_game, totals }
 import ./output
 
 test "a report is merged only if it could be the same play" {
@@ -157,6 +157,57 @@ test "both ways count for just the same details, and the team is one of them" {
   _ = say(edit game, "referee", "p1 8:00 v2 CORRECT 1 BASKET away 20 2")
   _ = say(edit game, "referee", "p1 8:00 v2 CORRECT 2 BASKET away 21 3")
   expect say(edit game, "bo", "p1 9:00 v2 BASKET {details}") == outcome
+}
+
+test "a report prefers a play that stands just so, and then one that was first reported so" {
+  var game = stopped_game()
+  for _ in 0..2 { _ = say(edit game, "ann", "p1 4:00 v3 BASKET home 4 2") }
+
+  _ = say(edit game, "referee", "p1 4:00 v3 CORRECT 1 BASKET home 4 1")
+  for (console, points, play) in [("bo", 2, 2), ("bo", 1, 1), ("cy", 2, 2), ("cy", 2, 1)] {
+    expect say(edit game, console, "p1 4:00 v3 BASKET home 4 {points}") == "merged {play}"
+    expect totals(game) == "score 3-0 fouls 0-0" and queried(game) == []
+  }
+}
+
+test "a corrected foul counts once, and doesn't put a player with four out" {
+  var game = stopped_game()
+  give_fouls(edit game, "home 5", 3)
+  for _ in 0..2 { _ = say(edit game, "ann", "p1 4:00 v3 FOUL home 4") }
+
+  _ = say(edit game, "referee", "p1 4:00 v3 CORRECT 4 FOUL home 5")
+  expect say(edit game, "bo", "p1 4:00 v3 FOUL home 4") == "merged 5"
+  expect say(edit game, "bo", "p1 4:00 v3 FOUL home 5") == "merged 4"
+  expect totals(game) == "score 0-0 fouls 5-0" and notices(game) == []
+}
+
+test "a play that was first reported so comes before any other, and a strike changes no choice" {
+  var game = stopped_game()
+  for shirt in [5, 4, 4, 6] {
+    _ = say(edit game, "ann", "p1 4:00 v3 BASKET home {shirt} 2")
+  }
+
+  for text in ["CORRECT 2 BASKET home 7 2", "CORRECT 4 BASKET home 4 2", "STRIKE {each(1..5)}"] {
+    expect say(edit game, "referee", "p1 4:00 v3 {text}") == "done"
+  }
+
+  for play in [3, 4, 2, 1] {
+    expect say(edit game, "bo", "p1 4:00 v3 BASKET home 4 2") == "merged {play}"
+  }
+}
+
+test "a substitution stands as it was ruled, and a dismissed one as it was first reported" {
+  (ruling, swap, outcome) = each(
+    ("RULE 1 4 12", "9 12", "held 2"),
+    ("RULE 2 4 12", "4 12", "merged 2"),
+    ("DISMISS 1", "9 12", "merged 1"),
+  )
+  var game = stopped_game()
+  for _ in 0..2 { _ = say(edit game, "ann", "p1 4:00 v3 SUB home 9 12") }
+
+  expect say(edit game, "referee", "p1 4:00 v3 {ruling}") == "done"
+  expect say(edit game, "bo", "p1 4:00 v3 SUB home {swap}") == outcome
+  expect game.plays.all().values().all(play => play.status != :held(:disagreement))
 }
 
 test "a report for the other team than its line's is shown with its team" {
