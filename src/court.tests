@@ -278,6 +278,27 @@ test "a disagreement has the same effect however late it arrives" (later: List<(
   expect home(late) == by_ann
 }
 
+// 1, 2 and 3 really left for 11, 12 and 13. Whatever ann entered is held, for want of starters.
+test "a late scorer who is right adds nothing to substitutions that the referee has put right" (
+  entered: [(Seat, Seat); 3],
+) {
+  var game = running_game()
+  for (place, seat) in entered {
+    _ = say(edit game, "ann", "p1 9:00 v2 SUB home {1 + place} {11 + seat}")
+  }
+
+  _ = say(edit game, "ann", "p0 0:00 v0 STARTERS home 1,2,3,4,5")
+  for id in 1..=3 {
+    expect say(edit game, "referee", "p1 9:00 v2 RULE {id} {id} {10 + id}") == "done"
+  }
+
+  for id in each([1, 2, 3], [3, 2, 1]) {
+    expect say(edit game, "bo", "p1 9:00 v2 SUB home {id} {10 + id}") == "merged {id}"
+  }
+
+  expect home(game) == "11,12,13,4,5" and held(game).is_empty()
+}
+
 // ## Players who have fouled out
 
 // Home 4 has six fouls and has left for 12, and ann has tried to send 4 on again as play 9.

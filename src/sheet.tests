@@ -1,3 +1,4 @@
+import random
 import ./event { Points }
 import ./helpers { give_fouls, notices, queried, running_game, say, stopped_game, totals }
 import ./output
@@ -254,4 +255,31 @@ test "a referee who only answers the queries ends up with the real sheet" (
 
   expect totals(game) == totals(perfect)
   expect output.scoresheet(game) == output.scoresheet(perfect)
+}
+
+// A play, and what ann entered for it. The referee can't make a foul of a basket, or the reverse.
+data Muddle { real: Entry, entered: Entry }
+
+test "a late scorer who is right adds nothing to a stoppage that the referee has put right" (
+  drawn: List<Muddle>,
+  seed: u64,
+) {
+  muddles = drawn.filter(each => (each.real.points is none) == (each.entered.points is none))
+  var game = stopped_game(), perfect = stopped_game()
+  for i, Muddle { real, entered } in muddles {
+    _ = say(edit perfect, "ann", "p1 4:00 v3 {real.text()}")
+    _ = say(edit game, "ann", "p1 4:00 v3 {entered.text()}")
+    if entered != real {
+      expect say(edit game, "referee", "p1 4:00 v3 CORRECT {i + 1} {real.text()}") == "done"
+    }
+  }
+
+  var reports = muddles.map(each => each.real.text()), rng = random.new(seed)
+  rng.shuffle(edit reports)
+  for text in reports {
+    expect say(edit game, "bo", "p1 4:00 v3 {text}").starts_with("merged")
+  }
+
+  expect output.scoresheet(game) == output.scoresheet(perfect)
+  expect notices(game) == notices(perfect)
 }
