@@ -57,8 +57,8 @@
   report is a new substitution.
 - When scorers differ on a basket's player or its worth, the first report counts until the referee
   corrects it. The record has both.
-- A report that could be several plays joins one with the same details, which include the team, or else
-  the oldest. A struck play is as good a choice as any other.
+- When a report could be several plays, the details that it goes by include the team. A dismissal gives no
+  details, so a dismissed substitution stands as it was first reported.
 - Baskets and fouls count whoever is on court, and the foul counts are for the whole game.
 - A strike doesn't forget the play's latest `CORRECT`, so late reports still join it that way. An
   earlier `CORRECT` is forgotten, except in the record.

@@ -85,6 +85,10 @@ reported or as its latest `CORRECT` gave it, even once it's struck. A report of 
 ruled joins that substitution, whoever its first report brought on. The play's stamp stays that of its
 first report, and joining never changes what a basket or a foul counts for.
 
+**A report that could be several plays** prefers one whose details are just its own as they now stand: as
+its latest `CORRECT` or its ruling gives them, or else as first reported. Next comes one that was first
+reported so, and then any. Within each, the oldest wins. A strike makes no difference.
+
 **The referee can correct any period's baskets and fouls,** and the latest correction stands. One is
 never stale, and is only refused as `not_referee`, `no_play` or `wrong_kind`, in that order. The `PLAY`
 line keeps its first team and every report, and its status becomes `struck` or, for example,
@@ -166,7 +170,7 @@ play stays, and once the time has run out again, `PERIOD` sets the next period u
 
 **Plays** (src/play.stet and src/game.stet)
 - No report of a play is refused. It joins a recorded play if any is the same play by the rule above,
-  preferring one with just the same details and then the oldest. Otherwise it's a new play.
+  choosing among them in the order above. Otherwise it's a new play.
 - That has two exceptions. A report never joins a play that its own console has reported. And it joins
   a ruled or dismissed substitution only if it also repeats the ruling or an earlier report.
 - A console that hasn't reported a play adds none by reporting, at that play's moment, just what its
@@ -242,6 +246,8 @@ are proved too.
   substitutions, disagreements, rewinds, resends and skipped numbers.
 - That one scorer's slip in the team, the player, or two points for three is queried, and that a referee
   who only answers the queries ends up with the real sheet. Those generated plays are ten seconds apart.
+- That a late scorer who is right adds nothing to a stoppage whose plays the referee has put right,
+  however alike they are.
 - That a timekeeper who was offline can catch the clock up, and which reason a refusal or a hold gives,
   apart from those above.
 - That a late disagreement about a substitution that was made holds the same plays as a prompt one.

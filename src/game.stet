@@ -458,7 +458,7 @@ fn Game.report_play(edit self, team: Team, report: Report) -> Outcome {
 // Which play a report is of. A new one has a lookalike if it may be a slip for a recorded one.
 type Found = same(PlayId) | new(has_lookalike: Bool)
 
-// Of the plays that a report could be, prefers one with just the same details, and then the oldest.
+// Of the plays that a report could be, takes the oldest of those that rank best.
 fn Game.find_same_play(self, team: Team, report: Report) -> Found {
   claim if result is :same(id) { @is_best_match(id, team, report) }
   claim if result is :new(is_doubtful) {
@@ -466,15 +466,17 @@ fn Game.find_same_play(self, team: Team, report: Report) -> Found {
   }
 
   nearby = @plays_near(report.stamp)
-  var best: (Bool, PlayId)? = none, has_lookalike = false
+  var best: (Int, PlayId)? = none, has_lookalike = false
   for done, id in nearby {
-    invariant if best is some((differs, chosen)) {
-      @has_match(chosen, team, report) and differs == not @has_exact_match(chosen, team, report)
+    invariant if best is some((preference, chosen)) {
+      @plays.row(chosen) is some(play)
+        and play.matches(team, report)
+        and preference == play.preference(team, report.call)
     }
 
     invariant every seen in nearby[..done] {
       if @plays.row(seen) is some(play) and play.matches(team, report) {
-        best is some(best_rank) and best_rank <= (not play.matches_exactly(team, report.call), seen)
+        best is some(best_rank) and best_rank <= (play.preference(team, report.call), seen)
       }
     }
 
@@ -483,7 +485,7 @@ fn Game.find_same_play(self, team: Team, report: Report) -> Found {
     play = @play(id)
     if play.looks_like(report) { has_lookalike = true }
     if not play.could_be(team, report) { continue }
-    rank = (not play.has_details(team, report.call), id)
+    rank = (play.rank_for(team, report.call), id)
     if best is some(best_rank) and best_rank < rank { continue }
     best = rank
   }

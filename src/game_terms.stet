@@ -77,18 +77,12 @@ spec fn Game.is_queried(self, id: PlayId) -> Bool {
   @plays.row(id) is some(play) and play.is_queried
 }
 
-spec fn Game.has_exact_match(self, id: PlayId, team: Team, report: Report) -> Bool {
-  @plays.row(id) is some(play) and play.matches_exactly(team, report.call)
-}
-
-// Of the plays that match a report, the best has just the same details if any does, and is the
-// oldest.
+// Of the plays that match a report, the best is the oldest of those that it prefers most.
 spec fn Game.is_best_match(self, id: PlayId, team: Team, report: Report) -> Bool {
-  @has_match(id, team, report) and every other: PlayId {
-    if @has_match(other, team, report) {
-      is_exact = @has_exact_match(id, team, report)
-      is_other_exact = @has_exact_match(other, team, report)
-      if is_exact == is_other_exact { id <= other } else { is_exact }
+  best = @plays.row(id) else return false
+  best.matches(team, report) and every other: PlayId {
+    if @plays.row(other) is some(play) and play.matches(team, report) {
+      (best.preference(team, report.call), id) <= (play.preference(team, report.call), other)
     }
   }
 }

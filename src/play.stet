@@ -176,9 +176,11 @@ spec fn are_nearly_same_kind(one: Call, other: Call) -> Bool {
 
 // Whether a report of this play, or its latest `CORRECT`, has given just these details.
 pub spec fn Play.knows_of(self, team: Team, call: Call) -> Bool {
-  @matches_exactly(team, call) or any report in @others {
-    (report.other_team else @team) == team and report.call == call
-  }
+  (team == @team and call == @first.call)
+    or (@corrected is some(details) and team == details.team and call == details.call)
+    or any report in @others {
+      (report.other_team else @team) == team and report.call == call
+    }
 }
 
 spec fn are_same_kind(one: Call, other: Call) -> Bool {
@@ -196,10 +198,12 @@ pub spec fn Play.is_settled_as(self, team: Team, call: Call) -> Bool {
     or (@corrected is some(details) and team == details.team and call == details.call)
 }
 
-// README.md's "just the same details", for the claims.
-pub spec fn Play.matches_exactly(self, team: Team, call: Call) -> Bool {
-  (team == @team and call == @first.call)
-    or (@corrected is some(details) and team == details.team and call == details.call)
+// README.md's order of preference, for the claims. The lowest comes first.
+pub spec fn Play.preference(self, team: Team, call: Call) -> Int {
+  is_as_reported = team == @team and call == @first.call
+  is_unchanged = @corrected is none and @status is not :ruled(:make(_))
+  if @is_settled_as(team, call) or (is_unchanged and is_as_reported) { return 0 }
+  if is_as_reported { 1 } else { 2 }
 }
 
 // Whether a report could be another console's account of this play. No console reports a play
@@ -217,15 +221,26 @@ pub fn Play.could_be(self, team: Team, report: Report) -> Bool {
     and not @is_news_to_referee(team, report.call)
 }
 
+fn Play.was_first_reported_as(self, team: Team, call: Call) -> Bool {
+  team == @team and call == @first.call
+}
+
+fn Play.was_corrected_to(self, team: Team, call: Call) -> Bool {
+  @corrected is some(details) and team == details.team and call == details.call
+}
+
 fn Play.was_ruled_to_be(self, team: Team, call: Call) -> Bool {
   @status is :ruled(:make(swap)) and team == @team and call == :substitution(swap)
 }
 
-// Whether it has just these details, either as first reported or as last corrected.
-pub fn Play.has_details(self, team: Team, call: Call) -> Bool {
-  claim result == @matches_exactly(team, call)
+// It's 0 if the play now stands with just these details, 1 if it was only first reported so, and
+// otherwise 2.
+pub fn Play.rank_for(self, team: Team, call: Call) -> Int {
+  claim result == @preference(team, call)
 
-  (team == @team and call == @first.call) or (@corrected?.team == team and @corrected?.call == call)
+  if @was_corrected_to(team, call) or @was_ruled_to_be(team, call) { return 0 }
+  if not @was_first_reported_as(team, call) { return 2 }
+  if @corrected is not none or @status is :ruled(:make(_)) { 1 } else { 0 }
 }
 
 // Whether a report could be of this play, if one of the scorers had the wrong team or fouler.
@@ -244,7 +259,8 @@ pub fn Play.looks_like(self, report: Report) -> Bool {
 // raise a query.
 pub fn Play.joined_by(self, team: Team, report: Report) -> Play {
   other_team: Team? = if team == @team { none } else { team }
-  is_known = @has_details(team, report.call)
+  is_known = @was_first_reported_as(team, report.call)
+    or @was_corrected_to(team, report.call)
     or @others.any(
       earlier => (earlier.other_team else @team) == team and earlier.call == report.call
     )
