@@ -299,6 +299,76 @@ test "a late scorer who is right adds nothing to substitutions that the referee 
   expect home(game) == "11,12,13,4,5" and held(game).is_empty()
 }
 
+// ## Another account of a substitution that has been made
+
+// By ann's account, 4 left for 12 at 9:00, and came back at 7:00.
+fn game_with_return() -> Game {
+  var game = stopped_game()
+  for text in ["p1 9:00 v2 SUB home 4 12", "p1 7:00 v2 SUB home 12 4"] {
+    _ = say(edit game, "ann", text)
+  }
+
+  game
+}
+
+test "a late report that differs on who entered is held, though it fits again" {
+  var game = game_with_return()
+  expect say(edit game, "bo", "p1 9:00 v2 SUB home 4 13") == "held 3"
+  expect say(edit game, "bo", "p1 7:00 v2 SUB home 12 4") == "merged 2"
+  expect home(game) == "4,5,6,7,8"
+  expect held(game) == ["HELD 3 home held other_account | bo p1 9:00.0 v2 SUB 4 13"]
+  expect say(edit game, "referee", "p1 4:00 v3 DISMISS 3") == "done"
+  expect say(edit game, "cy", "p1 8:56.9 v2 SUB home 4 14") == "recorded 4"
+}
+
+test "another account is for the same team and player, from a console that hasn't reported it" {
+  (console, text, outcome) = each(
+    ("cy", "p1 8:57 v2 SUB home 4 13", "held 3"),
+    ("cy", "p1 9:00 v2 SUB home 5 13", "recorded 3"),
+    ("cy", "p1 9:00 v2 SUB away 4 13", "recorded 3"),
+    ("ann", "p1 9:00 v2 SUB home 4 13", "recorded 3"),
+    ("bo", "p1 9:00 v2 SUB home 4 13", "recorded 3"),
+  )
+  var game = game_with_return()
+  _ = say(edit game, "cy", "p0 0:00 v0 STARTERS away 4,5,6,7,8")
+  expect say(edit game, "bo", "p1 9:00 v2 SUB home 4 12") == "merged 1"
+  expect say(edit game, console, text) == outcome
+}
+
+test "another account of a ruled substitution goes by the ruling" {
+  var game = game_with_mended_entry()
+  for text in ["p1 9:00 v2 SUB home 5 13", "p1 7:00 v2 SUB home 13 5"] {
+    _ = say(edit game, "bo", text)
+  }
+
+  expect say(edit game, "cy", "p1 9:00 v2 SUB home 8 13") == "held 3"
+  expect held(game) == ["HELD 3 home held other_account | cy p1 9:00.0 v2 SUB 8 13"]
+  expect home(game) == "4,5,6,7,8"
+  expect say(edit game, "referee", "p1 4:00 v3 RULE 3 8 13") == "done"
+  expect home(game) == "4,5,6,7,13"
+}
+
+test "a report that overlaps only what the referee overruled or dismissed is made" {
+  var game = stopped_game()
+  expect say(edit game, "ann", "p1 9:00 v2 SUB home 5 6") == "held 1"
+  _ = say(edit game, "referee", "p1 4:00 v3 {each("RULE 1 4 13", "DISMISS 1")}")
+  expect say(edit game, "bo", "p1 9:00 v2 SUB home 5 14") == "recorded 2"
+}
+
+test "every other reason for a hold comes before another account" {
+  (earlier, reason) = each(
+    ("SUB home 4 14", "not_on_court"),
+    ("SUB home 5 13", "already_on_court"),
+    ("SUB home 9 13", "player_in_doubt"),
+    ("FOUL home 13", "fouled_out"),
+  )
+  var game = game_with_return()
+  give_fouls(edit game, "home 13", 4)
+  _ = say(edit game, "ann", "p1 4:00 v3 {earlier}")
+  expect say(edit game, "bo", "p1 9:00 v2 SUB home 4 13") == "held 8"
+  expect held(game).has("HELD 8 home held {reason} | bo p1 9:00.0 v2 SUB 4 13")
+}
+
 // ## Players who have fouled out
 
 // Home 4 has six fouls and has left for 12, and ann has tried to send 4 on again as play 9.
