@@ -279,6 +279,20 @@ pub fn Game.apply(edit self, console: Str, event: Event, now: Moment) -> Outcome
     }
   }
 
+  // No player leaves twice at one moment, or enters twice, unless a console has reported both.
+  claim if event.action is :play(team, call)
+      and call is :substitution(swap)
+      and result is :recorded(_)
+      and (old self).is_valid() {
+    replayed_since = (old self).replayed_since(event.stamp)
+    report = Report { console, stamp: event.stamp, call, replayed_since }
+    every made in (old self).made_for(team) {
+      if (old @plays).row(made.play) is some(play) and play.is_open_to(report) {
+        made.swap.leaving != swap.leaving and made.swap.entering != swap.entering
+      }
+    }
+  }
+
   // **Rulings.** One is accepted if it's the referee's, it fits, and it brings on nobody who has
   // fouled out. It settles just the play that it names, and makes just the substitution that it
   // names.
