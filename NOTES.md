@@ -33,14 +33,16 @@
 13. The `OUT` lines name just the players who have five or more fouls on the sheet, with the same counts.
 14. My console's first report at a play's moment, if it's just what the referee ruled or corrected, never
     adds a play.
+15. No new substitution is made that overlaps a made one at the same moment, unless its console has
+    reported that one.
 
 ## Other rules
 - A doubt doesn't freeze the whole lineup. Only that substitution is held, with any that depend on it
   or overlap it.
-- Substitutions and rulings are judged by the lineup when they arrive. So a late `SUB 12 13` stamped
-  9:00 is made, even if 12 only came on at 8:00.
-- When consoles differ on who entered, the first report is made, and the second is held, since its
-  departing player is then off court.
+- Whether a substitution or a ruling fits goes by the lineup when it arrives. So a late `SUB 12 13`
+  stamped 9:00 is made, even if 12 only came on at 8:00.
+- When consoles differ on who entered, the first report is made, and the second is held, however late
+  it arrives. A ruling can still make the second as well, if it fits.
 - Two substitutions overlap if both take the same player off, or bring the same one on.
 - A substitution that fits is made on its first report. If another console then disagrees about who
   left, it's taken back and held. So is each later one, even a ruled one, that no longer fits, or

@@ -100,13 +100,18 @@ earlier report nor its latest `CORRECT` gave. A new one is queried if, with team
 it could have joined a play that isn't struck. It counts as it otherwise would, and only its next
 `STRIKE` or `CORRECT` clears the query.
 
+**A new substitution is held as `other_account`** if it takes off, or brings on, the same player as one
+that's now counted or ruled, is for the same team and at the same moment, and hasn't been reported by that
+console. A ruled one goes by its ruling. The earlier one stays made, and any other reason for a hold
+comes first.
+
 **A player has fouled out** while five or more fouls count for them, over the whole game, as `SHEET`
 counts them. The limit is always five. A fifth foul takes nobody off by itself, so the scorers enter the
 substitution as usual, and the player's further baskets and fouls still count. But a new substitution
 that would bring the player on is held as `fouled_out`, and a `RULE` that would is refused as
-`fouled_out`, if no other reason applies. Both go by the fouls that count when the event applies, whatever
-the stamps say, so a correction that leaves fewer than five lets the player come on again. Later fouls
-never undo a substitution, and `STARTERS` isn't checked.
+`fouled_out`, if no other reason but `other_account` applies. Both go by the fouls that count when the
+event applies, whatever the stamps say, so a correction that leaves fewer than five lets the player come
+on again. Later fouls never undo a substitution, and `STARTERS` isn't checked.
 
 **A clock event is refused as `stale`** if another console has changed the clock since the version
 in its stamp. So when two scorers stop the clock, the first to arrive sets the time. But a rewind
@@ -194,8 +199,10 @@ A substitution *fits* if its departing player is on court and its entering playe
 they take the same player off, or bring the same one on.
 - A team with starters has five different players on court. They're its starters, changed once by each
   counted or ruled substitution in the record, and by no held or dismissed one.
-- A new substitution is made if it fits, its entering player hasn't fouled out, and it overlaps no report
-  of a held one. Otherwise it's held, and no lineup changes.
+- A new substitution is made if it fits, its entering player hasn't fouled out, it overlaps no report of
+  a held one, and it isn't another account of a made one. Otherwise it's held, and no lineup changes.
+- No new substitution is made that overlaps a made one at the same moment, unless its console has
+  reported that one. It's held as `other_account` just when that's the only thing against it.
 - If a report of a held substitution fits, no new play stops it from fitting.
 - When a report joins a substitution that has had no ruling, and disagrees about who left, the
   substitution is held. If it had been made, it's taken back, however late: the player that it took off
@@ -209,7 +216,7 @@ they take the same player off, or bring the same one on.
 
 **Fouling out** (src/game.stet and src/sheet.stet)
 - No new substitution and no ruling brings on a player who has five or more fouls on the sheet when it
-  applies. It's held or refused as `fouled_out` just when that's the only thing against it.
+  applies. It's held or refused as `fouled_out` just when nothing else but `other_account` is against it.
 - No foul and no correction changes a lineup. A dispute ignores fouls, so it can put such a player back.
 - The players who are found to be out are just those with five or more fouls on the sheet, with the same
   counts. Writing them as `OUT` lines is only tested.
@@ -227,8 +234,8 @@ they take the same player off, or bring the same one on.
 - Several, such as those about numbers, lineups and sums, start from a valid state. A new game's is proved
   valid, and every change is proved to keep it so, but a data folder isn't checked when it's opened.
 - They trust a console's stamp, and follow the rule above for what's the same play. Two reports of one
-  real play that don't meet that rule count twice. So if they name different entering players, a late one
-  can make a substitution a second time, unless it agrees with the referee's ruling.
+  real play that don't meet that rule count twice. So if they're stamped more than three seconds apart, a
+  late one can make a substitution a second time.
 
 ## What's also checked at run time
 

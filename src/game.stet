@@ -230,12 +230,15 @@ pub fn Game.apply(edit self, console: Str, event: Event, now: Moment) -> Outcome
     }
   }
 
-  // That's the reason for a hold or a refusal just when there's no other.
+  // That's the reason for a hold or a refusal just when the substitution fits and isn't in doubt.
+  // Being another account is the last reason of all.
   claim if event.action is :play(team, :substitution(swap))
       and result is :held(id)
       and (old @plays).row(id) is none {
-    (@plays.row(id)?.status == :held(:fouled_out))
-      == ((old self).has_room_for(team, swap) and not (old self).is_in_doubt(team, swap))
+    is_clear = (old self).has_room_for(team, swap) and not (old self).is_in_doubt(team, swap)
+    is_out = (old self).has_fouled_out(team, swap.entering)
+    (@plays.row(id)?.status == :held(:fouled_out)) == (is_clear and is_out)
+      and (@plays.row(id)?.status == :held(:other_account)) == (is_clear and not is_out)
   }
 
   claim (result == :refused(:fouled_out))
@@ -265,15 +268,20 @@ pub fn Game.apply(edit self, console: Str, event: Event, now: Moment) -> Outcome
     }
   }
 
-  // A new substitution is made if it fits, its players aren't in doubt and the one who enters
-  // hasn't fouled out. Otherwise it's held. No other new play touches a lineup.
+  // A new substitution is made if it fits, its players aren't in doubt, the one who enters hasn't
+  // fouled out, and it isn't another account of a made one. Otherwise it's held. No other new play
+  // touches a lineup.
   claim if event.action is :play(team, call)
       and result is :recorded(id) | :held(id)
       and (old @plays).row(id) is none {
+    replayed_since = (old self).replayed_since(event.stamp)
+    report = Report { console, stamp: event.stamp, call, replayed_since }
     @keeps_statuses_of(old self) and match call {
       :substitution(swap)
-        if (old self).allows(team, swap) and not (old self).is_in_doubt(team, swap) =>
-          result is :recorded(_) and @has_made(old self, team, Substitution { play: id, swap })
+        if (old self).allows(team, swap)
+          and not (old self).is_in_doubt(team, swap)
+          and not (old self).is_other_account(team, report) =>
+            result is :recorded(_) and @has_made(old self, team, Substitution { play: id, swap })
       :substitution(_) => result is :held(_) and identical(@courts, old @courts)
       else => result is :recorded(_) and identical(@courts, old @courts)
     }
@@ -454,7 +462,8 @@ fn Game.report_play(edit self, team: Team, report: Report) -> Outcome {
 
   id = match @find_same_play(team, report) {
     :same(id) => id
-    :new(has_lookalike) => return @add_play(team, report, is_queried: has_lookalike)
+    :new(has_lookalike, is_other_account) =>
+      return @add_play(team, report, is_queried: has_lookalike, is_other_account)
   }
 
   play = @play(id)
@@ -469,18 +478,21 @@ fn Game.report_play(edit self, team: Team, report: Report) -> Outcome {
   if play.status is :held(_) { :held(id) } else { :merged(id) }
 }
 
-// Which play a report is of. A new one has a lookalike if it may be a slip for a recorded one.
-type Found = same(PlayId) | new(has_lookalike: Bool)
+// Which play a report is of. A new basket or foul has a lookalike if it may be a slip for a
+// recorded one, and a new substitution may be another account of one that has been made.
+type Found = same(PlayId) | new(has_lookalike: Bool, is_other_account: Bool)
 
 // Of the plays that a report could be, takes the oldest of those that rank best.
 fn Game.find_same_play(self, team: Team, report: Report) -> Found {
   claim if result is :same(id) { @is_best_match(id, team, report) }
-  claim if result is :new(is_doubtful) {
-    is_doubtful == @has_lookalike(report) and every id: PlayId { not @has_match(id, team, report) }
+  claim if result is :new(is_doubtful, clashes) {
+    is_doubtful == @has_lookalike(report)
+      and clashes == @is_other_account(team, report)
+      and every id: PlayId { not @has_match(id, team, report) }
   }
 
   nearby = @plays_near(report.stamp)
-  var best: (Int, PlayId)? = none, has_lookalike = false
+  var best: (Int, PlayId)? = none, has_lookalike = false, is_other_account = false
   for done, id in nearby {
     invariant if best is some((preference, chosen)) {
       @plays.row(chosen) is some(play)
@@ -495,16 +507,18 @@ fn Game.find_same_play(self, team: Team, report: Report) -> Found {
     }
 
     invariant has_lookalike == any seen in nearby[..done] { @has_near_match(seen, report) }
+    invariant is_other_account == any seen in nearby[..done] { @has_clash(seen, team, report) }
 
     play = @play(id)
     if play.looks_like(report) { has_lookalike = true }
+    if play.is_overlapped_by(team, report) { is_other_account = true }
     if not play.could_be(team, report) { continue }
     rank = (play.rank_for(team, report.call), id)
     if best is some(best_rank) and best_rank < rank { continue }
     best = rank
   }
 
-  if best is some((_, id)) { :same(id) } else { :new(has_lookalike) }
+  if best is some((_, id)) { :same(id) } else { :new(has_lookalike, is_other_account) }
 }
 
 fn Game.plays_near(self, stamp: Stamp) -> List<PlayId> {
@@ -557,7 +571,13 @@ fn Game.replayed_since(self, stamp: Stamp) -> Size {
 
 fn Game.play(self, id: PlayId) -> Play { @plays.get(id) else panic("a play is never removed") }
 
-fn Game.add_play(edit self, team: Team, report: Report, is_queried: Bool) -> Outcome {
+fn Game.add_play(
+  edit self,
+  team: Team,
+  report: Report,
+  is_queried: Bool,
+  is_other_account: Bool,
+) -> Outcome {
   proved require if is_queried { report.call is not :substitution(_) }
   claim @tallies_follow_plays(old self)
   claim if (old self).is_valid() { @is_valid() }
@@ -567,7 +587,7 @@ fn Game.add_play(edit self, team: Team, report: Report, is_queried: Bool) -> Out
   if report.call is :substitution(swap) {
     if @overlaps_held(team, swap) {
       play.status = :held(:player_in_doubt)
-    } else if @substitute(team, Substitution { play: id, swap }) is some(doubt) {
+    } else if @substitute(team, Substitution { play: id, swap }, is_other_account) is some(doubt) {
       play.status = :held(doubt)
     }
   }
@@ -619,12 +639,19 @@ fn Game.overlaps_held(self, team: Team, swap: Swap) -> Bool {
     or @plays.count_by(it => it.held_entering, (team.name, swap.entering)) > 0
 }
 
-fn Game.substitute(edit self, team: Team, substitution: Substitution) -> Doubt? {
+// Makes a substitution, or returns the first reason not to.
+fn Game.substitute(
+  edit self,
+  team: Team,
+  substitution: Substitution,
+  is_other_account: Bool = false,
+) -> Doubt? {
   var court = @courts.get(team.name) else return :not_on_court
   if court.substitute(substitution) is some(doubt) { return doubt }
 
   // This isn't the court's job, since it also replays substitutions that later fouls mustn't undo.
   if @foul_count(team, substitution.swap.entering) >= foul_limit { return :fouled_out }
+  if is_other_account { return :other_account }
   @courts.put(team.name, court)
   none
 }

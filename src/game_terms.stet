@@ -73,6 +73,14 @@ spec fn Game.has_lookalike(self, report: Report) -> Bool {
   any id: PlayId { @has_near_match(id, report) }
 }
 
+spec fn Game.has_clash(self, id: PlayId, team: Team, report: Report) -> Bool {
+  @plays.row(id) is some(play) and play.clashes_with(team, report)
+}
+
+spec fn Game.is_other_account(self, team: Team, report: Report) -> Bool {
+  any id: PlayId { @has_clash(id, team, report) }
+}
+
 spec fn Game.is_queried(self, id: PlayId) -> Bool {
   @plays.row(id) is some(play) and play.is_queried
 }

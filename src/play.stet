@@ -30,6 +30,7 @@ pub type Doubt =
   | already_on_court  // The entering player is.
   | player_in_doubt   // A held substitution takes the same player off, or brings the same one on.
   | fouled_out        // The entering player had five fouls, or more, when it was first reported.
+  | other_account     // It overlaps one that was made at the same moment, on another's report.
 
 // Only a substitution can be anything but `:counted`. No status changes what a play is worth.
 pub type Status = counted | held(Doubt) | ruled(Ruling)
@@ -137,6 +138,10 @@ pub fn Play.is_reported_by(self, console: Str) -> Bool {
   @first.console == console or @others.any(report => report.console == console)
 }
 
+fn Play.is_within_reach_of(self, report: Report) -> Bool {
+  report.is_simultaneous_with(@first) and not @is_reported_by(report.console)
+}
+
 // Whether a report is from a console that hasn't reported this play, and about the same moment.
 pub spec fn Play.is_open_to(self, report: Report) -> Bool {
   (one, other) = (@first.stamp, report.stamp)
@@ -168,6 +173,15 @@ pub spec fn Play.nearly_matches(self, report: Report) -> Bool {
   is_like_either = are_nearly_same_kind(@first.call, report.call)
     or (@corrected is some(details) and are_nearly_same_kind(details.call, report.call))
   not @is_struck and @is_open_to(report) and is_like_either
+}
+
+// Whether this is a counted or ruled substitution that a new one would be another account of.
+pub spec fn Play.clashes_with(self, team: Team, report: Report) -> Bool {
+  @is_open_to(report)
+    and team == @team
+    and @settled_swap() is some(made)
+    and report.call is :substitution(swap)
+    and (made.leaving == swap.leaving or made.entering == swap.entering)
 }
 
 spec fn are_nearly_same_kind(one: Call, other: Call) -> Bool {
@@ -216,8 +230,7 @@ pub fn Play.could_be(self, team: Team, report: Report) -> Bool {
       and team == details.team
       and are_alike(report.call, details.call))
   (is_alike or @was_ruled_to_be(team, report.call))
-    and report.is_simultaneous_with(@first)
-    and not @is_reported_by(report.console)
+    and @is_within_reach_of(report)
     and not @is_news_to_referee(team, report.call)
 }
 
@@ -249,10 +262,21 @@ pub fn Play.looks_like(self, report: Report) -> Bool {
 
   is_alike = look_alike(report.call, @first.call)
     or (@corrected is some(details) and look_alike(report.call, details.call))
-  is_alike
-    and not @is_struck
-    and report.is_simultaneous_with(@first)
-    and not @is_reported_by(report.console)
+  is_alike and not @is_struck and @is_within_reach_of(report)
+}
+
+// Whether this substitution has been made, and a console that hasn't reported it has one of its
+// players leaving, or entering, at the same moment.
+pub fn Play.is_overlapped_by(self, team: Team, report: Report) -> Bool {
+  claim result == @clashes_with(team, report)
+
+  :substitution(swap) = report.call else return false
+  overlaps = match (@status, @first.call) {
+    (:counted, :substitution(made)) | (:ruled(:make(made)), _) => made.overlaps(swap)
+    else => false
+  }
+
+  overlaps and team == @team and @is_within_reach_of(report)
 }
 
 // This play, with another console's report of it for that team. New details of a basket or a foul
