@@ -1,4 +1,4 @@
-import ./helpers { clock_after, running_game, say }
+import ./helpers { clock_after, running_game, say, stopped_game, totals }
 import ./output
 
 // The clock ran on from 5:00 to 4:50 by mistake, and ann reported a foul in that time.
@@ -69,6 +69,17 @@ test "it makes no difference if the report from before a rewind arrives last" {
   _ = say(edit game, "ann", "p1 5:00 v3 START")
   _ = say(edit game, "ann", "{stamp} FOUL home 4")
   expect say(edit game, "bo", "p1 4:59 v2 FOUL home 4") == outcome
+}
+
+test "a foul at just the rewind's time is in the second run, once the clock has been restarted" {
+  var game = stopped_game()
+  _ = say(edit game, "ann", "p1 4:01 v2 FOUL home 4")
+  _ = say(edit game, "referee", "p1 4:00 v3 REWIND 4:02")
+  _ = say(edit game, "cy", "p1 4:02 v4 START")
+  expect say(edit game, "bo", "p1 4:02 v5 FOUL home 4") == "recorded 2"
+  expect say(edit game, "cy", "p1 4:01 v5 FOUL home 4") == "merged 2"
+  expect say(edit game, "referee", "p1 4:02 v4 FOUL home 4") == "merged 1"
+  expect totals(game) == "score 0-0 fouls 2-0"
 }
 
 test "a scorer who missed the rewind doesn't double the plays after the restored time" {
