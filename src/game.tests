@@ -88,6 +88,79 @@ test "a scorer who missed the rewind doesn't double the plays after the restored
   expect say(edit game, "bo", "p1 4:30 v2 BASKET home 5 2") == "merged 2"
 }
 
+// ## The stamps of any history of the clock
+
+type Seconds = Int where 0 <= it <= 5
+type Few = Int where 0 <= it <= 2
+
+// The clock runs until a whistle, and may be stopped. The referee then rewinds it a few times.
+data Spell { runs: Seconds, is_stopped: Bool, rewinds: Few, by: Seconds }
+
+type Spells = List<Spell> where it.size <= 4
+
+// What a scoreboard showed, and how many rewinds there had been by then.
+data Sighting { stamp: Text, rewinds: Int, is_set_by_referee: Bool }
+
+// A game, and the stamps that a console could have taken from it.
+type History { game: Game = running_game(), sightings: List<Sighting> = [] }
+
+fn History.stamp(self, seconds: Int) -> Text {
+  "p{@game.clock.period} {seconds / 60}:{(seconds % 60).zero_pad(2)} v{@game.clock.version}"
+}
+
+fn History.seconds(self) -> Int { @game.clock.left(Moment.epoch()) / 10 }
+
+fn History.look(edit self, seconds: Int, is_set_by_referee: Bool = false) {
+  @sightings.push(Sighting {
+    stamp: @stamp(seconds),
+    rewinds: @game.rewinds.size(),
+    is_set_by_referee,
+  })
+}
+
+fn History.change(edit self, seconds: Int, action: Str) {
+  expect say(edit @game, "referee", "{@stamp(seconds)} {action}") == "done"
+  @look(@seconds(), is_set_by_referee: action.starts_with("REWIND"))
+}
+
+fn history_of(spells: [Spell]) -> History {
+  var history = History {}
+  for text in ["STOP", "START"] { history.change(300, text) }
+  for spell in spells {
+    var seconds = history.seconds() - spell.runs
+    history.look(seconds)
+    if spell.is_stopped or spell.rewinds == 0 { history.change(seconds, "STOP") }
+    for _ in 0..spell.rewinds {
+      to = seconds + spell.by + 1
+      history.change(seconds, "REWIND {to / 60}:{(to % 60).zero_pad(2)}")
+      seconds = to
+    }
+
+    history.change(seconds, "START")
+  }
+
+  history
+}
+
+// What comes of bo's report, after ann's.
+fn second_outcome(game: Game, by_ann: Str, by_bo: Str) -> Text {
+  var trial = copy game
+  _ = say(edit trial, "ann", by_ann)
+  say(edit trial, "bo", by_bo)
+}
+
+test "a foul from before a rewind and one from after the restart both count" (spells: Spells) {
+  History { game, sightings } = history_of(spells)
+  for early in sightings {
+    for late in sightings {
+      if early.rewinds >= late.rewinds or late.is_set_by_referee { continue }
+      (first, second) = ("{early.stamp} FOUL home 4", "{late.stamp} FOUL home 4")
+      expect second_outcome(game, first, second) == "recorded 2"
+      expect second_outcome(game, second, first) == "recorded 2"
+    }
+  }
+}
+
 // Ways to spoil a record whose first play is a foul, for the tests of the stored rules.
 pub type Damage =
   | lose_play
