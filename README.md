@@ -77,13 +77,16 @@ An outcome is `done`, `recorded play` for a new play, `merged play` for one that
 reported, `held play`, or `refused reason`. `Refusal` in src/event.stet explains each reason. A
 refused event uses up its number. `Doubt` in src/play.stet explains each reason in a `HELD` line.
 
-**Two reports are the same play** if they come from different consoles, are for the same team, are
-within three seconds on the game clock, and aren't from different runs through restored time. They
-also have to be two field goals, two free throws, two fouls by the same player, or two substitutions
-that bring on the same player. A report joins a play if it's the same as that play either as first
-reported or as its latest `CORRECT` gave it, even once it's struck. A report of just what the referee
-ruled joins that substitution, whoever its first report brought on. The play's stamp stays that of its
-first report, and joining never changes what a basket or a foul counts for.
+**Two reports are at the same moment** if they're within three seconds on the game clock, in one period
+and one run through restored time. A stamp at just a rewind's time, with a later version than the
+rewind's, is in the second run.
+
+**Two reports are the same play** if they come from different consoles, are for the same team, and are at
+the same moment. They also have to be two field goals, two free throws, two fouls by the same player, or
+two substitutions that bring on the same player. A report joins a play if it's the same as that play either
+as first reported or as its latest `CORRECT` gave it, even once it's struck. A report of just what the
+referee ruled joins that substitution, whoever its first report brought on. The play's stamp stays that of
+its first report, and joining never changes what a basket or a foul counts for.
 
 **A report that could be several plays** prefers one whose details are just its own as they now stand: as
 its latest `CORRECT` or its ruling gives them, or else as first reported. Next comes one that was first

@@ -549,7 +549,9 @@ fn Game.plays_near(self, stamp: Stamp) -> List<PlayId> {
 
 // Whether a console had seen the rewind with this version, and made its stamp in the restored time.
 spec fn Game.is_replay(self, version: Size, stamp: Stamp) -> Bool {
-  version <= stamp.version and @rewinds.row(version) is some(rewind) and rewind.restored(stamp)
+  version <= stamp.version
+    and @rewinds.row(version) is some(rewind)
+    and rewind.restored(version, stamp)
 }
 
 fn Game.replayed_since(self, stamp: Stamp) -> Size {
@@ -563,7 +565,7 @@ fn Game.replayed_since(self, stamp: Stamp) -> Size {
       if @is_replay(version, stamp) { _rest.rows_left().has(version) }
     }
 
-    if row.value().restored(stamp) { return row.key() }
+    if row.value().restored(row.key(), stamp) { return row.key() }
   }
 
   0
