@@ -1,4 +1,4 @@
-import ./helpers { clock_after, running_game, say, stopped_game, totals }
+import ./helpers { clock_after, notices, queried, running_game, say, stopped_game, totals }
 import ./output
 
 // The clock ran on from 5:00 to 4:50 by mistake, and ann reported a foul in that time.
@@ -86,6 +86,71 @@ test "a scorer who missed the rewind doesn't double the plays after the restored
   var game = rewound_game()
   _ = say(edit game, "ann", "p1 4:30 v4 BASKET home 5 2")
   expect say(edit game, "bo", "p1 4:30 v2 BASKET home 5 2") == "merged 2"
+}
+
+// ## A play that's entered after the clock was reset
+
+test "a rewind's stamp also stands for where the clock stopped, when it arrives first too" {
+  var game = stopped_game()
+  steps = [
+    ("referee", "p1 4:00 v3 REWIND 4:10", "done"),
+    ("bo", "p1 4:10 v4 BASKET home 4 2", "recorded 1"),
+    ("bo", "p1 4:10 v4 FOUL away 9", "recorded 2"),
+    ("ann", "p1 4:03 v2 BASKET home 4 2", "merged 1"),
+    ("cy", "p1 4:03.1 v2 BASKET home 4 2", "recorded 3"),
+    ("cy", "p1 4:10 v4 START", "done"),
+    ("ann", "p1 4:00 v5 FOUL away 9", "recorded 4"),
+  ]
+  for (console, text, outcome) in steps {
+    expect say(edit game, console, text) == outcome
+    expect queried(game) == []
+  }
+}
+
+test "a new period's stamp also stands for the buzzer, and a play stays in its first period" {
+  var game = stopped_game()
+  steps = [
+    ("cy", "p1 4:00 v3 START", "done"),
+    ("ann", "p1 0:00 v4 FOUL home 4", "recorded 1"),
+    ("ann", "p1 0:00 v4 SUB home 4 12", "recorded 2"),
+    ("cy", "p1 0:00 v4 PERIOD 10:00", "done"),
+    ("bo", "p2 10:00 v5 FOUL home 4", "merged 1"),
+    ("bo", "p2 10:00 v5 SUB home 5 12", "held 2"),
+    ("cy", "p2 9:00 v5 FOUL home 4", "recorded 3"),
+  ]
+  for (console, text, outcome) in steps { expect say(edit game, console, text) == outcome }
+
+  expect notices(game)
+    == ["HELD 2 home held disagreement | ann p1 0:00.0 v4 SUB 4 12 | bo p2 10:00.0 v5 SUB 5 12"]
+  expect output.lineup_text(game, :home) == "4,5,6,7,8"
+  expect output.scoresheet(game).lines()[1..]
+    == ["PERIOD p1 score 0-0 fouls 1-0", "PERIOD p2 score 0-0 fouls 1-0", "END"]
+}
+
+test "only just the period, time and version that were set stand for another time" {
+  (stamp, outcome) = each(
+    ("p1 4:10 v4", "merged 1"),
+    ("p1 4:09.9 v4", "recorded 2"),
+    ("p1 4:10.1 v4", "recorded 2"),
+    ("p1 4:10 v3", "recorded 2"),
+    ("p1 4:10 v5", "recorded 2"),
+    ("p2 4:10 v4", "recorded 2"),
+  )
+  var game = stopped_game()
+  _ = say(edit game, "referee", "p1 4:00 v3 REWIND 4:10")
+  expect second_outcome(game, "p1 4:00 v3 FOUL home 4", "{stamp} FOUL home 4") == outcome
+}
+
+test "the first period's stamp stands for no other, since the clock has never run" {
+  (first, second) = ("p0 0:00 v0 FOUL home 4", "p1 10:00 v1 FOUL home 4")
+  expect second_outcome(stopped_game(), first, second) == "recorded 2"
+}
+
+test "a rewind that crosses a stop stands for where the clock stopped, and not for its own stamp" {
+  (time, outcome) = each(("3:57", "merged 1"), ("4:03.1", "recorded 2"))
+  var game = stopped_game()
+  expect say(edit game, "referee", "p1 4:03 v2 REWIND 4:10") == "done"
+  expect second_outcome(game, "p1 {time} v2 FOUL home 4", "p1 4:10 v4 FOUL home 4") == outcome
 }
 
 // ## The stamps of any history of the clock

@@ -346,6 +346,39 @@ test "time that ran off at the buzzer is restored after a restart, and is played
   })
 }
 
+test "a foul that's entered either side of rewinds counts once, even after a restart" {
+  with_server(() => {
+    stop_after_fouls("4", 0)
+    _ = sign_in("referee")
+    expect send("ann", "1 p1 4:00 v3 FOUL home 4") == ["ACK 1 recorded 1"]
+    expect send("referee", "1 p1 4:00 v3 REWIND 4:10") == ["ACK 1 done"]
+    expect send("bo", "1 p1 4:10 v4 FOUL home 4") == ["ACK 1 merged 1"]
+
+    power_loss()
+    start([])
+    for console in ["referee", "bo", "cy"] { _ = reconnect(console) }
+
+    expect send("referee", "2 p1 4:10 v4 REWIND 4:20") == ["ACK 2 done"]
+    expect send("cy", "5 p1 4:20 v5 FOUL home 4") == ["ACK 5 merged 1"]
+    expect exchange("again", "HELLO bo-0123456789abcdef\n")[1].contains("fouls 1-0")
+    expect send("again", "RECORD")[0]
+      == "PLAY 1 home counted | ann p1 4:00.0 v3 FOUL 4 | bo p1 4:10.0 v4 FOUL 4"
+        + " | cy p1 4:20.0 v5 FOUL 4"
+    expect send("bo", "2 p1 4:20 v5 FOUL home 4") == ["ACK 2 recorded 2"]
+  })
+}
+
+test "reports from either side of a rewind that are sent together count once" {
+  with_server(() => {
+    stop_after_fouls("4", 0)
+    _ = sign_in("referee")
+    _ = send("referee", "1 p1 4:00 v3 REWIND 4:10")
+    replies =
+      send_together([("ann", "1 p1 4:00 v3 FOUL home 4"), ("bo", "1 p1 4:10 v4 FOUL home 4")])
+    expect replies.sorted() == [["ACK 1 merged 1"], ["ACK 1 recorded 1"]]
+  })
+}
+
 test "of a start and a rewind to the period before that are sent together, just one is done" {
   with_server(() => {
     tip_off()
