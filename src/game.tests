@@ -158,50 +158,61 @@ test "a rewind that crosses a stop stands for where the clock stopped, and not f
 type Seconds = Int where 0 <= it <= 5
 type Few = Int where 0 <= it <= 2
 
-// The clock runs until a whistle, and may be stopped. The referee then rewinds it a few times.
-data Spell { runs: Seconds, is_stopped: Bool, rewinds: Few, by: Seconds }
+// The clock runs until a whistle or the buzzer, and may be stopped. After the buzzer, the next
+// period is set up. The referee then rewinds the clock a few times, in the period that it ran in.
+data Spell { runs: Seconds, is_to_buzzer: Bool, is_stopped: Bool, rewinds: Few, by: Seconds }
 
 type Spells = List<Spell> where it.size <= 4
 
-// What a scoreboard showed, and how many rewinds there had been by then.
-data Sighting { stamp: Text, rewinds: Int, is_set_by_referee: Bool }
+// What a scoreboard showed.
+data Sighting {
+  stamp: Text,
+  cause: Text,     // the action that had just changed the clock, if any
+  rewinds: Int,    // how many there had been
+  stoppage: Int?,  // which spell had just ended, unless the clock ran on
+}
 
 // A game, and the stamps that a console could have taken from it.
-type History { game: Game = running_game(), sightings: List<Sighting> = [] }
+type History { game: Game = running_game(), sightings: List<Sighting> = [], stoppage: Int? = none }
+
+fn time(seconds: Int) -> Text { "{seconds / 60}:{(seconds % 60).zero_pad(2)}" }
 
 fn History.stamp(self, seconds: Int) -> Text {
-  "p{@game.clock.period} {seconds / 60}:{(seconds % 60).zero_pad(2)} v{@game.clock.version}"
+  "p{@game.clock.period} {time(seconds)} v{@game.clock.version}"
 }
 
 fn History.seconds(self) -> Int { @game.clock.left(Moment.epoch()) / 10 }
 
-fn History.look(edit self, seconds: Int, is_set_by_referee: Bool = false) {
-  @sightings.push(Sighting {
-    stamp: @stamp(seconds),
-    rewinds: @game.rewinds.size(),
-    is_set_by_referee,
-  })
+fn History.look(edit self, seconds: Int, cause: Str = "") {
+  rewinds = @game.rewinds.size()
+  @sightings.push(Sighting { stamp: @stamp(seconds), cause, rewinds, stoppage: @stoppage })
 }
 
 fn History.change(edit self, seconds: Int, action: Str) {
   expect say(edit @game, "referee", "{@stamp(seconds)} {action}") == "done"
-  @look(@seconds(), is_set_by_referee: action.starts_with("REWIND"))
+  @look(@seconds(), action.cut(' ').0)
 }
 
 fn history_of(spells: [Spell]) -> History {
   var history = History {}
   for text in ["STOP", "START"] { history.change(300, text) }
-  for spell in spells {
-    var seconds = history.seconds() - spell.runs
+  for i, spell in spells {
+    period = history.game.clock.period
+    var seconds = if spell.is_to_buzzer { 0 } else { max(history.seconds() - spell.runs, 1) }
+    history.stoppage = i
     history.look(seconds)
-    if spell.is_stopped or spell.rewinds == 0 { history.change(seconds, "STOP") }
+    if spell.is_stopped { history.change(seconds, "STOP") }
+    if spell.is_to_buzzer { history.change(seconds, "PERIOD 10:00") }
     for _ in 0..spell.rewinds {
       to = seconds + spell.by + 1
-      history.change(seconds, "REWIND {to / 60}:{(to % 60).zero_pad(2)}")
+      if to > 600 { break }
+      history.change(seconds, "REWIND p{period} {time(to)}")
       seconds = to
     }
 
-    history.change(seconds, "START")
+    if history.game.clock.is_running(Moment.epoch()) { history.change(seconds, "STOP") }
+    history.stoppage = none
+    history.change(history.seconds(), "START")
   }
 
   history
@@ -215,13 +226,37 @@ fn second_outcome(game: Game, by_ann: Str, by_bo: Str) -> Text {
 }
 
 test "a foul from before a rewind and one from after the restart both count" (spells: Spells) {
-  History { game, sightings } = history_of(spells)
-  for early in sightings {
+  History { game, sightings, .. } = history_of(spells)
+
+  // NOTES.md lets a play from a period that was only set up be joined once it's set up afresh.
+  for early in sightings.filter(seen => seen.cause != "PERIOD") {
     for late in sightings {
-      if early.rewinds >= late.rewinds or late.is_set_by_referee { continue }
+      if early.rewinds >= late.rewinds or late.cause is "REWIND" | "PERIOD" { continue }
       (first, second) = ("{early.stamp} FOUL home 4", "{late.stamp} FOUL home 4")
       expect second_outcome(game, first, second) == "recorded 2"
       expect second_outcome(game, second, first) == "recorded 2"
+    }
+  }
+}
+
+test "every stamp of one stoppage is the same moment, for joining, queries and holds" (
+  spells: Spells,
+) {
+  History { game, sightings, .. } = history_of(spells)
+  for one in sightings {
+    for other in sightings {
+      if one.stoppage is none or one.stoppage != other.stoppage { continue }
+      var trial = copy game
+      for action in ["STARTERS home 4,5,6,7,8", "FOUL home 4", "SUB home 4 12", "SUB home 5 13"] {
+        _ = say(edit trial, "ann", "{one.stamp} {action}")
+      }
+
+      _ = say(edit trial, "ann", "p9 1:00 v0 SUB home 12 4")
+      expect say(edit trial, "bo", "{other.stamp} FOUL home 4") == "merged 1"
+      expect say(edit trial, "cy", "{other.stamp} FOUL away 4") == "recorded 5"
+      expect queried(trial) == [5]
+      expect say(edit trial, "bo", "{other.stamp} SUB home 6 13") == "held 3"
+      expect say(edit trial, "bo", "{other.stamp} SUB home 4 14") == "held 6"
     }
   }
 }
