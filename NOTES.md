@@ -69,6 +69,7 @@
 - A correction's stamp is only recorded. It's never checked, and never moves a play to another period.
 - Baskets and substitutions in restored time stay, as fouls do.
 - A stop's stamp is trusted, and the time that a stop gives back isn't recorded as a rewind.
+- A stamp with just a rewind's time and version is at the same moment as nearby stamps from either run.
 - A console that missed a rewind, even the referee's, is taken to mean the first run through that time.
 - A console with a valid token is taken not to be hostile.
 - A team's first starters stand. A wrong one is corrected by a substitution.
@@ -79,6 +80,8 @@
 - A game that was saved before a rewind could name its period can't go back one until its next
   `PERIOD`. That's refused as `range`. If its latest change was a stop with no time run off, a rewind
   that crosses that stop is refused as `stale`, and not as `range`.
+- In a game that an older build saved, the rewinds and periods that it set stand for no second time, and
+  its reports stay in the run that it gave them.
 - A running clock counts from when its start reached the server, so a late start leaves it behind
   until the next stop. It follows the machine's clock, and runs on while the server is down.
 - A console may have several connections at once, which share its numbers.

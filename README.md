@@ -81,6 +81,12 @@ refused event uses up its number. `Doubt` in src/play.stet explains each reason 
 and one run through restored time. A stamp at just a rewind's time, with a later version than the
 rewind's, is in the second run.
 
+**A stamp can stand for two times.** One with just the period, time and version that a `REWIND` or a
+`PERIOD` set also stands for the time when the clock had last stopped running, if ever, with the version
+that it ran under. Reports are at the same moment if they are by either reading of each stamp, whichever
+arrives first. That goes for joining, queries and holds. The record keeps stamps as they were sent, and a
+play stays in its first report's period.
+
 **Two reports are the same play** if they come from different consoles, are for the same team, and are at
 the same moment. They also have to be two field goals, two free throws, two fouls by the same player, or
 two substitutions that bring on the same player. A report joins a play if it's the same as that play either
@@ -134,6 +140,11 @@ play stays, and once the time has run out again, `PERIOD` sets the next period u
 - **A console that missed a rewind is taken to mean the first run through that time.** So its report of
   a play from the second run counts twice if another console reports it too, or is lost in a like play
   from the first run. A basket or a foul that counts twice this way isn't queried, but can be struck.
+- **A stamp's second time is a guess.** The server can't tell a play that's entered late from a new one
+  before the restart. So if only one scorer enters a foul at the buzzer, and only another enters a second
+  by that player once the next period is set up, they're merged, with no query. The same goes for other
+  plays, and for a rewind. The guess ends at the restart, so a play from before that's stamped with a
+  later scoreboard counts twice.
 - **Not every slip is queried.** A free throw that one scorer enters as a field goal, a basket as a foul,
   or a play that's stamped more than three seconds out counts as a second play, with no query. The
   referee has to find it in the sheet or the record, and strike it.

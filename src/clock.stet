@@ -88,6 +88,19 @@ pub fn GameClock.left_at(self, stamp: Stamp) -> Tenths {
   if @started is none { @set_to } else { min(stamp.left, @set_to) }
 }
 
+// What a console's clock shows, if it's up to date.
+pub fn GameClock.shown(self, now: Moment) -> Stamp {
+  Stamp { period: @period, left: @left(now), version: @version }
+}
+
+// Where the clock last stopped running, as of an event that leaves it stopped, with the version
+// that it ran under. It's none after a rewind or a new period, since those replace that time.
+pub fn GameClock.whistle_at(self, stamp: Stamp) -> Stamp? {
+  if @started is none and not @is_after_stop { return none }
+  version = if @started is none { @version - 1 } else { @version }
+  Stamp { period: @period, left: @left_at(stamp), version }
+}
+
 // Whether the clock has stopped, and will show `left` until it's changed again.
 pub spec fn GameClock.is_stopped_at(self, left: Int) -> Bool {
   @started is none and @set_to == left

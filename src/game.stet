@@ -7,8 +7,8 @@ import ./event {
   Refusal, Ruling, Stamp, Swap, Team,
 }
 import ./play {
-  CorrectionEntry, Doubt, fouls_in, fouls_on, Play, points_in, Report, Rewind, same_play_window,
-  Status,
+  CorrectionEntry, Doubt, fouls_in, fouls_on, Play, points_in, Reading, Report, Rewind,
+  same_play_window, Status,
 }
 
 part game_terms
@@ -33,7 +33,7 @@ pub fn Tally.add(edit self, call: Call, times: Int = 1) {
 }
 
 pub data PlayIndexes {
-  time: store.Index<(Int, Int)>,
+  time: store.Index<(Int, Int)>,  // by each reading of the first report
   held: store.Index<Text>,
   held_leaving: store.Index<(Text, Text)>,  // by team and player
   held_entering: store.Index<(Text, Text)>,
@@ -44,8 +44,7 @@ pub data PlayIndexes {
 pub PlayIndexes is store.Indexes<PlayId, Play> {
   fn add_keys(edit self, _id: PlayId, play: Play) {
     claim every key: (Int, Int) {
-      @time.has(key)
-        == ((old @time).has(key) or key == (play.first.stamp.period, play.first.stamp.left))
+      @time.has(key) == ((old @time).has(key) or play.is_between(key.0, key.1, key.1))
     }
 
     claim every key: (Text, Text) {
@@ -61,6 +60,7 @@ pub PlayIndexes is store.Indexes<PlayId, Play> {
     }
 
     @time.add((play.first.stamp.period, play.first.stamp.left))
+    if play.first.whistle?.stamp is some(whistle) { @time.add((whistle.period, whistle.left)) }
     if play.status is :held(_) { @held.add("") }
     if play.is_queried { @queried.add("") }
     if play.counts_as() is some(details) and details.call is :foul(player) {
@@ -78,6 +78,10 @@ fn add_each(edit index: store.Index<(Text, Text)>, keys: [(Text, Text)]) {
   for added in keys { index.add(added) }
 }
 
+type StampKey = (Int, Int, Int)
+
+fn key_of(stamp: Stamp) -> StampKey { (stamp.period, stamp.left, stamp.version) }
+
 pub type Game {
   pub readonly clock: GameClock = GameClock.new(),
   pub readonly plays: store.Table<PlayId, Play, store.InMemory, PlayIndexes> = store.Table(),
@@ -86,6 +90,8 @@ pub type Game {
   pub readonly home: Tally = Tally {},
   pub readonly away: Tally = Tally {},
   pub readonly corrections: store.Table<Int, CorrectionEntry> = store.Table(),  // numbered from 1
+  // For each stamp that a rewind or a new period has set, where the clock had last stopped running.
+  whistles: store.Table<StampKey, Stamp> = store.Table(),
 }
 
 pub Game is store.Tables
@@ -157,8 +163,7 @@ pub fn Game.apply(edit self, console: Str, event: Event, now: Moment) -> Outcome
         and call is not :substitution(_)
         and result is :recorded(filed) | :merged(filed) | :held(filed)
         and filed == id {
-      replayed_since = (old self).replayed_since(event.stamp)
-      report = Report { console, stamp: event.stamp, call, replayed_since }
+      report = (old self).report_of(console, event.stamp, call)
       @is_queried(id) == match (old @plays).row(id) {
         some(earlier) => earlier.is_queried or not earlier.knows_of(team, call)
         none => (old self).has_lookalike(report)
@@ -170,10 +175,12 @@ pub fn Game.apply(edit self, console: Str, event: Event, now: Moment) -> Outcome
 
   // **Rewinds.** No change to the clock touches a foul, the score or a lineup.
   claim if event.action is :clock(_) {
-    identical(self, Game { ..old self, clock: @clock, rewinds: @rewinds })
+    identical(self, Game { ..old self, clock: @clock, rewinds: @rewinds, whistles: @whistles })
   }
 
-  claim if event.action is not :clock(_) { identical(@clock, old @clock) }
+  claim if event.action is not :clock(_) {
+    identical(@clock, old @clock) and identical(@whistles, old @whistles)
+  }
 
   // A clock event is `:done` if it's one that the clock accepts, and then it has reached the clock.
   claim if event.action is :clock(change) {
@@ -274,8 +281,7 @@ pub fn Game.apply(edit self, console: Str, event: Event, now: Moment) -> Outcome
   claim if event.action is :play(team, call)
       and result is :recorded(id) | :held(id)
       and (old @plays).row(id) is none {
-    replayed_since = (old self).replayed_since(event.stamp)
-    report = Report { console, stamp: event.stamp, call, replayed_since }
+    report = (old self).report_of(console, event.stamp, call)
     @keeps_statuses_of(old self) and match call {
       :substitution(swap)
         if (old self).allows(team, swap)
@@ -292,8 +298,7 @@ pub fn Game.apply(edit self, console: Str, event: Event, now: Moment) -> Outcome
       and call is :substitution(swap)
       and result is :recorded(_)
       and (old self).is_valid() {
-    replayed_since = (old self).replayed_since(event.stamp)
-    report = Report { console, stamp: event.stamp, call, replayed_since }
+    report = (old self).report_of(console, event.stamp, call)
     every made in (old self).made_for(team) {
       if (old @plays).row(made.play) is some(play) and play.is_open_to(report) {
         made.swap.leaving != swap.leaving and made.swap.entering != swap.entering
@@ -348,8 +353,7 @@ pub fn Game.apply(edit self, console: Str, event: Event, now: Moment) -> Outcome
 
   // Each report is filed under exactly one play, which the outcome names.
   claim if event.action is :play(team, call) {
-    replayed_since = (old self).replayed_since(event.stamp)
-    report = Report { console, stamp: event.stamp, call, replayed_since }
+    report = (old self).report_of(console, event.stamp, call)
     result is :recorded(id) | :merged(id) | :held(id) and @has_filed(old self, id, team, report)
   } else {
     every id: PlayId { @plays.row(id)?.others == (old @plays).row(id)?.others }
@@ -358,8 +362,7 @@ pub fn Game.apply(edit self, console: Str, event: Event, now: Moment) -> Outcome
   // A console that hasn't reported a play adds none by saying, at that play's moment, just what the
   // referee ruled or corrected.
   claim if event.action is :play(team, call) and (old self).is_valid() {
-    replayed_since = (old self).replayed_since(event.stamp)
-    report = Report { console, stamp: event.stamp, call, replayed_since }
+    report = (old self).report_of(console, event.stamp, call)
     every id: PlayId {
       if (old @plays).row(id) is some(play)
           and play.is_open_to(report)
@@ -390,10 +393,7 @@ pub fn Game.apply(edit self, console: Str, event: Event, now: Moment) -> Outcome
       @change_clock(console, event.stamp, change, now) catch reason { return :refused(reason) }
       :done
     }
-    :play(team, call) => {
-      replayed_since = @replayed_since(event.stamp)
-      @report_play(team, Report { console, stamp: event.stamp, call, replayed_since })
-    }
+    :play(team, call) => @report_play(team, @report_of(console, event.stamp, call))
     :starters(team, starters) => @name_starters(team, starters)
     :rule(id, ruling) => @rule(console, id, ruling)
     :correct(id, correction) => @correct(console, event.stamp, id, correction)
@@ -449,11 +449,28 @@ fn Game.name_starters(edit self, team: Team, starters: Lineup) -> Outcome {
 
 fn Game.change_clock(edit self, console: Str, stamp: Stamp, change: ClockChange, now: Moment) {
   (period, left) = (@clock.period, @clock.left_at(stamp))
+  last_stop = @clock.whistle_at(stamp) else @whistles.get(key_of(@clock.shown(now)))
   @clock.change(console, stamp, change, now)
+  if change is not :start | :stop and last_stop is some(whistle) {
+    @whistles.insert(key_of(@clock.shown(now)), whistle)
+  }
+
   if change is :rewind(to) | :rewind_in(_, to) {
     from = if @clock.period == period { left } else { 0 }  // The period before had run out.
     @rewinds.insert(@clock.version, Rewind { period: @clock.period, from, to })
   }
+}
+
+fn Game.report_of(self, console: Str, stamp: Stamp, call: Call) -> Report {
+  // The claims about events call this too, so these say what's in a report.
+  claim result.console == console and result.stamp == stamp and result.call == call
+  claim result.replayed_since == @replayed_since(stamp) and result.other_team is none
+  claim result.whistle?.stamp == @whistles.row(key_of(stamp))
+  claim if result.whistle is some(stop) { stop.replayed_since == @replayed_since(stop.stamp) }
+
+  whistle = @whistles.get(key_of(stamp))
+    .map(stop => Reading { stamp: stop, replayed_since: @replayed_since(stop) })
+  Report { console, stamp, call, replayed_since: @replayed_since(stamp), whistle }
 }
 
 fn Game.report_play(edit self, team: Team, report: Report) -> Outcome {
@@ -491,7 +508,11 @@ fn Game.find_same_play(self, team: Team, report: Report) -> Found {
       and every id: PlayId { not @has_match(id, team, report) }
   }
 
-  nearby = @plays_near(report.stamp)
+  var nearby = @plays_near(report.stamp)
+  if report.whistle is some(whistle) { nearby.append(@plays_near(whistle.stamp)) }
+  nearby.sort()
+  nearby.dedup()  // Each play could have been found four times.
+
   var best: (Int, PlayId)? = none, has_lookalike = false, is_other_account = false
   for done, id in nearby {
     invariant if best is some((preference, chosen)) {
@@ -524,8 +545,7 @@ fn Game.find_same_play(self, team: Team, report: Report) -> Found {
 fn Game.plays_near(self, stamp: Stamp) -> List<PlayId> {
   claim every id: PlayId {
     if @plays.row(id) is some(play)
-        and play.first.stamp.period == stamp.period
-        and stamp.left - 30 <= play.first.stamp.left <= stamp.left + 30 {
+        and play.is_between(stamp.period, stamp.left - 30, stamp.left + 30) {
       result.has(id)
     }
   }
@@ -534,9 +554,7 @@ fn Game.plays_near(self, stamp: Stamp) -> List<PlayId> {
   var nearby = List<PlayId>()
   for left in stamp.left - same_play_window..stamp.left + same_play_window + 1 {
     invariant every id: PlayId {
-      if @plays.row(id) is some(play)
-          and play.first.stamp.period == stamp.period
-          and stamp.left - 30 <= play.first.stamp.left < left {
+      if @plays.row(id) is some(play) and play.is_between(stamp.period, stamp.left - 30, left - 1) {
         nearby.has(id)
       }
     }

@@ -68,8 +68,7 @@ pub fn lineup_text(game: Game, team: Team) -> Text {
 }
 
 pub fn clock_text(clock: GameClock, now: Moment) -> Text {
-  stamp = Stamp { period: clock.period, left: clock.left(now), version: clock.version }
-  "{stamp_text(stamp)} {if clock.is_running(now) { "running" } else { "stopped" }}"
+  "{stamp_text(clock.shown(now))} {if clock.is_running(now) { "running" } else { "stopped" }}"
 }
 
 // Everything that has been recorded.

@@ -13,14 +13,31 @@ pub data Report {
   // If it's in time that a rewind had restored, that rewind's version, or else 0.
   replayed_since: Size,
   other_team: Team? = none,  // The team that it names, if it has joined a play of the other's.
+  // If the stamp is just what a rewind or a new period set, where the clock had last stopped
+  // running.
+  whistle: Reading? = none,
 }
 
+// A moment that a report's stamp may stand for.
+pub data Reading { stamp: Stamp, replayed_since: Size }
+
 // Restored time is played twice, so the same time on the clock can mean two different moments.
-fn Report.is_simultaneous_with(self, other: Report) -> Bool {
+fn Reading.is_simultaneous_with(self, other: Reading) -> Bool {
   @stamp.period == other.stamp.period
     and (@stamp.left - other.stamp.left).abs() <= same_play_window
     and @stamp.version >= other.replayed_since
     and other.stamp.version >= @replayed_since
+}
+
+fn Report.as_sent(self) -> Reading { Reading { stamp: @stamp, replayed_since: @replayed_since } }
+
+fn Report.may_be_at(self, moment: Reading) -> Bool {
+  @as_sent().is_simultaneous_with(moment)
+    or (@whistle is some(whistle) and whistle.is_simultaneous_with(moment))
+}
+
+fn Report.is_simultaneous_with(self, other: Report) -> Bool {
+  @may_be_at(other.as_sent()) or (other.whistle is some(whistle) and @may_be_at(whistle))
 }
 
 // Why a substitution is held for the referee.
@@ -144,14 +161,32 @@ fn Play.is_within_reach_of(self, report: Report) -> Bool {
 
 // Whether a report is from a console that hasn't reported this play, and about the same moment.
 pub spec fn Play.is_open_to(self, report: Report) -> Bool {
-  (one, other) = (@first.stamp, report.stamp)
+  one = Reading { stamp: @first.stamp, replayed_since: @first.replayed_since }
+  other = Reading { stamp: report.stamp, replayed_since: report.replayed_since }
   is_new_console = report.console != @first.console
     and every earlier in @others { earlier.console != report.console }
-  is_same_run = one.version >= report.replayed_since and other.version >= @first.replayed_since
   is_new_console
-    and one.period == other.period
-    and -30 <= one.left - other.left <= 30
-    and is_same_run
+    and (are_same_moment(one, other)
+      or are_same_moment(one, report.whistle)
+      or are_same_moment(@first.whistle, other)
+      or are_same_moment(@first.whistle, report.whistle))
+}
+
+spec fn are_same_moment(first: Reading?, second: Reading?) -> Bool {
+  first is some(one)
+    and second is some(other)
+    and one.stamp.period == other.stamp.period
+    and -30 <= one.stamp.left - other.stamp.left <= 30
+    and one.stamp.version >= other.replayed_since
+    and other.stamp.version >= one.replayed_since
+}
+
+// Whether either reading of its first report is in this period, at a time from `low` to `high`.
+pub spec fn Play.is_between(self, period: Int, low: Int, high: Int) -> Bool {
+  (@first.stamp.period == period and low <= @first.stamp.left <= high)
+    or (@first.whistle is some(whistle)
+      and whistle.stamp.period == period
+      and low <= whistle.stamp.left <= high)
 }
 
 // README.md's rule for when two reports are the same play. It's for the claims, so it shares no
