@@ -275,5 +275,5 @@ are proved too.
 - Sending the scoreboard to every console, and each second while the clock runs.
 - That every wrong token gets the same reply.
 - That games saved by older builds open, and take corrections, and a rewind that crosses their latest stop,
-  and that their fouls count toward the five.
+  and that their fouls count toward the five. That their records are unchanged, and late reports join them.
 - Consoles that send at the same time, the largest game, and surviving crashes and disk faults.

@@ -96,3 +96,25 @@ exchange '5 p1 3:00 v0 RULE 12 5 4' 'ACK 5 done' "$(state 9-0 12,4,6,7,8 0)" "$o
 
 kill "$pid"
 wait "$pid"
+
+# This was saved before a stamp could stand for two times, so plays 3 and 4 are one foul that counts twice.
+# The latest change is a scorer's stop at 3:00.
+export DATA=rewound_data
+python3 -m zipfile -e "$(dirname "$0")/rewound_game.zip" "$DATA"
+start_server
+rest='stopped score 0-0 fouls 3-0 home 4,5,6,7,8 away - held 0'
+exchange 'HELLO referee-0123456789abcdef' 'WELCOME referee next 4' "STATE p1 3:00.0 v5 $rest"
+exchange 'RECORD' 'PLAY 1 home ruled 5 13 | ann p1 9:00.0 v2 SUB 5 6' 'PLAY 2 home counted | ann p1 7:00.0 v2 SUB 13 5' \
+  'PLAY 3 home counted | ann p1 4:00.0 v2 FOUL 4' 'PLAY 4 home counted | referee p1 4:10.0 v3 FOUL 4' \
+  'PLAY 5 home counted | ann p1 3:00.0 v5 FOUL 5' 'REWIND p1 4:10.0 v3 from 4:00.0' 'END'
+exchange '4 p1 9:00 v2 SUB home 5 13' 'ACK 4 merged 1' "STATE p1 3:00.0 v5 $rest"
+exchange '5 p1 3:00 v5 REWIND 3:10' 'ACK 5 done' "STATE p1 3:10.0 v6 $rest"
+
+kill -9 "$pid"
+wait "$pid" 2> /dev/null || true
+start_server
+exchange 'HELLO referee-0123456789abcdef' 'WELCOME referee next 6' "STATE p1 3:10.0 v6 $rest"
+exchange '6 p1 3:10 v6 FOUL home 5' 'ACK 6 merged 5' "STATE p1 3:10.0 v6 $rest"
+
+kill "$pid"
+wait "$pid"
