@@ -153,7 +153,8 @@ play stays, and once the time has run out again, `PERIOD` sets the next period u
   ruled on it.
 - **A console with a valid token is taken not to be hostile.** One that is can enter false plays, and
   run the clock. If it has thousands of plays wait behind a skipped number, all stamped with one time,
-  it stalls every console when they apply: for about 30 s if four others have done the same.
+  it stalls every console when they apply: for about 30 s if four others have done the same, and twice
+  that if the stamp stands for two times.
 
 ## What's proved
 
