@@ -190,7 +190,8 @@ play stays, and once the time has run out again, `PERIOD` sets the next period u
 
 **Plays** (src/play.stet and src/game.stet)
 - No report of a play is refused. It joins a recorded play if any is the same play by the rule above,
-  choosing among them in the order above. Otherwise it's a new play.
+  choosing among them in the order above. Otherwise it's a new play. Which second time a stamp stands
+  for is only tested.
 - That has two exceptions. A report never joins a play that its own console has reported. And it joins
   a ruled or dismissed substitution only if it also repeats the ruling or an earlier report.
 - A console that hasn't reported a play adds none by reporting, at that play's moment, just what its
@@ -266,6 +267,8 @@ are proved too.
 - That each player who is out gets an `OUT` line, in the sheet's order and with the right ending.
 - That the rule for the same play recovers the real game. Generated games have two scorers,
   substitutions, disagreements, rewinds, resends and skipped numbers.
+- That every stamp of one stoppage is the same moment, across rewinds and periods, and that fouls from
+  before a rewind and after its restart both count. Generated histories of the clock check both.
 - That one scorer's slip in the team, the player, or two points for three is queried, and that a referee
   who only answers the queries ends up with the real sheet. Those generated plays are ten seconds apart.
 - That a late scorer who is right adds nothing to a stoppage whose plays the referee has put right,
