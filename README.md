@@ -147,10 +147,23 @@ play stays, and once the time has run out again, `PERIOD` sets the next period u
   later scoreboard counts twice.
 - **Not every slip is queried.** A free throw that one scorer enters as a field goal, a basket as a foul,
   or a play that's stamped more than three seconds out counts as a second play, with no query. The
-  referee has to find it in the sheet or the record, and strike it.
+  referee has to find it in the sheet or the record, and strike it. A slip in the player can also add a
+  basket, when two baskets are close together.
+- **A struck or dismissed play can swallow a real one.** If another console then reports a like play at
+  the same moment, its report joins that one, and counts for nothing.
+- **A substitution for the wrong team can be made for both,** if one scorer names each team and it fits
+  both lineups. Nothing is held.
+- **Some mistakes can't be changed.** They are a ruling, a team's starters, an event that was sent under a
+  mistyped number, and a first period that was set too short.
+- **Shirts and stamps are taken as they're sent.** 4 and 04 are different players. A play's stamp is never
+  checked, so a basket counts even if it's stamped in a period that hasn't been played.
 - **A dispute can put a player who has fouled out back in the lineup.** If the substitution that took
   them off is taken back, they're `on_court` again. No scorer can take them off until the referee has
   ruled on it.
+- **Nothing tells a console that the game is new.** With a new DATA folder it's asked for its events from
+  1 on, and any that it resends from the last game count in this one.
+- **A journal that's cut short opens as an earlier game.** If the end of a file in DATA is lost, the server
+  can start without the events that were there.
 - **A console with a valid token is taken not to be hostile.** One that is can enter false plays, and
   run the clock. If it has thousands of plays wait behind a skipped number, all stamped with one time,
   it stalls every console when they apply: for about 30 s if four others have done the same, and twice
