@@ -10,10 +10,6 @@ fn game_with_starters() -> Game {
 
 fn home(game: Game) -> Text { output.lineup_text(game, :home) }
 
-fn held(game: Game) -> List<Text> {
-  output.scoreboard(game, Moment.epoch()).lines()[1..].map(line => copy line)
-}
-
 test "a team's first starters stand" {
   var game = game_with_starters()
   expect say(edit game, "bo", "p0 0:00 v0 STARTERS home 1,2,3,4,6") == "refused other_starters"
@@ -30,7 +26,7 @@ test "substitutions that two scorers agree on are made once" {
   expect say(edit game, "bo", "p1 9:00 v2 SUB home 5 13") == "merged 2"
   expect say(edit game, "bo", "p1 9:00 v2 SUB home 4 12") == "merged 1"
   expect home(game) == "1,2,3,12,13"
-  expect held(game).is_empty()
+  expect notices(game).is_empty()
 }
 
 test "a substitution that doesn't fit the lineup is held, even if the scorers agree" {
@@ -47,7 +43,7 @@ test "a substitution that doesn't fit the lineup is held, even if the scorers ag
 
   expect home(game) == "1,2,3,4,5"
   report = "p1 9:00.0 v2 SUB {swap}"
-  expect held(game) == ["HELD 1 {team} held {doubt} | ann {report} | bo {report}"]
+  expect notices(game) == ["HELD 1 {team} held {doubt} | ann {report} | bo {report}"]
 }
 
 test "a held substitution stays held when the lineup later comes to fit it" {
@@ -63,7 +59,7 @@ test "a scoreboard counts every held substitution, and lists the oldest twenty" 
   for _ in 0..25 { _ = say(edit game, "ann", "p1 9:00 v2 SUB home 9 12") }
 
   expect game.held_count() == 25
-  expect held(game).size == 20 and held(game)[19].starts_with("HELD 20 ")
+  expect notices(game).size == 20 and notices(game)[19].starts_with("HELD 20 ")
 }
 
 test "when scorers disagree about who left, the lineup is as it was, whoever reports first" {
@@ -73,7 +69,7 @@ test "when scorers disagree about who left, the lineup is as it was, whoever rep
   expect say(edit game, "bo", "p1 9:01 v2 SUB home {second} 12") == "held 1"
   expect home(game) == "1,2,3,4,5"
   reports = "ann p1 9:00.0 v2 SUB {first} 12 | bo p1 9:01.0 v2 SUB {second} 12"
-  expect held(game) == ["HELD 1 home held disagreement | {reports}"]
+  expect notices(game) == ["HELD 1 home held disagreement | {reports}"]
 }
 
 test "a disagreement about a team with no starters is held, and stays so once they're named" {
@@ -105,7 +101,7 @@ test "a late disagreement holds the substitutions that depended on it, and no ot
 
   expect say(edit game, "bo", "p1 9:00 v2 SUB home 5 12") == "held 1"
   expect home(game) == "14,2,3,4,5"
-  expect held(game).map(line => copy line.cut_text(" |").0) == [
+  expect notices(game).map(line => copy line.cut_text(" |").0) == [
     "HELD 1 home held disagreement",
     "HELD 2 home held not_on_court",
     "HELD 4 home held already_on_court",
@@ -130,7 +126,7 @@ test "the referee's ruling settles a held substitution for good" {
   expect say(edit game, "cy", "p1 9:00 v2 SUB home 5 12") == "merged 1"
   expect say(edit game, "referee", "p1 9:00 v2 RULE 1 1 14") == "refused not_held"
   expect home(game) == lineup
-  expect held(game).is_empty()
+  expect notices(game).is_empty()
   expect output.record(game).starts_with("PLAY 1 home {status} |")
 }
 
@@ -227,7 +223,7 @@ test "a doubt holds up neither other players nor the other team, and ends with t
   expect say(edit game, "ann", "p1 8:00 v2 SUB away 4 12") == "recorded 2"
   expect say(edit game, "ann", "p1 8:00 v2 SUB home 1 14") == "recorded 3"
   expect say(edit game, "ann", "p1 8:00 v2 SUB home 4 13") == "held 4"
-  expect held(game)[1] == "HELD 4 home held player_in_doubt | ann p1 8:00.0 v2 SUB 4 13"
+  expect notices(game)[1] == "HELD 4 home held player_in_doubt | ann p1 8:00.0 v2 SUB 4 13"
 
   for ruling in ["RULE 1 5 12", "DISMISS 4"] {
     expect say(edit game, "referee", "p1 8:00 v2 {ruling}") == "done"
@@ -296,13 +292,13 @@ test "a late scorer who is right adds nothing to substitutions that the referee 
     expect say(edit game, "bo", "p1 9:00 v2 SUB home {id} {10 + id}") == "merged {id}"
   }
 
-  expect home(game) == "11,12,13,4,5" and held(game).is_empty()
+  expect home(game) == "11,12,13,4,5" and notices(game).is_empty()
 }
 
 // ## Another account of a substitution that has been made
 
 // By ann's account, 4 left for 12 at 9:00, and came back at 7:00.
-fn game_with_return() -> Game {
+fn game_with_player_off_and_on_again() -> Game {
   var game = stopped_game()
   for text in ["p1 9:00 v2 SUB home 4 12", "p1 7:00 v2 SUB home 12 4"] {
     _ = say(edit game, "ann", text)
@@ -312,11 +308,11 @@ fn game_with_return() -> Game {
 }
 
 test "a late report that differs on who entered is held, though it fits again" {
-  var game = game_with_return()
+  var game = game_with_player_off_and_on_again()
   expect say(edit game, "bo", "p1 9:00 v2 SUB home 4 13") == "held 3"
   expect say(edit game, "bo", "p1 7:00 v2 SUB home 12 4") == "merged 2"
   expect home(game) == "4,5,6,7,8"
-  expect held(game) == ["HELD 3 home held other_account | bo p1 9:00.0 v2 SUB 4 13"]
+  expect notices(game) == ["HELD 3 home held other_account | bo p1 9:00.0 v2 SUB 4 13"]
   expect say(edit game, "referee", "p1 4:00 v3 DISMISS 3") == "done"
   expect say(edit game, "cy", "p1 8:56.9 v2 SUB home 4 14") == "recorded 4"
 }
@@ -329,7 +325,7 @@ test "another account is for the same team and player, from a console that hasn'
     ("ann", "p1 9:00 v2 SUB home 4 13", "recorded 3"),
     ("bo", "p1 9:00 v2 SUB home 4 13", "recorded 3"),
   )
-  var game = game_with_return()
+  var game = game_with_player_off_and_on_again()
   _ = say(edit game, "cy", "p0 0:00 v0 STARTERS away 4,5,6,7,8")
   expect say(edit game, "bo", "p1 9:00 v2 SUB home 4 12") == "merged 1"
   expect say(edit game, console, text) == outcome
@@ -342,7 +338,7 @@ test "another account of a ruled substitution goes by the ruling" {
   }
 
   expect say(edit game, "cy", "p1 9:00 v2 SUB home 8 13") == "held 3"
-  expect held(game) == ["HELD 3 home held other_account | cy p1 9:00.0 v2 SUB 8 13"]
+  expect notices(game) == ["HELD 3 home held other_account | cy p1 9:00.0 v2 SUB 8 13"]
   expect home(game) == "4,5,6,7,8"
   expect say(edit game, "referee", "p1 4:00 v3 RULE 3 8 13") == "done"
   expect home(game) == "4,5,6,7,13"
@@ -362,17 +358,17 @@ test "every other reason for a hold comes before another account" {
     ("SUB home 9 13", "player_in_doubt"),
     ("FOUL home 13", "fouled_out"),
   )
-  var game = game_with_return()
+  var game = game_with_player_off_and_on_again()
   give_fouls(edit game, "home 13", 4)
   _ = say(edit game, "ann", "p1 4:00 v3 {earlier}")
   expect say(edit game, "bo", "p1 9:00 v2 SUB home 4 13") == "held 8"
-  expect held(game).has("HELD 8 home held {reason} | bo p1 9:00.0 v2 SUB 4 13")
+  expect notices(game).has("HELD 8 home held {reason} | bo p1 9:00.0 v2 SUB 4 13")
 }
 
 // ## Players who have fouled out
 
 // Home 4 has six fouls and has left for 12, and ann has tried to send 4 on again as play 9.
-fn game_with_return_held() -> Game {
+fn game_with_fouled_out_player_held() -> Game {
   var game = stopped_game()
   give_fouls(edit game, "home 4", 5)
   for action in ["BASKET home 4 2", "FOUL home 4", "SUB home 4 12"] {
@@ -384,7 +380,7 @@ fn game_with_return_held() -> Game {
 }
 
 test "neither a scorer nor the referee brings on a player who has fouled out" {
-  var game = game_with_return_held()
+  var game = game_with_fouled_out_player_held()
   expect home(game) == "12,5,6,7,8"
   expect notices(game)
     == ["HELD 9 home held fouled_out | ann p1 4:00.0 v3 SUB 5 4", "OUT home 4 fouls 6 off_court"]
@@ -419,7 +415,7 @@ test "a substitution goes by the fouls that count when it arrives, whatever its 
 }
 
 test "with fewer than five fouls again, a held return still waits, and a ruling can make it" {
-  var game = game_with_return_held()
+  var game = game_with_fouled_out_player_held()
   expect say(edit game, "referee", "p1 4:00 v3 STRIKE 1") == "done"
   expect say(edit game, "referee", "p1 4:00 v3 RULE 9 5 4") == "refused fouled_out"
   expect say(edit game, "referee", "p1 4:00 v3 CORRECT 2 FOUL home 6") == "done"

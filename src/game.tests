@@ -1,4 +1,6 @@
-import ./helpers { clock_after, notices, queried, running_game, say, stopped_game, totals }
+import ./helpers {
+  clock_after, notices, queried, running_game, say, stopped_game, time_text, totals,
+}
 import ./output
 
 // The clock ran on from 5:00 to 4:50 by mistake, and ann reported a foul in that time.
@@ -175,10 +177,8 @@ data Sighting {
 // A game, and the stamps that a console could have taken from it.
 type History { game: Game = running_game(), sightings: List<Sighting> = [], stoppage: Int? = none }
 
-fn time(seconds: Int) -> Text { "{seconds / 60}:{(seconds % 60).zero_pad(2)}" }
-
 fn History.stamp(self, seconds: Int) -> Text {
-  "p{@game.clock.period} {time(seconds)} v{@game.clock.version}"
+  "p{@game.clock.period} {time_text(seconds * 10)} v{@game.clock.version}"
 }
 
 fn History.seconds(self) -> Int { @game.clock.left(Moment.epoch()) / 10 }
@@ -206,7 +206,7 @@ fn history_of(spells: [Spell]) -> History {
     for _ in 0..spell.rewinds {
       to = seconds + spell.by + 1
       if to > 600 { break }
-      history.change(seconds, "REWIND p{period} {time(to)}")
+      history.change(seconds, "REWIND p{period} {time_text(to * 10)}")
       seconds = to
     }
 

@@ -9,6 +9,11 @@ pub fn say(edit game: Game, console: Str, text: Str) -> Text {
   output.outcome_text(game.apply(console, event, Moment.epoch()))
 }
 
+// A time as a console sends it, such as 4:58.3.
+pub fn time_text(tenths: Int) -> Text {
+  "{tenths / 600}:{(tenths % 600 / 10).zero_pad(2)}.{tenths % 10}"
+}
+
 // A game whose first period started at the epoch, so that its clock is at version 2.
 pub fn running_game() -> Game {
   var game = Game.new()

@@ -234,7 +234,7 @@ test "a report that joins with new details raises a query, until the referee con
   expect queried(game) == []
   expect say(edit game, "cy", "p1 9:00 v2 BASKET away 20 3") == "merged 1"
   expect totals(game) == "score 0-2 fouls 0-0"
-  expect output.scoreboard(game, Moment.epoch()).lines()[1..] == [
+  expect notices(game) == [
     "QUERY 1 home corrected away BASKET 20 2 | ann p1 9:00.0 v2 BASKET 4 2"
       + " | bo p1 9:01.0 v2 away BASKET 20 2 | cy p1 9:00.0 v2 away BASKET 20 3",
   ]

@@ -149,7 +149,7 @@ type Step =
   | sub(Scorer, leaving: Squad, entering: Squad)
   | rule(leaving: Squad, entering: Squad)
 
-// The `OUT` lines that the ticket asks for, going only by the text of the sheet and the lineups.
+// The `OUT` lines that there should be, going only by the text of the sheet and the lineups.
 fn out_lines_by_sheet(game: Game) -> List<Text> {
   sheet = output.scoresheet(game)
   sheet.lines().filter_map(line => {

@@ -2,7 +2,7 @@
 import sim
 import ./event { Call, Points }
 import ./game { Damage, spoil }
-import ./helpers { say }
+import ./helpers { say, time_text }
 import ./output
 import ./protocol
 
@@ -68,7 +68,7 @@ test "events apply once and in order, however they're delivered" (numbers: List<
   }
 }
 
-// ## Two scorers who each see the whole game
+// ## A whole game that two scorers see, over connections that lose and repeat events
 
 type Shirt = Int where 1 <= it <= 2
 type Lag = Int where 0 <= it <= 30
@@ -76,56 +76,7 @@ type Lag = Int where 0 <= it <= 30
 // Each play has how much later bo's time for it is than ann's.
 type Happening = basket(Team, Points, Lag) | foul(Team, Shirt, Lag) | ten_seconds | rewind
 
-fn stamp(left: Int, version: Int) -> Text {
-  "p1 {left / 600}:{(left % 600 / 10).zero_pad(2)}.{left % 10} v{version}"
-}
-
-test "two scorers' reports add up to the real game" (game: List<Happening>, turns: List<Bool>) {
-  var state = State {}, ann = List<Text>(), bo = List<Text>()
-  var points = [0, 0], fouls = [0, 0], left = 59_000, version = 2
-  var timekeeping: List<Text> = ["p0 0:00 v0 PERIOD 99:00", "p1 99:00 v1 START"]
-  for happening in game {
-    match happening {
-      :basket(team, worth, lag) => {
-        points[Int(team)] += worth
-        ann.push("{stamp(left, version)} BASKET {team.name} 4 {worth}")
-        bo.push("{stamp(left - lag, version)} BASKET {team.name} 4 {worth}")
-      }
-      :foul(team, shirt, lag) => {
-        fouls[Int(team)] += 1
-        ann.push("{stamp(left, version)} FOUL {team.name} {shirt}")
-        bo.push("{stamp(left - lag, version)} FOUL {team.name} {shirt}")
-      }
-      :ten_seconds => left -= 100
-      :rewind => {
-        // The clock is set back by five seconds, and then runs to the same time again.
-        timekeeping.push("{stamp(left, version)} REWIND {stamp(left + 50, 0).words().list()[1]}")
-        timekeeping.push("{stamp(left + 50, version + 1)} START")
-        version += 2
-      }
-    }
-  }
-
-  for i, text in timekeeping {
-    expect deliver(edit state, "referee", i + 1, text) == [:ack(i + 1, :done)]
-  }
-
-  // The scorers' events arrive in any order, and then each scorer resends them all.
-  for is_ann in turns {
-    (console, events) = if is_ann { ("ann", ann) } else { ("bo", bo) }
-    if events.is_empty() { break }
-    at = Sim.below(events.size)
-    _ = deliver(edit state, console, at + 1, events[at])
-  }
-
-  for i, text in bo { _ = deliver(edit state, "bo", i + 1, text) }
-  for i, text in ann { _ = deliver(edit state, "ann", i + 1, text) }
-
-  expect [state.game.home.points, state.game.away.points] == points
-  expect [state.game.home.fouls, state.game.away.fouls] == fouls
-}
-
-// ## A whole game, with substitutions and rewinds, over connections that lose and repeat events
+fn stamp(left: Int, version: Int) -> Text { "p1 {time_text(left)} v{version}" }
 
 type Place = Int where 0 <= it <= 1  // Using few places makes substitutions depend on each other.
 
@@ -177,6 +128,10 @@ fn Arena.referee_says(edit self, text: Text) {
   expect deliver(edit @state, "referee", @referee.size, text) == [:ack(@referee.size, :done)]
 }
 
+fn Arena.tip_off(edit self) {
+  for text in ["p0 0:00 v0 PERIOD 99:00", "p1 99:00 v1 START"] { @referee_says(text) }
+}
+
 fn Arena.scorers_see(edit self, by_ann: Str, by_bo: Str, lag: Int) {
   @play_count += 1
   @ann.push("{stamp(@left, @version)} {by_ann}")
@@ -211,12 +166,33 @@ fn Arena.watch(edit self, happening: Happening) {
     }
     :ten_seconds => @left -= 100
     :rewind => {
-      restored = stamp(@left + 50, @version + 1)
-      @referee_says("{stamp(@left, @version)} REWIND {restored.words().list()[1]}")
-      @referee_says("{restored} START")
+      // The clock is set back by five seconds, and then runs to the same time again.
+      @referee_says("{stamp(@left, @version)} REWIND {time_text(@left + 50)}")
+      @referee_says("{stamp(@left + 50, @version + 1)} START")
       @version += 2
     }
   }
+}
+
+test "two scorers' reports add up to the real game" (game: List<Happening>, turns: List<Bool>) {
+  var arena = Arena {}
+  arena.tip_off()
+  for happening in game { arena.watch(happening) }
+
+  // The scorers' events arrive in any order, and then each scorer resends them all.
+  for is_ann in turns {
+    (console, events) = if is_ann { ("ann", arena.ann) } else { ("bo", arena.bo) }
+    if events.is_empty() { break }
+    at = Sim.below(events.size)
+    _ = deliver(edit arena.state, console, at + 1, events[at])
+  }
+
+  for i, text in arena.bo { _ = deliver(edit arena.state, "bo", i + 1, text) }
+  for i, text in arena.ann { _ = deliver(edit arena.state, "ann", i + 1, text) }
+
+  (home, away) = (arena.state.game.home, arena.state.game.away)
+  expect [home.points, away.points] == arena.sides.map(side => side.points)
+  expect [home.fouls, away.fouls] == arena.sides.map(side => side.foulers.size)
 }
 
 // Makes a real substitution, and returns the shirts of the players who leave and enter.
@@ -317,7 +293,7 @@ fn play_out(turns: [Turn]) {
     arena.referee_says("p0 0:00 v0 STARTERS {team.name} 1,2,3,4,5")
   }
 
-  for text in ["p0 0:00 v0 PERIOD 99:00", "p1 99:00 v1 START"] { arena.referee_says(text) }
+  arena.tip_off()
   for turn in turns { arena.take_turn(turn) }
 
   arena.referee_says("{stamp(arena.left, arena.version)} STOP")
