@@ -47,12 +47,45 @@ fn without_scoreboards(received: [u8]) -> List<Text> {
     .map(reply => copy reply)
 }
 
+fn hello(console: Str) -> Text { "HELLO {console}-0123456789abcdef" }
+
 // Signs a console in, on a connection with the same name.
-fn sign_in(console: Str) -> List<Text> { send(console, "HELLO {console}-0123456789abcdef") }
+fn sign_in(console: Str) -> List<Text> { send(console, hello(console)) }
+
+// The same, but what it returns includes the scoreboard.
+fn sign_in_and_look(console: Str) -> List<Text> { exchange(console, "{hello(console)}\n") }
 
 fn reconnect(console: Str) -> List<Text> {
   close(console)
   sign_in(console)
+}
+
+// The scoreboard's lines, as a new connection is sent them.
+fn scoreboard() -> List<Text> {
+  lines = exchange("onlooker", "{hello("bo")}\n")
+  close("onlooker")
+  lines[1..]
+}
+
+// Has cy name the home team's starters and start the first period, which takes it three events.
+fn tip_off() {
+  _ = sign_in("cy")
+  _ = send("cy", "1 p0 0:00 v0 STARTERS home 4,5,6,7,8")
+  _ = send("cy", "2 p0 0:00 v0 PERIOD 10:00\n3 p1 10:00 v1 START")
+}
+
+// Signs ann and bo in, after cy has tipped off and stopped the clock at 4:00, as version 3.
+fn play_until_stop() {
+  tip_off()
+  _ = send("cy", "4 p1 4:00 v2 STOP")
+  for console in ["ann", "bo"] { _ = sign_in(console) }
+}
+
+// Has ann report a home player's fouls as her first four events, one each minute from 9:00 down.
+fn report_four_fouls(player: Str) {
+  for i in 0..4 {
+    _ = send("ann", "{i + 1} p1 {9 - i}:00 v2 FOUL home {player}")
+  }
 }
 
 test "a connection without a valid token is closed, and its events are ignored" {
@@ -156,7 +189,7 @@ test "a skipped number is asked for again after a restart, and holds up no other
 
 test "every console is sent the score, and can read the record and the sheet" {
   with_server(() => {
-    expect exchange("bo", "HELLO bo-0123456789abcdef\n") == [
+    expect sign_in_and_look("bo") == [
       "WELCOME bo next 1",
       "STATE p0 0:00.0 v0 stopped score 0-0 fouls 0-0 home - away - held 0",
     ]
@@ -185,15 +218,11 @@ test "every console is sent the score, and can read the record and the sheet" {
 
 test "an event that's sent on several connections at once counts once" {
   with_server(() => {
-    for i in 0..3 { _ = send("ann-{i}", "HELLO ann-0123456789abcdef") }
+    connections = ["ann-0", "ann-1", "ann-2"]
+    for connection in connections { _ = send(connection, hello("ann")) }
 
-    replies = simulate(
-      only: [],
-      () => tasks.map_index(
-        3,
-        i => send_until_acknowledged("ann-{i}", "1 p1 9:00 v0 BASKET home 4 2"),
-      ),
-    )
+    basket = "1 p1 9:00 v0 BASKET home 4 2"
+    replies = send_together(connections.map(connection => (connection, basket)))
     expect replies.all(reply => reply == ["ACK 1 recorded 1"])
     expect send("ann-0", "RECORD") == ["PLAY 1 home counted | ann p1 9:00.0 v0 BASKET 4 2", "END"]
   })
@@ -236,7 +265,7 @@ test "the clock runs on while the server is down" {
     power_loss()
     wait(30s)
     start([])
-    expect exchange("bo", "HELLO bo-0123456789abcdef\n")[1].starts_with("STATE p1 9:29.")
+    expect scoreboard()[0].starts_with("STATE p1 9:29.")
   })
 }
 
@@ -244,15 +273,10 @@ test "a basket that two scorers report at once counts once" {
   with_server(() => {
     for console in ["ann", "bo"] { _ = sign_in(console) }
 
-    replies = simulate(
-      only: [],
-      () => tasks.map(
-        ["ann", "bo"],
-        console => send_until_acknowledged(console, "1 p1 9:00 v0 BASKET home 4 2"),
-      ),
-    )
+    basket = "1 p1 9:00 v0 BASKET home 4 2"
+    replies = send_together([("ann", basket), ("bo", basket)])
     expect replies.sorted() == [["ACK 1 merged 1"], ["ACK 1 recorded 1"]]
-    expect exchange("referee", "HELLO referee-0123456789abcdef\n")[1].contains("score 2-0")
+    expect scoreboard()[0].contains("score 2-0")
   })
 }
 
@@ -277,7 +301,7 @@ test "a rewind and a disagreement that arrive together keep the lineup and the f
       "RESEND 1",
       "WAIT 2",
     ]
-    expect exchange("again", "HELLO bo-0123456789abcdef\n")[1]
+    expect scoreboard()[0]
       == "STATE p1 5:00.0 v3 stopped score 0-0 fouls 1-0 home 1,2,3,4,5 away - held 1"
   })
 }
@@ -299,15 +323,8 @@ test "a rewind that's resent doesn't set the clock back again" {
     _ = send("referee", "4 p1 9:55 v3 START\n5 p1 9:00 v4 STOP")
     _ = reconnect("referee")
     expect exchange("referee", "{rewind}\n") == ["ACK 3 done"]
-    expect exchange("bo", "HELLO bo-0123456789abcdef\n")[1].starts_with("STATE p1 9:00.0 v5")
+    expect scoreboard()[0].starts_with("STATE p1 9:00.0 v5")
   })
-}
-
-// Has cy name the home team's starters and start the first period, which takes it three events.
-fn tip_off() {
-  _ = sign_in("cy")
-  _ = send("cy", "1 p0 0:00 v0 STARTERS home 4,5,6,7,8")
-  _ = send("cy", "2 p0 0:00 v0 PERIOD 10:00\n3 p1 10:00 v1 START")
 }
 
 test "time that ran off at the buzzer is restored after a restart, and is played again" {
@@ -341,14 +358,14 @@ test "time that ran off at the buzzer is restored after a restart, and is played
     expect send("cy", "7 p1 0:00 v5 PERIOD 10:00") == ["ACK 7 done"]
     _ = reconnect("referee")
     expect exchange("referee", rewind) == ["ACK 1 done"]
-    expect exchange("again", "HELLO bo-0123456789abcdef\n")[1]
+    expect scoreboard()[0]
       == "STATE p2 10:00.0 v6 stopped score 0-0 fouls 2-0 home 4,12,6,7,8 away - held 0"
   })
 }
 
 test "a foul that's entered either side of rewinds counts once, even after a restart" {
   with_server(() => {
-    stop_after_fouls("4", 0)
+    play_until_stop()
     _ = sign_in("referee")
     expect send("ann", "1 p1 4:00 v3 FOUL home 4") == ["ACK 1 recorded 1"]
     expect send("referee", "1 p1 4:00 v3 REWIND 4:10") == ["ACK 1 done"]
@@ -360,8 +377,8 @@ test "a foul that's entered either side of rewinds counts once, even after a res
 
     expect send("referee", "2 p1 4:10 v4 REWIND 4:20") == ["ACK 2 done"]
     expect send("cy", "5 p1 4:20 v5 FOUL home 4") == ["ACK 5 merged 1"]
-    expect exchange("again", "HELLO bo-0123456789abcdef\n")[1].contains("fouls 1-0")
-    expect send("again", "RECORD")[0]
+    expect scoreboard()[0].contains("fouls 1-0")
+    expect send("bo", "RECORD")[0]
       == "PLAY 1 home counted | ann p1 4:00.0 v3 FOUL 4 | bo p1 4:10.0 v4 FOUL 4"
         + " | cy p1 4:20.0 v5 FOUL 4"
     expect send("bo", "2 p1 4:20 v5 FOUL home 4") == ["ACK 2 recorded 2"]
@@ -370,7 +387,7 @@ test "a foul that's entered either side of rewinds counts once, even after a res
 
 test "reports from either side of a rewind that are sent together count once" {
   with_server(() => {
-    stop_after_fouls("4", 0)
+    play_until_stop()
     _ = sign_in("referee")
     _ = send("referee", "1 p1 4:00 v3 REWIND 4:10")
     replies =
@@ -386,7 +403,7 @@ test "of a start and a rewind to the period before that are sent together, just 
     _ = send("cy", "4 p1 0:00 v2 PERIOD 10:00")
     replies =
       send_together([("cy", "5 p2 10:00 v3 START"), ("referee", "1 p2 10:00 v3 REWIND p1 0:01.5")])
-    state = exchange("bo", "HELLO bo-0123456789abcdef\n")[1]
+    state = scoreboard()[0]
     if state.starts_with("STATE p1 0:01.5 v4 stopped") {
       expect replies == [["ACK 5 refused stale"], ["ACK 1 done"]]
     } else {
@@ -408,9 +425,8 @@ test "a stop and a rewind at one whistle leave the referee's time, whichever arr
     }
 
     expect replies == [["ACK 4 {stop}"], ["ACK 1 done"]]
-    expect exchange("bo", "HELLO bo-0123456789abcdef\n")[1]
-      .starts_with("STATE p1 5:00.0 v{version} stopped")
-    expect send("bo", "RECORD") == ["REWIND p1 5:00.0 v{version} from {from}", "END"]
+    expect scoreboard()[0].starts_with("STATE p1 5:00.0 v{version} stopped")
+    expect send("referee", "RECORD") == ["REWIND p1 5:00.0 v{version} from {from}", "END"]
   })
 }
 
@@ -425,7 +441,7 @@ test "the referee is shown a disputed substitution, even after a restart, and ru
     power_loss()
     start([])
     state = "STATE p0 0:00.0 v0 stopped score 0-0 fouls 0-0"
-    expect exchange("referee", "HELLO referee-0123456789abcdef\n") == [
+    expect sign_in_and_look("referee") == [
       "WELCOME referee next 1",
       "{state} home 1,2,3,4,5 away - held 1",
       "HELD 1 home held disagreement | ann p0 0:00.0 v0 SUB 4 12 | bo p0 0:00.0 v0 SUB 5 12",
@@ -449,7 +465,7 @@ test "a basket for the wrong team is queried, even after a restart, and the refe
 
     power_loss()
     start([])
-    expect exchange("referee", "HELLO referee-0123456789abcdef\n")
+    expect sign_in_and_look("referee")
       == ["WELCOME referee next 1", "{clock} score 2-2 {rest}", query]
     strike = "1 p1 8:50 v0 STRIKE 2\n"
     expect exchange("referee", strike) == ["ACK 1 done", "{clock} score 2-0 {rest}"]
@@ -466,8 +482,8 @@ test "a basket for the wrong team is queried, even after a restart, and the refe
     start([])
     _ = reconnect("referee")
     expect exchange("referee", strike) == ["ACK 1 done"]
-    expect exchange("again", "HELLO bo-0123456789abcdef\n")[1..] == ["{clock} score 2-3 {rest}"]
-    expect send("again", "RECORD")[1..] == [
+    expect scoreboard() == ["{clock} score 2-3 {rest}"]
+    expect send("referee", "RECORD")[1..] == [
       "PLAY 2 away corrected away BASKET 20 3 | {reports}",
       "CORRECTION 2 p1 8:50.0 v0 struck",
       "CORRECTION 2 p1 8:00.0 v2 corrected away BASKET 20 3",
@@ -484,25 +500,14 @@ test "a strike and late reports that arrive together leave the play struck" {
     _ = send("ann", basket)
     expect send_together([("referee", "1 p1 8:50 v0 STRIKE 1"), ("bo", basket), ("cy", basket)])
       == [["ACK 1 done"], ["ACK 1 merged 1"], ["ACK 1 merged 1"]]
-    expect exchange("again", "HELLO bo-0123456789abcdef\n")[1..]
-      == ["STATE p0 0:00.0 v0 stopped score 0-0 fouls 0-0 home - away - held 0"]
+    expect scoreboard() == ["STATE p0 0:00.0 v0 stopped score 0-0 fouls 0-0 home - away - held 0"]
   })
-}
-
-// Has cy stop the clock at 4:00, and ann report fouls by a home player, one each minute from 9:00
-// down.
-fn stop_after_fouls(player: Str, count: Int) {
-  tip_off()
-  _ = send("cy", "4 p1 4:00 v2 STOP")
-  for console in ["ann", "bo"] { _ = sign_in(console) }
-  for i in 0..count {
-    _ = send("ann", "{i + 1} p1 {9 - i}:00 v2 FOUL home {player}")
-  }
 }
 
 test "every console is told of a fifth foul, even after a restart" {
   with_server(() => {
-    stop_after_fouls("4", 4)
+    play_until_stop()
+    report_four_fouls("4")
     _ = exchange("bo", "")
     expect send("ann", "5 p1 5:00 v2 FOUL home 4") == ["ACK 5 recorded 5"]
     expect exchange("bo", "") == [
@@ -516,7 +521,7 @@ test "every console is told of a fifth foul, even after a restart" {
 
     power_loss()
     start([])
-    expect exchange("referee", "HELLO referee-0123456789abcdef\n") == [
+    expect sign_in_and_look("referee") == [
       "WELCOME referee next 1",
       "STATE p1 4:00.0 v3 stopped score 2-0 fouls 6-0 home 12,5,6,7,8 away - held 0",
       "OUT home 4 fouls 6 off_court",
@@ -526,10 +531,11 @@ test "every console is told of a fifth foul, even after a restart" {
 
 test "a substitution that's sent together with the fifth foul is made just if it applies first" {
   with_server(() => {
-    stop_after_fouls("12", 4)
+    play_until_stop()
+    report_four_fouls("12")
     replies =
       send_together([("ann", "5 p1 5:00 v2 FOUL home 12"), ("bo", "1 p1 4:00 v3 SUB home 4 12")])
-    shown = exchange("referee", "HELLO referee-0123456789abcdef\n")[1..]
+    shown = scoreboard()
     state = "STATE p1 4:00.0 v3 stopped score 0-0 fouls 5-0"
     if replies[0] == ["ACK 5 recorded 5"] {
       expect replies[1] == ["ACK 1 held 6"]
@@ -547,7 +553,8 @@ test "a substitution that's sent together with the fifth foul is made just if it
 
 test "a substitution that waits for a skipped number goes by the fouls that count when it applies" {
   with_server(() => {
-    stop_after_fouls("12", 4)
+    play_until_stop()
+    report_four_fouls("12")
     expect send("ann", "6 p1 4:00 v3 SUB home 4 12") == ["WAIT 6", "RESEND 5"]
     expect send("ann", "5 p1 5:00 v2 FOUL home 12") == ["ACK 5 recorded 5", "ACK 6 held 6"]
   })
@@ -558,7 +565,7 @@ test "an event that can't be saved isn't acknowledged or shown" {
     _ = sign_in("ann")
     set_disk_fault(:full)
     expect exchange("ann", "1 p1 9:00 v0 FOUL home 4\n") == ["ERR down"]
-    expect exchange("bo", "HELLO bo-0123456789abcdef\n")[1].contains("fouls 0-0")
+    expect scoreboard()[0].contains("fouls 0-0")
 
     set_disk_fault(:ok)
     expect reconnect("ann") == ["WELCOME ann next 1"]
@@ -574,7 +581,7 @@ test "whatever fails, an acknowledged event is kept, and a resent one counts onc
     _ = sign_in("ann")
     replies = simulate(() => send("ann", "{second}\n{first}"))
 
-    greeting = send("again", "HELLO ann-0123456789abcdef")
+    greeting = send("again", hello("ann"))
     if replies.has("ACK 1 recorded 1") { expect greeting == ["WELCOME ann next 3"] }
     if replies.has("WAIT 2") { expect greeting != ["WELCOME ann next 1"] }
 
