@@ -1,5 +1,5 @@
 import ./game { Game }
-import ./helpers { give_fouls, notices, running_game, say, stopped_game }
+import ./helpers { expect_outcomes, give_fouls, notices, running_game, say, stopped_game }
 import ./output
 
 fn game_with_starters() -> Game {
@@ -158,6 +158,57 @@ test "a ruling comes back to the referee if a substitution that it depended on i
   expect say(edit game, "referee", "p1 7:00 v2 RULE 1 5 12") == "done"
   expect say(edit game, "referee", "p1 7:00 v2 RULE 2 12 13") == "done"
   expect home(game) == "1,2,3,4,13"
+}
+
+test "a ruling that a dispute has taken back is forgotten, so a late report of it is a new play" {
+  var game = stopped_game()
+  expect_outcomes(edit game, [
+    ("ann", "p1 9:00 v2 SUB home 4 12", "recorded 1"),
+    ("ann", "p1 8:00 v2 SUB home 9 14", "held 2"),
+    ("referee", "p1 4:00 v3 RULE 2 12 13", "done"),
+    ("bo", "p1 9:00 v2 SUB home 5 12", "held 1"),
+    ("referee", "p1 4:00 v3 RULE 1 4 12", "done"),
+    ("bo", "p1 8:00 v2 SUB home 12 13", "recorded 3"),
+  ])
+  expect home(game) == "13,5,6,7,8"
+  expect notices(game) == ["HELD 2 home held not_on_court | ann p1 8:00.0 v2 SUB 9 14"]
+}
+
+test "a dismissed substitution takes in a repeat of it, and can't be ruled on again" {
+  var game = stopped_game()
+  expect_outcomes(edit game, [
+    ("ann", "p1 4:00 v3 SUB home 9 12", "held 1"),
+    ("referee", "p1 4:00 v3 DISMISS 1", "done"),
+    ("bo", "p1 4:00 v3 SUB home 9 12", "merged 1"),
+    ("bo", "p1 4:00 v3 SUB home 4 12", "recorded 2"),
+    ("referee", "p1 4:00 v3 RULE 1 4 12", "refused not_held"),
+  ])
+  expect home(game) == "12,5,6,7,8" and game.held_count() == 0
+}
+
+test "a late dispute of a substitution that was never made takes no later one back" {
+  var game = stopped_game()
+  expect_outcomes(edit game, [
+    ("ann", "p1 9:00 v2 SUB home 9 12", "held 1"),
+    ("ann", "p1 8:00 v2 SUB home 5 13", "recorded 2"),
+    ("bo", "p1 9:00 v2 SUB home 5 12", "held 1"),
+    ("referee", "p1 4:00 v3 RULE 1 5 12", "refused not_on_court"),
+  ])
+  expect home(game) == "4,13,6,7,8"
+  expect notices(game)
+    == ["HELD 1 home held disagreement | ann p1 9:00.0 v2 SUB 9 12 | bo p1 9:00.0 v2 SUB 5 12"]
+}
+
+test "the referee can undo neither the starters nor a substitution that's made for both teams" {
+  var game = stopped_game()
+  expect_outcomes(edit game, [
+    ("cy", "p1 4:00 v3 STARTERS away 4,5,6,7,8", "done"),
+    ("referee", "p1 4:00 v3 STARTERS away 4,5,6,7,9", "refused other_starters"),
+    ("ann", "p1 4:00 v3 SUB away 4 12", "recorded 1"),
+    ("bo", "p1 4:00 v3 SUB home 4 12", "recorded 2"),
+    ("referee", "p1 4:00 v3 DISMISS 1", "refused not_held"),
+  ])
+  expect home(game) == "12,5,6,7,8" and output.lineup_text(game, :away) == "12,5,6,7,8"
 }
 
 test "a new account of a substitution isn't dropped because of an earlier ruling" {
@@ -442,6 +493,19 @@ test "a dispute about who left puts a player who has fouled out back, until the 
   expect notices(game)[1..] == ["OUT home 4 fouls 5 on_court"]
   expect say(edit game, "referee", "p1 4:00 v3 RULE 6 4 12") == "done"
   expect notices(game) == ["OUT home 4 fouls 5 off_court"]
+}
+
+test "04 can come on when 4 has fouled out" {
+  var game = stopped_game()
+  give_fouls(edit game, "home 4", 5)
+  expect_outcomes(edit game, [
+    ("ann", "p1 4:00 v3 SUB home 4 12", "recorded 6"),
+    ("ann", "p1 4:00 v3 SUB home 5 04", "recorded 7"),
+    ("ann", "p1 4:00 v3 SUB home 6 4", "held 8"),
+  ])
+  expect home(game) == "12,04,6,7,8"
+  expect notices(game)
+    == ["HELD 8 home held fouled_out | ann p1 4:00.0 v3 SUB 6 4", "OUT home 4 fouls 5 off_court"]
 }
 
 test "a starter isn't checked for fouls" {

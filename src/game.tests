@@ -1,5 +1,6 @@
 import ./helpers {
-  clock_after, notices, queried, running_game, say, stopped_game, time_text, totals,
+  clock_after, expect_outcomes, notices, queried, running_game, say, stopped_game, time_text,
+  totals,
 }
 import ./output
 
@@ -111,7 +112,7 @@ test "a rewind's stamp also stands for where the clock stopped, when it arrives 
 
 test "a new period's stamp also stands for the buzzer, and a play stays in its first period" {
   var game = stopped_game()
-  steps = [
+  expect_outcomes(edit game, [
     ("cy", "p1 4:00 v3 START", "done"),
     ("ann", "p1 0:00 v4 FOUL home 4", "recorded 1"),
     ("ann", "p1 0:00 v4 SUB home 4 12", "recorded 2"),
@@ -119,14 +120,26 @@ test "a new period's stamp also stands for the buzzer, and a play stays in its f
     ("bo", "p2 10:00 v5 FOUL home 4", "merged 1"),
     ("bo", "p2 10:00 v5 SUB home 5 12", "held 2"),
     ("cy", "p2 9:00 v5 FOUL home 4", "recorded 3"),
-  ]
-  for (console, text, outcome) in steps { expect say(edit game, console, text) == outcome }
-
+  ])
   expect notices(game)
     == ["HELD 2 home held disagreement | ann p1 0:00.0 v4 SUB 4 12 | bo p2 10:00.0 v5 SUB 5 12"]
   expect output.lineup_text(game, :home) == "4,5,6,7,8"
   expect output.scoresheet(game).lines()[1..]
     == ["PERIOD p1 score 0-0 fouls 1-0", "PERIOD p2 score 0-0 fouls 1-0", "END"]
+}
+
+test "a play stays in the new period if that's where its first report was stamped" {
+  var game = stopped_game()
+  expect_outcomes(edit game, [
+    ("cy", "p1 4:00 v3 START", "done"),
+    ("cy", "p1 0:00 v4 STOP", "done"),
+    ("cy", "p1 0:00 v5 PERIOD 10:00", "done"),
+    ("bo", "p2 10:00 v6 BASKET home 4 2", "recorded 1"),
+    ("ann", "p1 0:02 v4 BASKET home 4 3", "merged 1"),
+  ])
+  expect queried(game) == [1]
+  expect output.scoresheet(game).lines()
+    == ["PLAYER home 4 points 2 fouls 0", "PERIOD p2 score 2-0 fouls 0-0", "END"]
 }
 
 test "only just the period, time and version that were set stand for another time" {

@@ -9,6 +9,11 @@ pub fn say(edit game: Game, console: Str, text: Str) -> Text {
   output.outcome_text(game.apply(console, event, Moment.epoch()))
 }
 
+// Has each console say its event in turn, and expects that outcome.
+pub fn expect_outcomes(edit game: Game, steps: [(Str, Str, Str)]) {
+  for (console, text, outcome) in steps { expect say(edit game, console, text) == outcome }
+}
+
 // A time as a console sends it, such as 4:58.3.
 pub fn time_text(tenths: Int) -> Text {
   "{tenths / 600}:{(tenths % 600 / 10).zero_pad(2)}.{tenths % 10}"

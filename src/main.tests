@@ -145,6 +145,20 @@ test "a bad line closes the connection, and doesn't use up its number" {
   })
 }
 
+test "a connection signs in first and only once, and its lines may end in CR LF" {
+  with_server(() => {
+    play_until_stop()
+    stranger = write_bytes("stranger", "RECORD\n", 1s)
+    expect stranger.bytes() == "ERR syntax\n" and stranger.is_closed()
+
+    expect send("crlf", "{hello("ann")}\r") == ["WELCOME ann next 1"]
+    expect send("crlf", "1 p1 4:00 v3 FOUL home 4\r") == ["ACK 1 recorded 1"]
+    second = write_bytes("crlf", "{hello("ann")}\r\n", 1s)
+    expect second.bytes() == "ERR syntax\n" and second.is_closed()
+    expect reconnect("ann") == ["WELCOME ann next 2"]
+  })
+}
+
 test "an event that's resent after a power failure counts once" {
   with_server(() => {
     _ = sign_in("ann")
@@ -324,6 +338,23 @@ test "a rewind that's resent doesn't set the clock back again" {
     _ = reconnect("referee")
     expect exchange("referee", "{rewind}\n") == ["ACK 3 done"]
     expect scoreboard()[0].starts_with("STATE p1 9:00.0 v5")
+  })
+}
+
+test "a resent rewind may spell its times another way, but conflicts if it now names its period" {
+  with_server(() => {
+    play_until_stop()
+    _ = sign_in("referee")
+    expect send("referee", "1 p1 4:00 v3 REWIND 4:10") == ["ACK 1 done"]
+    if each(false, true) {
+      power_loss()
+      start([])
+      _ = reconnect("referee")
+    }
+
+    expect send("referee", "1 p1 4:00.0 v3 REWIND 04:10.0") == ["ACK 1 done"]
+    expect send("referee", "1 p1 4:00 v3 REWIND p1 4:10") == ["CONFLICT 1"]
+    expect send("referee", "RECORD") == ["REWIND p1 4:10.0 v4 from 4:00.0", "END"]
   })
 }
 
