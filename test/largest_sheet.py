@@ -4,9 +4,7 @@ import sys
 import time
 
 sys.dont_write_bytecode = True
-from largest_game import QUOTA, connect, fill_quota, read_until, with_server
-
-SHIRTS = [f"{n}" for n in range(100)] + [f"0{n}" for n in range(10)]
+from harness import QUOTA, SHIRTS, connect, fill_quota, read_until, server
 
 
 def baskets(team):
@@ -46,4 +44,5 @@ def play():
     assert len(only("CORRECTION", ask("RECORD"))) == QUOTA
 
 
-with_server(play)
+with server():
+    play()

@@ -3,9 +3,7 @@
 import sys
 
 sys.dont_write_bytecode = True
-from largest_game import QUOTA, connect, fill_quota, read_until, with_server
-
-SHIRTS = [f"{n}" for n in range(100)] + [f"0{n}" for n in range(10)]
+from harness import QUOTA, SHIRTS, connect, fill_quota, read_until, server
 
 
 def spaced(actions):
@@ -41,4 +39,5 @@ def play():
         assert read_until(lines, expected[-1])[-len(expected):] == expected
 
 
-with_server(play)
+with server():
+    play()

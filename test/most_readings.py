@@ -3,12 +3,11 @@
 import sys
 
 sys.dont_write_bytecode = True
-from largest_game import QUOTA, fill_quota, with_server
+from harness import QUOTA, fill_quota, open_with_rewinds, server
 
 
 def play():
-    rewinds = [f"p1 1:00 v1 {action}" for action in ["START", "REWIND 1:01"]] * (QUOTA // 2 - 1)
-    fill_quota("referee", ["p0 0:00 v0 PERIOD 10:00", "p1 9:00 v1 STARTERS home 1,2,3,4,5"] + rewinds)
+    open_with_rewinds("1:01")
 
     # Both readings of each report are near both readings of every play.
     last_rewind = f"p1 1:01 v{QUOTA - 1}"
@@ -17,4 +16,5 @@ def play():
         assert state.startswith(f"STATE p1 1:01.0 v{QUOTA - 1} stopped score {QUOTA}-0 "), state
 
 
-with_server(play)
+with server():
+    play()
