@@ -16,18 +16,19 @@ def token(name):
 
 
 @contextlib.contextmanager
-def server():
-    """Runs the built server during a block. SIGTERM then has to stop it cleanly."""
+def server(data="data", then_kill=False):
+    """Runs the built server during a block. Unless it's to be killed, SIGTERM has to stop it cleanly."""
     process = subprocess.Popen(
         [os.environ["PROGRAM"], "--listen", f"127.0.0.1:{PORT}"],
-        env={**os.environ, "TOKENS": ",".join(f"{name}:{token(name)}" for name in NAMES), "DATA": "data"},
+        env={**os.environ, "TOKENS": ",".join(f"{name}:{token(name)}" for name in NAMES), "DATA": data},
         stdout=subprocess.PIPE,
     )
     try:
         process.stdout.readline()
         yield
-        process.terminate()
-        assert process.wait(30) == 0
+        if not then_kill:
+            process.terminate()
+            assert process.wait(30) == 0
     finally:
         process.kill()
         process.wait()
@@ -37,6 +38,23 @@ def connect(name):
     connection = socket.create_connection(("127.0.0.1", PORT), timeout=120)
     connection.sendall(f"HELLO {token(name)}\n".encode())
     return connection, connection.makefile()
+
+
+class Console:
+    """A connection on which every line that arrives has to be the one that's expected."""
+
+    def __init__(self, name, *greeting):
+        self.connection, self.lines = connect(name)
+        self.expect("HELLO", greeting)
+
+    def exchange(self, sent, *answer):
+        self.connection.sendall(f"{sent}\n".encode())
+        self.expect(sent, answer)
+
+    def expect(self, sent, answer):
+        for expected in answer:
+            line = self.lines.readline()
+            assert line == f"{expected}\n", f"{sent}: got {line!r}, and not {expected!r}"
 
 
 def read_until(lines, prefix):
