@@ -98,8 +98,59 @@ def before_second_readings(data):
         referee.exchange("6 p1 3:10 v6 FOUL home 5", "ACK 6 merged 5", f"STATE p1 3:10.0 v6 {rest}")
 
 
+def before_report_version_2(data):
+    """The referee rewound from 4:00 to 4:10 without naming the period, and later from 3:00 to 3:10, naming
+    it. Its event 9 is another rewind that waits. Play 1 has two readings, and play 2 is in restored time."""
+
+    def state(clock, score, fouls):
+        return f"STATE p1 {clock} stopped score {score} fouls {fouls} home - away - held 0"
+
+    with server(data, then_kill=True):
+        referee = Console("referee", "WELCOME referee next 8", "RESEND 8", state("3:10.0 v6", "0-0", "1-1"))
+        for event, answer in [
+            ("1 p0 0:00 v0 PERIOD 10:00", "ACK 1 done"),
+            ("2 p1 10:00 v1 START", "ACK 2 done"),
+            ("3 p1 4:00 v2 STOP", "ACK 3 done"),
+            ("4 p1 4:00 v3 REWIND 4:10", "ACK 4 done"),
+            ("4 p1 4:00 v3 REWIND p1 4:10", "CONFLICT 4"),
+            ("6 p1 3:00 v5 REWIND p1 3:10", "ACK 6 done"),
+            ("6 p1 3:00 v5 REWIND 3:10", "CONFLICT 6"),
+            ("9 p1 3:20 v7 REWIND p1 3:30", "WAIT 9"),
+        ]:
+            referee.exchange(event, answer)
+        referee.exchange("8 p1 3:10 v6 REWIND 3:20", "ACK 8 done", "ACK 9 done", state("3:30.0 v8", "0-0", "1-1"))
+
+        cy = Console("cy", "WELCOME cy next 1", state("3:30.0 v8", "0-0", "1-1"))
+        cy.exchange("1 p1 4:00 v2 FOUL home 4", "ACK 1 merged 1", state("3:30.0 v8", "0-0", "1-1"))
+        cy.exchange("2 p1 4:05 v2 FOUL home 5", "ACK 2 recorded 3", state("3:30.0 v8", "0-0", "2-1"))
+        cy.exchange("3 p1 3:00 v5 BASKET home 4 2", "ACK 3 recorded 4", state("3:30.0 v8", "2-0", "2-1"))
+
+    with server(data):
+        bo = Console("bo", "WELCOME bo next 2", state("3:30.0 v8", "2-0", "2-1"))
+        bo.exchange("2 p1 3:30 v8 BASKET home 4 2", "ACK 2 merged 4", state("3:30.0 v8", "2-0", "2-1"))
+        bo.exchange(
+            "RECORD",
+            "PLAY 1 home counted | ann p1 4:10.0 v4 FOUL 4 | cy p1 4:00.0 v2 FOUL 4",
+            "PLAY 2 home corrected away FOUL 5 | ann p1 4:05.0 v5 FOUL 5 | bo p1 4:05.0 v5 away FOUL 5",
+            "PLAY 3 home counted | cy p1 4:05.0 v2 FOUL 5",
+            "PLAY 4 home counted | cy p1 3:00.0 v5 BASKET 4 2 | bo p1 3:30.0 v8 BASKET 4 2",
+            "REWIND p1 4:10.0 v4 from 4:00.0",
+            "REWIND p1 3:10.0 v6 from 3:00.0",
+            "REWIND p1 3:20.0 v7 from 3:10.0",
+            "REWIND p1 3:30.0 v8 from 3:20.0",
+            "CORRECTION 2 p1 3:10.0 v6 corrected away FOUL 5",
+            "END",
+        )
+
+
 # Each check is given the game that has its name.
-for check in [before_rewinds_named_periods, before_corrections, before_fouling_out, before_second_readings]:
+for check in [
+    before_rewinds_named_periods,
+    before_corrections,
+    before_fouling_out,
+    before_second_readings,
+    before_report_version_2,
+]:
     name = check.__name__
     zipfile.ZipFile(pathlib.Path(__file__).parent / "saved_games" / f"{name}.zip").extractall(name)
     check(name)
