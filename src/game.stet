@@ -3,15 +3,15 @@ import server/store
 import ./clock { GameClock }
 import ./court { Court, earlier_ones_stay, fits, includes, replay, Substitution, swapped }
 import ./event {
-  Call, ClockChange, Correction, Details, Event, foul_limit, Lineup, PlayId, Player, referee,
-  Refusal, Ruling, Stamp, Swap, Team,
+  Call, ClockChange, Correction, Details, Event, foul_limit, Lineup, Period, PlayId, Player,
+  referee, Refusal, Ruling, Stamp, Swap, Team, Tenths,
 }
 import ./play {
-  CorrectionEntry, Doubt, fouls_in, fouls_on, Play, points_in, Reading, Report, Rewind,
-  same_play_window, Status,
+  Doubt, fouls_in, fouls_on, Play, points_in, Reading, Report, same_play_window, Status,
 }
 
-part game_terms
+part game/clock_history, game/filing, game/indexes, game/lineups, game/score
+part game/spec/clock_history, game/spec/filing, game/spec/lineups, game/spec/record, game/spec/score
 
 // What came of an event.
 pub type Outcome =
@@ -20,67 +20,6 @@ pub type Outcome =
   | merged(PlayId)    // Another console has already reported this play.
   | held(PlayId)      // It's a substitution that waits for the referee.
   | refused(Refusal)
-
-pub data Tally { points: Int = 0, fouls: Int = 0 }
-
-// With `times` of -1, this takes the call off again.
-pub fn Tally.add(edit self, call: Call, times: Int = 1) {
-  match call {
-    :basket(_, points) => @points += times * points
-    :foul(_) => @fouls += times
-    :substitution(_) => {}
-  }
-}
-
-pub data PlayIndexes {
-  time: store.Index<(Int, Int)>,  // by each reading of the first report
-  held: store.Index<Text>,
-  held_leaving: store.Index<(Text, Text)>,  // by team and player
-  held_entering: store.Index<(Text, Text)>,
-  queried: store.Index<Text>,
-  fouler: store.Index<(Text, Text)>,  // the fouls as they count now, by team and player
-}
-
-pub PlayIndexes is store.Indexes<PlayId, Play> {
-  fn add_keys(edit self, _id: PlayId, play: Play) {
-    claim every key: (Int, Int) {
-      @time.has(key) == ((old @time).has(key) or play.is_between(key.0, key.1, key.1))
-    }
-
-    claim every key: (Text, Text) {
-      @held_leaving.has(key) == ((old @held_leaving).has(key) or play.held_leaving().has(key))
-        and @held_entering.has(key)
-          == ((old @held_entering).has(key) or play.held_entering().has(key))
-    }
-
-    claim every team: Team, player: Player {
-      @fouler.has((team.name, player))
-        == ((old @fouler).has((team.name, player))
-          or (play.is_by(player) and play.fouls_by(team) == 1))
-    }
-
-    @time.add((play.first.stamp.period, play.first.stamp.left))
-    if play.first.whistle?.stamp is some(whistle) { @time.add((whistle.period, whistle.left)) }
-    if play.status is :held(_) { @held.add("") }
-    if play.is_queried { @queried.add("") }
-    if play.counts_as() is some(details) and details.call is :foul(player) {
-      @fouler.add((details.team.name, player))
-    }
-
-    add_each(edit @held_leaving, play.held_leaving())
-    add_each(edit @held_entering, play.held_entering())
-  }
-}
-
-fn add_each(edit index: store.Index<(Text, Text)>, keys: [(Text, Text)]) {
-  claim every key: (Text, Text) { index.has(key) == ((old index).has(key) or keys.has(key)) }
-
-  for added in keys { index.add(added) }
-}
-
-type StampKey = (Int, Int, Int)
-
-fn key_of(stamp: Stamp) -> StampKey { (stamp.period, stamp.left, stamp.version) }
 
 pub type Game {
   pub readonly clock: GameClock = GameClock.new(),
@@ -97,28 +36,6 @@ pub type Game {
 pub Game is store.Tables
 
 pub fn Game.new() -> Game { Game {} }
-
-pub fn Game.held_count(self) -> Int { @plays.count_by(it => it.held, "") }
-
-// The oldest substitutions that wait for the referee.
-pub fn Game.oldest_held(self, limit: Size) -> List<(PlayId, Play)> {
-  @plays.all_with_key(it => it.held, "").limit(limit).to_list()
-}
-
-// The oldest baskets and fouls that the referee is asked to check.
-pub fn Game.oldest_queried(self, limit: Size) -> List<(PlayId, Play)> {
-  @plays.all_with_key(it => it.queried, "").limit(limit).to_list()
-}
-
-// How many fouls count for a player now, over the whole game.
-pub fn Game.foul_count(self, team: Team, player: Player) -> Int {
-  // The store counts no higher than this.
-  claim result == min(fouls_on(@plays.entries(), team, player), 1 << 50) by {
-    @counts_each_foul(team, player, @plays.rows_with(it => it.fouler, (team.name, player)))
-  }
-
-  @plays.count_by(it => it.fouler, (team.name, player))
-}
 
 pub fn Game.apply(edit self, console: Str, event: Event, now: Moment) -> Outcome {
   claim @tallies_follow_plays(old self)
@@ -400,333 +317,4 @@ pub fn Game.apply(edit self, console: Str, event: Event, now: Moment) -> Outcome
   }
 }
 
-// Nothing calls this. It proves, in the spec's own terms, that if one console's substitution is
-// made and the next report disagrees with it, then both teams' lineups are as they were before
-// either.
-pub fn disagreement_restores_lineups(
-  edit game: Game,
-  first: (Text, Event),
-  second: (Text, Event),
-  now: Moment,
-) -> ProofOnly<Bool> {
-  claim result
-
-  spec was = game
-  :recorded(id) = game.apply(first.0, first.1, now) else return proof_only(true)
-  if game.apply(second.0, second.1, now) != :held(id) { return proof_only(true) }
-  proof {
-    if was.is_valid()
-        and first.1.action is :play(team, :substitution(swap))
-        and second.1.action is :play(_, :substitution(rival))
-        and was.courts.row(team.name) is some(court) {
-      earlier_ones_stay(court.starters, court.made, id, swap, rival)
-    }
-  }
-
-  proof_only(
-    if was.is_valid() {
-      every team: Team {
-        game.courts.row(team.name)?.players == was.courts.row(team.name)?.players
-      }
-    }
-  )
-}
-
-fn Game.name_starters(edit self, team: Team, starters: Lineup) -> Outcome {
-  claim if (old self).is_valid() { @is_valid() }
-
-  if @courts.get(team.name) is some(court) {
-    return if court.starters.sorted() == starters.sorted() {
-      :done
-    } else {
-      :refused(:other_starters)
-    }
-  }
-
-  @courts.insert(team.name, Court(starters))
-  :done
-}
-
-fn Game.change_clock(edit self, console: Str, stamp: Stamp, change: ClockChange, now: Moment) {
-  (period, left) = (@clock.period, @clock.left_at(stamp))
-  last_stop = @clock.whistle_at(stamp) else @whistles.get(key_of(@clock.shown(now)))
-  @clock.change(console, stamp, change, now)
-  if change is not :start | :stop and last_stop is some(whistle) {
-    @whistles.insert(key_of(@clock.shown(now)), whistle)
-  }
-
-  if change is :rewind(to) | :rewind_in(_, to) {
-    from = if @clock.period == period { left } else { 0 }  // The period before had run out.
-    @rewinds.insert(@clock.version, Rewind { period: @clock.period, from, to })
-  }
-}
-
-fn Game.report_of(self, console: Str, stamp: Stamp, call: Call) -> Report {
-  // The claims about events call this too, so these say what's in a report.
-  claim result.console == console and result.stamp == stamp and result.call == call
-  claim result.replayed_since == @replayed_since(stamp) and result.other_team is none
-  claim result.whistle?.stamp == @whistles.row(key_of(stamp))
-  claim if result.whistle is some(stop) { stop.replayed_since == @replayed_since(stop.stamp) }
-
-  whistle = @whistles.get(key_of(stamp))
-    .map(stop => Reading { stamp: stop, replayed_since: @replayed_since(stop) })
-  Report { console, stamp, call, replayed_since: @replayed_since(stamp), whistle }
-}
-
-fn Game.report_play(edit self, team: Team, report: Report) -> Outcome {
-  claim @tallies_follow_plays(old self)
-  claim if (old self).is_valid() { @is_valid() }
-
-  id = match @find_same_play(team, report) {
-    :same(id) => id
-    :new(has_lookalike, is_other_account) =>
-      return @add_play(team, report, is_queried: has_lookalike, is_other_account)
-  }
-
-  play = @play(id)
-  @plays.put(id, play.joined_by(team, report))
-  if report.call is :substitution(rival)
-      and report.call != play.first.call
-      and play.status is not :ruled(_) {
-    @dispute(team, id, rival)
-    return :held(id)
-  }
-
-  if play.status is :held(_) { :held(id) } else { :merged(id) }
-}
-
-// Which play a report is of. A new basket or foul has a lookalike if it may be a slip for a
-// recorded one, and a new substitution may be another account of one that has been made.
-type Found = same(PlayId) | new(has_lookalike: Bool, is_other_account: Bool)
-
-// Of the plays that a report could be, takes the oldest of those that rank best.
-fn Game.find_same_play(self, team: Team, report: Report) -> Found {
-  claim if result is :same(id) { @is_best_match(id, team, report) }
-  claim if result is :new(is_doubtful, clashes) {
-    is_doubtful == @has_lookalike(report)
-      and clashes == @is_other_account(team, report)
-      and every id: PlayId { not @has_match(id, team, report) }
-  }
-
-  var nearby = @plays_near(report.stamp)
-  if report.whistle is some(whistle) { nearby.append(@plays_near(whistle.stamp)) }
-  nearby.sort()
-  nearby.dedup()  // Each play could have been found four times.
-
-  var best: (Int, PlayId)? = none, has_lookalike = false, is_other_account = false
-  for done, id in nearby {
-    invariant if best is some((preference, chosen)) {
-      @plays.row(chosen) is some(play)
-        and play.matches(team, report)
-        and preference == play.preference(team, report.call)
-    }
-
-    invariant every seen in nearby[..done] {
-      if @plays.row(seen) is some(play) and play.matches(team, report) {
-        best is some(best_rank) and best_rank <= (play.preference(team, report.call), seen)
-      }
-    }
-
-    invariant has_lookalike == any seen in nearby[..done] { @has_near_match(seen, report) }
-    invariant is_other_account == any seen in nearby[..done] { @has_clash(seen, team, report) }
-
-    play = @play(id)
-    if play.looks_like(report) { has_lookalike = true }
-    if play.is_overlapped_by(team, report) { is_other_account = true }
-    if not play.could_be(team, report) { continue }
-    rank = (play.rank_for(team, report.call), id)
-    if best is some(best_rank) and best_rank < rank { continue }
-    best = rank
-  }
-
-  if best is some((_, id)) { :same(id) } else { :new(has_lookalike, is_other_account) }
-}
-
-fn Game.plays_near(self, stamp: Stamp) -> List<PlayId> {
-  claim every id: PlayId {
-    if @plays.row(id) is some(play)
-        and play.is_between(stamp.period, stamp.left - 30, stamp.left + 30) {
-      result.has(id)
-    }
-  }
-
-  // A proof can't follow a range of an index, since `add_keys` adds keys in a loop.
-  var nearby = List<PlayId>()
-  for left in stamp.left - same_play_window..stamp.left + same_play_window + 1 {
-    invariant every id: PlayId {
-      if @plays.row(id) is some(play) and play.is_between(stamp.period, stamp.left - 30, left - 1) {
-        nearby.has(id)
-      }
-    }
-
-    nearby.append(@plays.all_with_key(it => it.time, (stamp.period, left)).keys())
-  }
-
-  nearby
-}
-
-// Whether a console had seen the rewind with this version, and made its stamp in the restored time.
-spec fn Game.is_replay(self, version: Size, stamp: Stamp) -> Bool {
-  version <= stamp.version
-    and @rewinds.row(version) is some(rewind)
-    and rewind.restored(version, stamp)
-}
-
-fn Game.replayed_since(self, stamp: Stamp) -> Size {
-  claim result == 0 or @is_replay(result, stamp)
-  claim every version: Size {
-    if @is_replay(version, stamp) { version <= result }
-  }
-
-  for row in @rewinds.all().through(stamp.version).reversed() {
-    invariant every version: Size {
-      if @is_replay(version, stamp) { _rest.rows_left().has(version) }
-    }
-
-    if row.value().restored(row.key(), stamp) { return row.key() }
-  }
-
-  0
-}
-
 fn Game.play(self, id: PlayId) -> Play { @plays.get(id) else panic("a play is never removed") }
-
-fn Game.add_play(
-  edit self,
-  team: Team,
-  report: Report,
-  is_queried: Bool,
-  is_other_account: Bool,
-) -> Outcome {
-  proved require if is_queried { report.call is not :substitution(_) }
-  claim @tallies_follow_plays(old self)
-  claim if (old self).is_valid() { @is_valid() }
-
-  id = @plays.size() + 1
-  var play = Play { team, first: report, is_queried }
-  if report.call is :substitution(swap) {
-    if @overlaps_held(team, swap) {
-      play.status = :held(:player_in_doubt)
-    } else if @substitute(team, Substitution { play: id, swap }, is_other_account) is some(doubt) {
-      play.status = :held(doubt)
-    }
-  }
-
-  @insert_play(id, play)
-  if play.status is :held(_) { :held(id) } else { :recorded(id) }
-}
-
-fn Game.insert_play(edit self, id: PlayId, play: Play) {
-  claim @tallies_follow_plays(old self)
-
-  @plays.insert(id, play)
-  @add_to_tally(play, 1)
-}
-
-fn Game.add_to_tally(edit self, play: Play, times: Int) {
-  Details { team, call } = play.counts_as() else return
-  edit tally = if team is :home { @home } else { @away }
-  tally.add(call, times)
-}
-
-fn Game.correct(
-  edit self,
-  console: Str,
-  stamp: Stamp,
-  id: PlayId,
-  correction: Correction,
-) -> Outcome {
-  claim @tallies_follow_plays(old self)
-  claim if (old self).is_valid() { @is_valid() }
-
-  if console != referee { return :refused(:not_referee) }
-  was = @plays.get(id) else return :refused(:no_play)
-  if not was.can_take(correction) { return :refused(:wrong_kind) }
-
-  play = was.after(correction)
-  @plays.put(id, play)
-  @add_to_tally(was, -1)
-  @add_to_tally(play, 1)
-  @corrections.insert(@corrections.size() + 1, CorrectionEntry { play: id, stamp, correction })
-  :done
-}
-
-// Making such a substitution would settle the held one without the referee.
-fn Game.overlaps_held(self, team: Team, swap: Swap) -> Bool {
-  claim result == @is_in_doubt(team, swap)
-
-  @plays.count_by(it => it.held_leaving, (team.name, swap.leaving)) > 0
-    or @plays.count_by(it => it.held_entering, (team.name, swap.entering)) > 0
-}
-
-// Makes a substitution, or returns the first reason not to.
-fn Game.substitute(
-  edit self,
-  team: Team,
-  substitution: Substitution,
-  is_other_account: Bool = false,
-) -> Doubt? {
-  var court = @courts.get(team.name) else return :not_on_court
-  if court.substitute(substitution) is some(doubt) { return doubt }
-
-  // This isn't the court's job, since it also replays substitutions that later fouls mustn't undo.
-  if @foul_count(team, substitution.swap.entering) >= foul_limit { return :fouled_out }
-  if is_other_account { return :other_account }
-  @courts.put(team.name, court)
-  none
-}
-
-// The first report of a substitution is acted on at once, since a second may never come. If one
-// does and it disagrees, the lineup goes back to what it was.
-fn Game.dispute(edit self, team: Team, id: PlayId, rival: Swap) {
-  claim @tallies_follow_plays(old self)
-  claim @has_only_held(old self, id) and @has_taken_back(old self, team, id, rival)
-  claim if (old self).lineups_follow_record() and (old @plays).row(id)?.team == team {
-    @lineups_follow_record()
-  }
-
-  @set_status(id, :held(:disagreement))
-  var court = @courts.get(team.name) else return
-  dependents = court.take_back(id, rival)
-  for done, (dependent, doubt) in dependents {
-    invariant @tallies_follow_plays(old self)
-    invariant @is_held(id) and every (earlier, _) in dependents[..done] { @is_held(earlier) }
-    invariant every other: PlayId {
-      identical(@plays.row(other), (old @plays).row(other))
-        or (@has_only_held(old self, other)
-          and (other == id or any (each, _) in dependents { each == other }))
-    }
-
-    @set_status(dependent, :held(doubt))
-  }
-
-  @courts.put(team.name, court)
-}
-
-// A ruling applies to the lineup as it is now, which is the one that the referee can see.
-fn Game.rule(edit self, console: Str, id: PlayId, ruling: Ruling) -> Outcome {
-  claim @tallies_follow_plays(old self)
-  claim if (old self).is_valid() { @is_valid() }
-
-  if console != referee { return :refused(:not_referee) }
-  play = @plays.get(id) else return :refused(:not_held)
-  if play.status is not :held(_) { return :refused(:not_held) }
-
-  if ruling is :make(swap)
-      and @substitute(play.team, Substitution { play: id, swap }) is some(doubt) {
-    return :refused(match doubt {
-      :not_on_court => :not_on_court
-      :fouled_out => :fouled_out
-      else => :already_on_court
-    })
-  }
-
-  @set_status(id, :ruled(ruling))
-  :done
-}
-
-fn Game.set_status(edit self, id: PlayId, status: Status) {
-  claim @tallies_follow_plays(old self)
-
-  @plays.put(id, Play { ..@play(id), status })
-}

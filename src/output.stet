@@ -1,8 +1,8 @@
 // Writes the lines that the server sends. README.md describes them.
 import ./clock { GameClock }
 import ./event { Call, Correction, Player, PlayId, Stamp, Swap, Team, Tenths }
-import ./game { Game, Outcome, Tally }
-import ./play { CorrectionEntry, Play, Report, Rewind }
+import ./game { CorrectionEntry, Game, Outcome, Rewind, Tally }
+import ./play { Play, Report }
 import ./sheet { fouled_out, Sheet }
 import ./state { Reply, State }
 

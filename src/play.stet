@@ -388,23 +388,3 @@ pub spec fn Play.is_by(self, player: Player) -> Bool {
 pub spec fn fouls_on(plays: [(PlayId, Play)], team: Team, player: Player) -> Int {
   plays.sum(((_, play)) => if play.is_by(player) { play.fouls_by(team) } else { 0 })
 }
-
-// A correction as the record lists it, with the referee's stamp.
-pub data CorrectionEntry { play: PlayId, stamp: Stamp, correction: Correction }
-
-// The clock showed `from`, and the referee set it back to `to`.
-pub data Rewind { period: Period, from: Tenths, to: Tenths }
-
-// Whether a stamp that was made after this rewind, which set that version, is in the time that's
-// played again. One at `to` only is once the clock has been restarted. The window allows for
-// consoles that ran a little ahead.
-pub fn Rewind.restored(self, version: Size, stamp: Stamp) -> Bool {
-  claim result
-    == (stamp.period == @period
-      and stamp.left + 30 >= @from
-      and (stamp.left < @to or (stamp.left == @to and stamp.version > version)))
-
-  stamp.period == @period
-    and @from - same_play_window <= stamp.left <= @to
-    and (stamp.left != @to or stamp.version > version)
-}

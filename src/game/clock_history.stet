@@ -1,0 +1,66 @@
+// What the game remembers of the clock, and how that places a report in time.
+part of game
+
+// The clock showed `from`, and the referee set it back to `to`.
+pub data Rewind { period: Period, from: Tenths, to: Tenths }
+
+// Whether a stamp that was made after this rewind, which set that version, is in the time that's
+// played again. One at `to` only is once the clock has been restarted. The window allows for
+// consoles that ran a little ahead.
+pub fn Rewind.restored(self, version: Size, stamp: Stamp) -> Bool {
+  claim result
+    == (stamp.period == @period
+      and stamp.left + 30 >= @from
+      and (stamp.left < @to or (stamp.left == @to and stamp.version > version)))
+
+  stamp.period == @period
+    and @from - same_play_window <= stamp.left <= @to
+    and (stamp.left != @to or stamp.version > version)
+}
+
+type StampKey = (Int, Int, Int)
+
+fn key_of(stamp: Stamp) -> StampKey { (stamp.period, stamp.left, stamp.version) }
+
+fn Game.change_clock(edit self, console: Str, stamp: Stamp, change: ClockChange, now: Moment) {
+  (period, left) = (@clock.period, @clock.left_at(stamp))
+  last_stop = @clock.whistle_at(stamp) else @whistles.get(key_of(@clock.shown(now)))
+  @clock.change(console, stamp, change, now)
+  if change is not :start | :stop and last_stop is some(whistle) {
+    @whistles.insert(key_of(@clock.shown(now)), whistle)
+  }
+
+  if change is :rewind(to) | :rewind_in(_, to) {
+    from = if @clock.period == period { left } else { 0 }  // The period before had run out.
+    @rewinds.insert(@clock.version, Rewind { period: @clock.period, from, to })
+  }
+}
+
+fn Game.report_of(self, console: Str, stamp: Stamp, call: Call) -> Report {
+  // The claims about events call this too, so these say what's in a report.
+  claim result.console == console and result.stamp == stamp and result.call == call
+  claim result.replayed_since == @replayed_since(stamp) and result.other_team is none
+  claim result.whistle?.stamp == @whistles.row(key_of(stamp))
+  claim if result.whistle is some(stop) { stop.replayed_since == @replayed_since(stop.stamp) }
+
+  whistle = @whistles.get(key_of(stamp))
+    .map(stop => Reading { stamp: stop, replayed_since: @replayed_since(stop) })
+  Report { console, stamp, call, replayed_since: @replayed_since(stamp), whistle }
+}
+
+fn Game.replayed_since(self, stamp: Stamp) -> Size {
+  claim result == 0 or @is_replay(result, stamp)
+  claim every version: Size {
+    if @is_replay(version, stamp) { version <= result }
+  }
+
+  for row in @rewinds.all().through(stamp.version).reversed() {
+    invariant every version: Size {
+      if @is_replay(version, stamp) { _rest.rows_left().has(version) }
+    }
+
+    if row.value().restored(row.key(), stamp) { return row.key() }
+  }
+
+  0
+}
