@@ -1,6 +1,10 @@
 // Finds plays without reading all of them.
 part of game
 
+// `held` and `queried` are just sets of plays, but an index needs a key. With the same one for
+// every play, a lookup gives the whole set, oldest first.
+const only_key = ""
+
 pub data PlayIndexes {
   time: store.Index<(Int, Int)>,  // by each reading of the first report
   held: store.Index<Text>,
@@ -30,8 +34,8 @@ pub PlayIndexes is store.Indexes<PlayId, Play> {
 
     @time.add((play.first.stamp.period, play.first.stamp.left))
     if play.first.whistle?.stamp is some(whistle) { @time.add((whistle.period, whistle.left)) }
-    if play.status is :held(_) { @held.add("") }
-    if play.is_queried { @queried.add("") }
+    if play.status is :held(_) { @held.add(only_key) }
+    if play.is_queried { @queried.add(only_key) }
     if play.counts_as() is some(details) and details.call is :foul(player) {
       @fouler.add((details.team.name, player))
     }
@@ -47,16 +51,16 @@ fn add_each(edit index: store.Index<(Text, Text)>, keys: [(Text, Text)]) {
   for added in keys { index.add(added) }
 }
 
-pub fn Game.held_count(self) -> Int { @plays.count_by(it => it.held, "") }
+pub fn Game.held_count(self) -> Int { @plays.count_by(it => it.held, only_key) }
 
 // The oldest substitutions that wait for the referee.
 pub fn Game.oldest_held(self, limit: Size) -> List<(PlayId, Play)> {
-  @plays.all_with_key(it => it.held, "").limit(limit).to_list()
+  @plays.all_with_key(it => it.held, only_key).limit(limit).to_list()
 }
 
 // The oldest baskets and fouls that the referee is asked to check.
 pub fn Game.oldest_queried(self, limit: Size) -> List<(PlayId, Play)> {
-  @plays.all_with_key(it => it.queried, "").limit(limit).to_list()
+  @plays.all_with_key(it => it.queried, only_key).limit(limit).to_list()
 }
 
 // How many fouls count for a player now, over the whole game.
