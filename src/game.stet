@@ -6,9 +6,8 @@ import ./event {
   Call, ClockChange, Correction, Details, Event, foul_limit, Lineup, Period, PlayId, Player,
   referee, Refusal, Ruling, Stamp, Swap, Team, Tenths,
 }
-import ./play {
-  Doubt, fouls_in, fouls_on, Play, points_in, Reading, Report, same_play_window, Status,
-}
+import ./play { Doubt, fouls_in, fouls_on, Play, points_in, Status }
+import ./report { Reading, Report, same_play_window }
 
 part game/clock_history, game/filing, game/indexes, game/lineups, game/score
 part game/spec/clock_history, game/spec/filing, game/spec/lineups, game/spec/record, game/spec/score
@@ -82,7 +81,7 @@ pub fn Game.apply(edit self, console: Str, event: Event, now: Moment) -> Outcome
         and filed == id {
       report = (old self).report_of(console, event.stamp, call)
       @is_queried(id) == match (old @plays).row(id) {
-        some(earlier) => earlier.is_queried or not earlier.knows_of(team, call)
+        some(earlier) => earlier.is_queried or not earlier.spec_knows_of(team, call)
         none => (old self).has_lookalike(report)
       }
     } else {
@@ -217,7 +216,7 @@ pub fn Game.apply(edit self, console: Str, event: Event, now: Moment) -> Outcome
       and (old self).is_valid() {
     report = (old self).report_of(console, event.stamp, call)
     every made in (old self).made_for(team) {
-      if (old @plays).row(made.play) is some(play) and play.is_open_to(report) {
+      if (old @plays).row(made.play) is some(play) and play.spec_is_open_to(report) {
         made.swap.leaving != swap.leaving and made.swap.entering != swap.entering
       }
     }
@@ -282,7 +281,7 @@ pub fn Game.apply(edit self, console: Str, event: Event, now: Moment) -> Outcome
     report = (old self).report_of(console, event.stamp, call)
     every id: PlayId {
       if (old @plays).row(id) is some(play)
-          and play.is_open_to(report)
+          and play.spec_is_open_to(report)
           and play.is_settled_as(team, call) {
         result is :merged(joined) | :held(joined) and (old @plays).row(joined) is not none
       }

@@ -2,7 +2,8 @@
 import ./clock { GameClock }
 import ./event { Call, Correction, Player, PlayId, Stamp, Swap, Team, Tenths }
 import ./game { CorrectionEntry, Game, Outcome, Rewind, Tally }
-import ./play { Play, Report }
+import ./play { Play }
+import ./report { Report }
 import ./sheet { fouled_out, Sheet }
 import ./state { Reply, State }
 

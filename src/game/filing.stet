@@ -45,13 +45,13 @@ fn Game.find_same_play(self, team: Team, report: Report) -> Found {
   for done, id in nearby {
     invariant if best is some((preference, chosen)) {
       @plays.row(chosen) is some(play)
-        and play.matches(team, report)
-        and preference == play.preference(team, report.call)
+        and play.spec_could_be(team, report)
+        and preference == play.spec_rank_for(team, report.call)
     }
 
     invariant every seen in nearby[..done] {
-      if @plays.row(seen) is some(play) and play.matches(team, report) {
-        best is some(best_rank) and best_rank <= (play.preference(team, report.call), seen)
+      if @plays.row(seen) is some(play) and play.spec_could_be(team, report) {
+        best is some(best_rank) and best_rank <= (play.spec_rank_for(team, report.call), seen)
       }
     }
 

@@ -2,11 +2,11 @@
 part of game
 
 spec fn Game.has_match(self, id: PlayId, team: Team, report: Report) -> Bool {
-  @plays.row(id) is some(play) and play.matches(team, report)
+  @plays.row(id) is some(play) and play.spec_could_be(team, report)
 }
 
 spec fn Game.has_near_match(self, id: PlayId, report: Report) -> Bool {
-  @plays.row(id) is some(play) and play.nearly_matches(report)
+  @plays.row(id) is some(play) and play.spec_looks_like(report)
 }
 
 spec fn Game.has_lookalike(self, report: Report) -> Bool {
@@ -20,9 +20,9 @@ spec fn Game.is_queried(self, id: PlayId) -> Bool {
 // Of the plays that match a report, the best is the oldest of those that it prefers most.
 spec fn Game.is_best_match(self, id: PlayId, team: Team, report: Report) -> Bool {
   best = @plays.row(id) else return false
-  best.matches(team, report) and every other: PlayId {
-    if @plays.row(other) is some(play) and play.matches(team, report) {
-      (best.preference(team, report.call), id) <= (play.preference(team, report.call), other)
+  best.spec_could_be(team, report) and every other: PlayId {
+    if @plays.row(other) is some(play) and play.spec_could_be(team, report) {
+      (best.spec_rank_for(team, report.call), id) <= (play.spec_rank_for(team, report.call), other)
     }
   }
 }

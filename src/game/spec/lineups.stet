@@ -23,7 +23,7 @@ spec fn Game.is_in_doubt(self, team: Team, swap: Swap) -> Bool {
 }
 
 spec fn Game.has_clash(self, id: PlayId, team: Team, report: Report) -> Bool {
-  @plays.row(id) is some(play) and play.clashes_with(team, report)
+  @plays.row(id) is some(play) and play.spec_is_overlapped_by(team, report)
 }
 
 spec fn Game.is_other_account(self, team: Team, report: Report) -> Bool {
