@@ -148,7 +148,7 @@ fn correction_text(correction: Correction) -> Text {
 
 fn report_text(report: Report) -> Text {
   team = if report.other_team is some(other) { "{other.name} " } else { "" }
-  "{report.console} {stamp_text(report.stamp)} {team}{call_text(report.call)}"
+  "{report.console} {stamp_text(report.sent.stamp)} {team}{call_text(report.call)}"
 }
 
 fn call_text(call: Call) -> Text {

@@ -1,23 +1,16 @@
 // One console's account of a play, and when two accounts are about the same moment.
+import server/store
 import ./event { Call, Stamp, Team }
 
 // How far apart two scorers' times for the same play may be, in tenths of a second.
 pub const same_play_window = 30
 
-pub data Report {
-  console: Text,
+// A moment that a report's stamp may stand for.
+pub data Reading {
   stamp: Stamp,
-  call: Call,
   // If it's in time that a rewind had restored, that rewind's version, or else 0.
   replayed_since: Size,
-  other_team: Team? = none,  // The team that it names, if it has joined a play of the other's.
-  // If the stamp is just what a rewind or a new period set, where the clock had last stopped
-  // running.
-  whistle: Reading? = none,
 }
-
-// A moment that a report's stamp may stand for.
-pub data Reading { stamp: Stamp, replayed_since: Size }
 
 // Restored time is played twice, so the same time on the clock can mean two different moments.
 fn Reading.is_simultaneous_with(self, other: Reading) -> Bool {
@@ -27,13 +20,47 @@ fn Reading.is_simultaneous_with(self, other: Reading) -> Bool {
     and other.stamp.version >= @replayed_since
 }
 
-fn Report.as_sent(self) -> Reading { Reading { stamp: @stamp, replayed_since: @replayed_since } }
+pub data Report {
+  console: Text,
+  call: Call,
+  sent: Reading,  // The stamp, taken as it was sent.
+  // If the stamp is just what a rewind or a new period set, it also stands for the last stop.
+  last_stop: Reading? = none,
+  other_team: Team? = none,  // The team that it names, if it has joined a play of the other's.
+}
+
+// Two reports are at the same moment if they are by either reading of each.
+pub fn Report.is_simultaneous_with(self, other: Report) -> Bool {
+  @may_be_at(other.sent) or (other.last_stop is some(stop) and @may_be_at(stop))
+}
 
 fn Report.may_be_at(self, moment: Reading) -> Bool {
-  @as_sent().is_simultaneous_with(moment)
-    or (@whistle is some(whistle) and whistle.is_simultaneous_with(moment))
+  @sent.is_simultaneous_with(moment)
+    or (@last_stop is some(stop) and stop.is_simultaneous_with(moment))
 }
 
-pub fn Report.is_simultaneous_with(self, other: Report) -> Bool {
-  @may_be_at(other.as_sent()) or (other.whistle is some(whistle) and @may_be_at(whistle))
+pub Report is store.Row {
+  version = 2
+
+  fn upgrade(take was: ReportV1) -> Report {
+    Report {
+      console: was.console,
+      call: was.call,
+      sent: Reading { stamp: was.stamp, replayed_since: was.replayed_since },
+      last_stop: was.whistle,
+      other_team: was.other_team,
+    }
+  }
 }
+
+// A report as older games saved it.
+data ReportV1 {
+  console: Text,
+  stamp: Stamp,
+  call: Call,
+  replayed_since: Size,
+  other_team: Team? = none,
+  whistle: Reading? = none,
+}
+
+pub ReportV1 is store.Row

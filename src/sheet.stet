@@ -26,7 +26,7 @@ pub fn Sheet.new(game: Game, team: Team) -> Sheet {
     if details.team != team { continue }
     (:basket(player, _) | :foul(player)) = details.call else panic("it's a basket or a foul")
     sheet.players.get_or_insert(player, Tally {}).add(details.call)
-    sheet.periods.get_or_insert(play.first.stamp.period, Tally {}).add(details.call)
+    sheet.periods.get_or_insert(play.first.sent.stamp.period, Tally {}).add(details.call)
   }
 
   sheet
@@ -132,12 +132,12 @@ spec fn Sheet.has_player_right(self, plays: [(Int, Play)], team: Team, player: P
 spec fn Sheet.has_period_right(self, plays: [(Int, Play)], team: Team, period: Period) -> Bool {
   is_line_for(
     @periods.get(period),
-    plays.sum(((_, play)) => if play.first.stamp.period == period {
+    plays.sum(((_, play)) => if play.first.sent.stamp.period == period {
       play.points_for(team)
     } else {
       0
     }),
-    plays.sum(((_, play)) => if play.first.stamp.period == period {
+    plays.sum(((_, play)) => if play.first.sent.stamp.period == period {
       play.fouls_by(team)
     } else {
       0

@@ -38,14 +38,17 @@ fn Game.change_clock(edit self, console: Str, stamp: Stamp, change: ClockChange,
 
 fn Game.report_of(self, console: Str, stamp: Stamp, call: Call) -> Report {
   // The claims about events call this too, so these say what's in a report.
-  claim result.console == console and result.stamp == stamp and result.call == call
-  claim result.replayed_since == @replayed_since(stamp) and result.other_team is none
-  claim result.whistle?.stamp == @whistles.row(key_of(stamp))
-  claim if result.whistle is some(stop) { stop.replayed_since == @replayed_since(stop.stamp) }
+  claim result.console == console and result.call == call and result.other_team is none
+  claim result.sent.stamp == stamp and result.sent.replayed_since == @replayed_since(stamp)
+  claim result.last_stop?.stamp == @whistles.row(key_of(stamp))
+  claim if result.last_stop is some(stop) { stop.replayed_since == @replayed_since(stop.stamp) }
 
-  whistle = @whistles.get(key_of(stamp))
-    .map(stop => Reading { stamp: stop, replayed_since: @replayed_since(stop) })
-  Report { console, stamp, call, replayed_since: @replayed_since(stamp), whistle }
+  last_stop = @whistles.get(key_of(stamp)).map(stop => @reading_of(stop))
+  Report { console, call, sent: @reading_of(stamp), last_stop }
+}
+
+fn Game.reading_of(self, stamp: Stamp) -> Reading {
+  Reading { stamp, replayed_since: @replayed_since(stamp) }
 }
 
 fn Game.replayed_since(self, stamp: Stamp) -> Size {

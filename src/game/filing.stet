@@ -36,8 +36,8 @@ fn Game.find_same_play(self, team: Team, report: Report) -> Found {
       and every id: PlayId { not @has_match(id, team, report) }
   }
 
-  var nearby = @plays_near(report.stamp)
-  if report.whistle is some(whistle) { nearby.append(@plays_near(whistle.stamp)) }
+  var nearby = @plays_near(report.sent.stamp)
+  if report.last_stop is some(stop) { nearby.append(@plays_near(stop.stamp)) }
   nearby.sort()
   nearby.dedup()  // Each play could have been found four times.
 

@@ -32,8 +32,8 @@ pub PlayIndexes is store.Indexes<PlayId, Play> {
           or (play.is_by(player) and play.fouls_by(team) == 1))
     }
 
-    @time.add((play.first.stamp.period, play.first.stamp.left))
-    if play.first.whistle?.stamp is some(whistle) { @time.add((whistle.period, whistle.left)) }
+    @time.add((play.first.sent.stamp.period, play.first.sent.stamp.left))
+    if play.first.last_stop?.stamp is some(stop) { @time.add((stop.period, stop.left)) }
     if play.status is :held(_) { @held.add(only_key) }
     if play.is_queried { @queried.add(only_key) }
     if play.counts_as() is some(details) and details.call is :foul(player) {

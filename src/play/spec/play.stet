@@ -32,8 +32,8 @@ pub spec fn Play.has_account(self, swap: Swap) -> Bool {
 
 // Whether either reading of its first report is in this period, at a time from `low` to `high`.
 pub spec fn Play.is_between(self, period: Int, low: Int, high: Int) -> Bool {
-  (@first.stamp.period == period and low <= @first.stamp.left <= high)
-    or (@first.whistle is some(whistle)
-      and whistle.stamp.period == period
-      and low <= whistle.stamp.left <= high)
+  (@first.sent.stamp.period == period and low <= @first.sent.stamp.left <= high)
+    or (@first.last_stop is some(stop)
+      and stop.stamp.period == period
+      and low <= stop.stamp.left <= high)
 }

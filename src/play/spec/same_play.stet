@@ -17,15 +17,13 @@ pub spec fn Play.spec_could_be(self, team: Team, report: Report) -> Bool {
 
 // Whether a report is from a console that hasn't reported this play, and about the same moment.
 pub spec fn Play.spec_is_open_to(self, report: Report) -> Bool {
-  one = Reading { stamp: @first.stamp, replayed_since: @first.replayed_since }
-  other = Reading { stamp: report.stamp, replayed_since: report.replayed_since }
   is_new_console = report.console != @first.console
     and every earlier in @others { earlier.console != report.console }
   is_new_console
-    and (are_same_moment(one, other)
-      or are_same_moment(one, report.whistle)
-      or are_same_moment(@first.whistle, other)
-      or are_same_moment(@first.whistle, report.whistle))
+    and (are_same_moment(@first.sent, report.sent)
+      or are_same_moment(@first.sent, report.last_stop)
+      or are_same_moment(@first.last_stop, report.sent)
+      or are_same_moment(@first.last_stop, report.last_stop))
 }
 
 spec fn are_same_moment(first: Reading?, second: Reading?) -> Bool {
