@@ -151,10 +151,14 @@ spec fn GameClock.suits(self, stamp: Stamp, change: ClockChange) -> Bool {
     :start => @started is none and left > 0
     :stop => @started is not none
     :next_period(length) => left == 0 and length > 0 and @period < 99
-    :rewind_in(period, to) if period != @period =>
-      period == @period - 1 and period > 0 and 0 < to <= @earlier_length
-    :rewind(to) | :rewind_in(_, to) => left < to <= @length
+    :rewind(to) => @can_go_back_to(@period, to, left)
+    :rewind_in(period, to) => @can_go_back_to(period, to, left)
   }
+}
+
+spec fn GameClock.can_go_back_to(self, period: Int, to: Int, left: Int) -> Bool {
+  if period == @period { return left < to <= @length }
+  period == @period - 1 and period > 0 and 0 < to <= @earlier_length
 }
 
 // Whether a change has to be accepted. Its console may lag only by its own changes, except that a
@@ -164,10 +168,13 @@ pub spec fn GameClock.accepts(self, console: Str, stamp: Stamp, change: ClockCha
     or (console == @changed_by and @others_version <= stamp.version < @version)
   missed_one_stop =
     @is_after_stop and stamp.version + 1 == @version and -30 <= stamp.left - @set_to <= 30
-  stamp.period == @period and @suits(stamp, change) and match change {
-    :rewind(_) | :rewind_in(..) => console == referee and (has_seen_others or missed_one_stop)
-    else => has_seen_others
+  may_send = if change.rewind_time() is none {
+    has_seen_others
+  } else {
+    console == referee and (has_seen_others or missed_one_stop)
   }
+
+  stamp.period == @period and @suits(stamp, change) and may_send
 }
 
 // Whether the clock is set to an earlier point in the game than `was`.
@@ -188,20 +195,20 @@ pub fn GameClock.change(edit self, console: Str, stamp: Stamp, change: ClockChan
   // However long the clock is left, it never shows time that had run off before its latest start,
   // unless the referee rewinds it.
   claim if @period == old @period
-      and not (change is :rewind(_) | :rewind_in(..) and console == referee) {
+      and not (change.rewind_time() is not none and console == referee) {
     every later: Moment { @left(later) <= old @set_to }
   }
 
   // **Rewinds.** The referee can go back to any earlier time in the period, and the clock stops
   // there.
   spec named = if change is :rewind_in(period, _) { period } else { old @period }
-  claim if change is :rewind(to) | :rewind_in(_, to) {
+  claim if change.rewind_time() is some(to) {
     if succeeds {
       @period == named and @left(now) == to and not @is_running(now)
     }
   }
 
-  claim if change is :rewind(to) | :rewind_in(_, to)
+  claim if change.rewind_time() is some(to)
       and named == old @period
       and stamp.period == old @period
       and stamp.version == old @version {
@@ -230,7 +237,7 @@ pub fn GameClock.change(edit self, console: Str, stamp: Stamp, change: ClockChan
   claim if succeeds { @version > old @version }
   claim if succeeds and stamp.version < old @must_have_seen(console) {
     console == referee
-      and change is :rewind(_) | :rewind_in(..)
+      and change.rewind_time() is not none
       and old @is_after_stop
       and stamp.version + 1 == old @version
   }
@@ -240,11 +247,10 @@ pub fn GameClock.change(edit self, console: Str, stamp: Stamp, change: ClockChan
       and if succeeds and other != console { @must_have_seen(other) == @version }
   }
 
-  is_rewind = change is :rewind(_) | :rewind_in(..)
-  if is_rewind and console != referee { fail Refusal.not_referee }
+  if change.is_rewind() and console != referee { fail Refusal.not_referee }
   oldest = @must_have_seen(console)
   has_seen_others = oldest <= stamp.version <= @version
-  crosses_stop = is_rewind and @was_stopped_around(stamp)
+  crosses_stop = change.is_rewind() and @was_stopped_around(stamp)
   if stamp.period != @period or not (has_seen_others or crosses_stop) { fail Refusal.stale }
 
   match change {
@@ -266,24 +272,28 @@ pub fn GameClock.change(edit self, console: Str, stamp: Stamp, change: ClockChan
       @length = length
       @stop_at(length)
     }
-    :rewind_in(period, to) if period != @period => {
-      if period != @period - 1 or period < 1 { fail Refusal.range }
-      if not (0 < to <= @earlier_length) { fail Refusal.range }
-      @period = period
-      @length = @earlier_length
-      @earlier_length = 0  // This period has been started, since it ran out.
-      @stop_at(to)
-    }
-    :rewind(to) | :rewind_in(_, to) => {
-      if not (@left_at(stamp) < to <= @length) { fail Refusal.range }
-      @stop_at(to)
-    }
+    :rewind(to) => @rewind(stamp, @period, to)
+    :rewind_in(period, to) => @rewind(stamp, period, to)
   }
 
   @version += 1
   @changed_by = console
   @others_version = oldest
   @is_after_stop = change is :stop
+}
+
+fn GameClock.rewind(edit self, stamp: Stamp, period: Int, to: Tenths) {
+  if period == @period {
+    if not (@left_at(stamp) < to <= @length) { fail Refusal.range }
+  } else {
+    if period != @period - 1 or period < 1 { fail Refusal.range }
+    if not (0 < to <= @earlier_length) { fail Refusal.range }
+    @period = period
+    @length = @earlier_length
+    @earlier_length = 0  // This period has been started, since it ran out.
+  }
+
+  @stop_at(to)
 }
 
 fn GameClock.stop_at(edit self, left: Tenths) {
@@ -303,7 +313,6 @@ pub fn rewind_wins_at_one_whistle(
 ) -> ProofOnly<Bool> {
   claim result
 
-  (:rewind(to) | :rewind_in(_, to)) = rewind else return proof_only(true)
   if scorer == referee or whistle.version != clock.version { return proof_only(true) }
 
   // Each would be accepted by itself.
@@ -317,6 +326,7 @@ pub fn rewind_wins_at_one_whistle(
   proof_only(
     if -30 <= whistle.left - stopped_at <= 30
         and rewind_first.period == clock.period
+        and rewind.rewind_time() is some(to)
         and to > stopped_at {
       stop_first.period == clock.period
         and stop_first.is_stopped_at(to)

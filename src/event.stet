@@ -51,12 +51,22 @@ pub type Call = basket(Player, Points) | foul(Player) | substitution(Swap)
 // One version of a basket or a foul: whose it was, and what it was.
 pub data Details { team: Team, call: Call } where call is not :substitution(_)
 
+// A rewind has two forms, since an event is saved as it was sent, and a resent one has to be the
+// same.
 pub type ClockChange =
   | start
   | stop
   | next_period(length: Tenths)
   | rewind(to: Tenths)  // in the current period
   | rewind_in(period: Int, to: Tenths)
+
+pub fn ClockChange.is_rewind(self) -> Bool { self is :rewind(_) | :rewind_in(..) }
+
+// The time that a rewind sets, or none for any other change. The claims use this in place of
+// `is_rewind`, so that they check it too.
+pub spec fn ClockChange.rewind_time(self) -> Tenths? {
+  if self is :rewind(to) | :rewind_in(_, to) { to } else { none }
+}
 
 // Plays are numbered from 1, in the order that they reach the server.
 pub type PlayId = Int

@@ -108,7 +108,7 @@ pub fn Game.apply(edit self, console: Str, event: Event, now: Moment) -> Outcome
   }
 
   // A rewind is added to the record, and nothing else is.
-  claim if event.action is :clock(:rewind(to) | :rewind_in(_, to)) and result is :done {
+  claim if event.action is :clock(change) and change.rewind_time() is some(to) and result is :done {
     from = if @clock.period < (old @clock).period { 0 } else { (old @clock).left_at(event.stamp) }
     @rewinds.differs_only_at(old @rewinds, @clock.version)
       and (old @rewinds).row(@clock.version) is none
@@ -121,7 +121,10 @@ pub fn Game.apply(edit self, console: Str, event: Event, now: Moment) -> Outcome
   // Only the referee's rewind goes back a period, or sets the clock to more than it had at its
   // latest start or stop.
   claim if @clock.is_set_back_from(old @clock) {
-    console == referee and event.action is :clock(:rewind(_) | :rewind_in(..)) and result is :done
+    console == referee
+      and event.action is :clock(change)
+      and change.rewind_time() is not none
+      and result is :done
   }
 
   claim if result is :refused(_) { identical(self, old self) }

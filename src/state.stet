@@ -250,7 +250,8 @@ pub fn State.receive(
   // events were waiting for it.
   claim if (old self).is_valid()
       and not was_applied
-      and event.action is :clock(:rewind(to) | :rewind_in(_, to)) {
+      and event.action is :clock(change)
+      and change.rewind_time() is some(to) {
     if result == [:ack(number, :done)] { @game.clock.is_stopped_at(to) }
   }
 

@@ -26,13 +26,14 @@ fn Game.change_clock(edit self, console: Str, stamp: Stamp, change: ClockChange,
   (period, left) = (@clock.period, @clock.left_at(stamp))
   last_stop = @clock.whistle_at(stamp) else @whistles.get(key_of(@clock.shown(now)))
   @clock.change(console, stamp, change, now)
-  if change is not :start | :stop and last_stop is some(whistle) {
-    @whistles.insert(key_of(@clock.shown(now)), whistle)
-  }
+  if change is :start | :stop { return }
 
-  if change is :rewind(to) | :rewind_in(_, to) {
-    from = if @clock.period == period { left } else { 0 }  // The period before had run out.
-    @rewinds.insert(@clock.version, Rewind { period: @clock.period, from, to })
+  // A rewind or a new period has set the clock to another time.
+  set = @clock.shown(now)
+  if last_stop is some(whistle) { @whistles.insert(key_of(set), whistle) }
+  if change.is_rewind() {
+    from = if set.period == period { left } else { 0 }  // The period before had run out.
+    @rewinds.insert(set.version, Rewind { period: set.period, from, to: set.left })
   }
 }
 
