@@ -188,7 +188,7 @@ play stays, and once the time has run out again, `PERIOD` sets the next period u
 - Just after a `PERIOD`, the referee can go back to any time in the period that it ended. Nothing but
   the referee's rewind takes the game back a period, and once a period's clock has been started, the
   game is never in an earlier one again.
-- If a scorer stops the clock and the referee rewinds it at one whistle, the referee's time stands,
+- If a scorer stops the clock and the referee rewinds it at one stoppage, the referee's time stands,
   whichever arrives first. Each has to be acceptable by itself, and the referee has to have seen every
   earlier change. The stop has to be within three seconds of the rewind's stamp, and leave less time
   than the rewind gives.

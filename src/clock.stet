@@ -2,13 +2,13 @@
 //
 // Events can arrive long after they happened, so a console may only change the clock if it had seen
 // every change that other consoles made. Its own changes don't count against it, which lets a
-// timekeeper who was offline catch the clock up. The one exception is a rewind that crosses a stop
-// at the same whistle.
+// timekeeper who was offline catch the clock up. The one exception is a rewind that crosses a stop,
+// which is when the referee and a scorer both act on one stoppage.
 import server/store
 import ./event { ClockChange, Period, referee, Refusal, Stamp, Tenths }
 
-// How far apart a stop and a rewind at one whistle may be, in tenths of a second.
-const same_whistle_window = 30
+// How far apart a rewind and the stop that it crosses may be, in tenths of a second.
+const crossing_window = 30
 
 pub type GameClock {
   pub readonly period: Period = 0,
@@ -80,7 +80,7 @@ fn GameClock.must_have_seen(self, console: Str) -> Size {
 fn GameClock.was_stopped_around(self, stamp: Stamp) -> Bool {
   @is_after_stop
     and stamp.version == @version - 1
-    and (stamp.left - @set_to).abs() <= same_whistle_window
+    and (stamp.left - @set_to).abs() <= crossing_window
 }
 
 // The time left when an event happened. While the clock runs, only its console knows that.
@@ -93,9 +93,10 @@ pub fn GameClock.shown(self, now: Moment) -> Stamp {
   Stamp { period: @period, left: @left(now), version: @version }
 }
 
-// Where the clock last stopped running, as of an event that leaves it stopped, with the version
-// that it ran under. It's none after a rewind or a new period, since those replace that time.
-pub fn GameClock.whistle_at(self, stamp: Stamp) -> Stamp? {
+// The last stop is where the clock last stopped running, with the version that it ran under. If
+// it's still running, an event with this stamp is taken to stop it. This is none if the clock has
+// never run, or if a rewind or a new period has since replaced that time.
+pub fn GameClock.last_stop(self, stamp: Stamp) -> Stamp? {
   if @started is none and not @is_after_stop { return none }
   version = if @started is none { @version - 1 } else { @version }
   Stamp { period: @period, left: @left_at(stamp), version }
@@ -302,29 +303,29 @@ fn GameClock.stop_at(edit self, left: Tenths) {
 }
 
 // Nothing calls this. It proves that when a scorer's stop and a rewind to before it are stamped at
-// one whistle, the clock ends up stopped at the referee's time, whichever arrives first.
-pub fn rewind_wins_at_one_whistle(
+// one stoppage, the clock ends up stopped at the referee's time, whichever arrives first.
+pub fn rewind_wins_over_crossed_stop(
   clock: GameClock,
   scorer: Str,
-  stop: Stamp,
-  whistle: Stamp,
+  stop_stamp: Stamp,
+  rewind_stamp: Stamp,
   rewind: ClockChange,
   now: Moment,
 ) -> ProofOnly<Bool> {
   claim result
 
-  if scorer == referee or whistle.version != clock.version { return proof_only(true) }
+  if scorer == referee or rewind_stamp.version != clock.version { return proof_only(true) }
 
   // Each would be accepted by itself.
   var stop_first = copy clock, rewind_first = copy clock
-  stop_first.change(scorer, stop, :stop, now) catch _ { return proof_only(true) }
-  rewind_first.change(referee, whistle, rewind, now) catch _ { return proof_only(true) }
+  stop_first.change(scorer, stop_stamp, :stop, now) catch _ { return proof_only(true) }
+  rewind_first.change(referee, rewind_stamp, rewind, now) catch _ { return proof_only(true) }
   stopped_at = stop_first.left(now)
 
-  stop_first.change(referee, whistle, rewind, now) catch _ {}
-  rewind_first.change(scorer, stop, :stop, now) catch _ {}
+  stop_first.change(referee, rewind_stamp, rewind, now) catch _ {}
+  rewind_first.change(scorer, stop_stamp, :stop, now) catch _ {}
   proof_only(
-    if -30 <= whistle.left - stopped_at <= 30
+    if -30 <= rewind_stamp.left - stopped_at <= 30
         and rewind_first.period == clock.period
         and rewind.rewind_time() is some(to)
         and to > stopped_at {

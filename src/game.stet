@@ -29,10 +29,10 @@ pub type Game {
   pub readonly away: Tally = Tally {},
   pub readonly corrections: store.Table<Int, CorrectionEntry> = store.Table(),  // numbered from 1
   // For each stamp that a rewind or a new period has set, where the clock had last stopped running.
-  whistles: store.Table<StampKey, Stamp> = store.Table(),
+  last_stops: store.Table<StampKey, Stamp> = store.Table(),
 }
 
-pub Game is store.Tables
+pub Game is store.Tables { last_stops as "whistles" }
 
 pub fn Game.new() -> Game { Game {} }
 
@@ -91,11 +91,11 @@ pub fn Game.apply(edit self, console: Str, event: Event, now: Moment) -> Outcome
 
   // **Rewinds.** No change to the clock touches a foul, the score or a lineup.
   claim if event.action is :clock(_) {
-    identical(self, Game { ..old self, clock: @clock, rewinds: @rewinds, whistles: @whistles })
+    identical(self, Game { ..old self, clock: @clock, rewinds: @rewinds, last_stops: @last_stops })
   }
 
   claim if event.action is not :clock(_) {
-    identical(@clock, old @clock) and identical(@whistles, old @whistles)
+    identical(@clock, old @clock) and identical(@last_stops, old @last_stops)
   }
 
   // A clock event is `:done` if it's one that the clock accepts, and then it has reached the clock.

@@ -173,7 +173,7 @@ test "a rewind that crosses a stop stands for where the clock stopped, and not f
 type Seconds = Int where 0 <= it <= 5
 type Few = Int where 0 <= it <= 2
 
-// The clock runs until a whistle or the buzzer, and may be stopped. After the buzzer, the next
+// The clock runs for a few seconds or to the buzzer, and may be stopped. After the buzzer, the next
 // period is set up. The referee then rewinds the clock a few times, in the period that it ran in.
 data Spell { runs: Seconds, is_to_buzzer: Bool, is_stopped: Bool, rewinds: Few, by: Seconds }
 

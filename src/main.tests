@@ -444,7 +444,7 @@ test "of a start and a rewind to the period before that are sent together, just 
   })
 }
 
-test "a stop and a rewind at one whistle leave the referee's time, whichever arrives first" {
+test "a stop and a rewind at one stoppage leave the referee's time, whichever arrives first" {
   with_server(() => {
     tip_off()
     _ = sign_in("referee")

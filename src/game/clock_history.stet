@@ -24,27 +24,37 @@ fn key_of(stamp: Stamp) -> StampKey { (stamp.period, stamp.left, stamp.version) 
 
 fn Game.change_clock(edit self, console: Str, stamp: Stamp, change: ClockChange, now: Moment) {
   (period, left) = (@clock.period, @clock.left_at(stamp))
-  last_stop = @clock.whistle_at(stamp) else @whistles.get(key_of(@clock.shown(now)))
+  last_stop = @find_last_stop(stamp, now)
   @clock.change(console, stamp, change, now)
   if change is :start | :stop { return }
 
   // A rewind or a new period has set the clock to another time.
   set = @clock.shown(now)
-  if last_stop is some(whistle) { @whistles.insert(key_of(set), whistle) }
+  if last_stop is some(stop) { @last_stops.insert(key_of(set), stop) }
   if change.is_rewind() {
     from = if set.period == period { left } else { 0 }  // The period before had run out.
     @rewinds.insert(set.version, Rewind { period: set.period, from, to: set.left })
   }
 }
 
+// Where the clock last stopped running, if ever, as of a clock event with this stamp.
+fn Game.find_last_stop(self, stamp: Stamp, now: Moment) -> Stamp? {
+  if @clock.last_stop(stamp) is some(stop) { return stop }
+
+  // The clock forgets it at a rewind or a new period, which saves it under the stamp that was set.
+  // The clock hasn't run since, so it still shows that stamp. The event's own may be an older one,
+  // since a console needn't have seen its own changes.
+  @last_stops.get(key_of(@clock.shown(now)))
+}
+
 fn Game.report_of(self, console: Str, stamp: Stamp, call: Call) -> Report {
   // The claims about events call this too, so these say what's in a report.
   claim result.console == console and result.call == call and result.other_team is none
   claim result.sent.stamp == stamp and result.sent.replayed_since == @replayed_since(stamp)
-  claim result.last_stop?.stamp == @whistles.row(key_of(stamp))
+  claim result.last_stop?.stamp == @last_stops.row(key_of(stamp))
   claim if result.last_stop is some(stop) { stop.replayed_since == @replayed_since(stop.stamp) }
 
-  last_stop = @whistles.get(key_of(stamp)).map(stop => @reading_of(stop))
+  last_stop = @last_stops.get(key_of(stamp)).map(stop => @reading_of(stop))
   Report { console, call, sent: @reading_of(stamp), last_stop }
 }
 
