@@ -105,33 +105,30 @@ pub fn Court.new(starters: Lineup) -> Court {
   Court { starters, players: starters }
 }
 
-// Makes a substitution, or returns why it can't be made.
-pub fn Court.substitute(edit self, substitution: Substitution) -> Doubt? {
+pub fn Court.substitute(edit self, substitution: Substitution) {
   spec swap = substitution.swap
-  claim (result is none)
-    == ((old @players).has(swap.leaving) and not (old @players).has(swap.entering))
-  claim if result is not none { identical(self, old self) }
-  claim if result is none {
-    every i in 0..5 {
-      @players[i]
-        == if (old @players)[i] == swap.leaving { swap.entering } else { (old @players)[i] }
-    }
+  proved require fits(@players, swap)
+  claim every i in 0..5 {
+    @players[i] == if (old @players)[i] == swap.leaving { swap.entering } else { (old @players)[i] }
   }
 
   claim @starters == old @starters
-  claim if result is none {
-    @made == old @made + [substitution] and @players == swapped(old @players, swap)
-  }
-
+  claim @made == old @made + [substitution] and @players == swapped(old @players, swap)
   claim if lineup_after(old @starters, old @made) is some(players) and players == old @players {
     lineup_after(@starters, @made) is some(after) and after == @players
   }
 
-  Swap { leaving, entering } = substitution.swap
-  position = @players.find(leaving) else return :not_on_court
-  if @players.has(entering) { return :already_on_court }
-  @players[position] = entering
+  position = @players.find(substitution.swap.leaving) else panic("it fits")
+  @players[position] = substitution.swap.entering
   @made.push(substitution)
+}
+
+// Why a substitution that had been made can't stay, once those in `held` have been taken back.
+// Fouls aren't a reason, since later ones never undo a substitution.
+fn Court.reason_to_take_back(self, swap: Swap, held: [Swap]) -> Doubt? {
+  if held.any(other => other.overlaps(swap)) { return :player_in_doubt }
+  if not @players.has(swap.leaving) { return :not_on_court }
+  if @players.has(swap.entering) { return :already_on_court }
   none
 }
 
@@ -176,17 +173,12 @@ pub fn Court.take_back(edit self, play: PlayId, rival: Swap) -> List<(PlayId, Do
 
     if substitution.play == play {
       held.extend([substitution.swap, rival])
-      continue
-    }
-
-    doubt: Doubt = if held.any(swap => swap.overlaps(substitution.swap)) {
-      :player_in_doubt
+    } else if replayed.reason_to_take_back(substitution.swap, held) is some(doubt) {
+      held.push(substitution.swap)
+      dependents.push((substitution.play, doubt))
     } else {
-      replayed.substitute(substitution) else continue
+      replayed.substitute(substitution)
     }
-
-    held.push(substitution.swap)
-    dependents.push((substitution.play, doubt))
   }
 
   self = replayed

@@ -82,7 +82,7 @@ pub fn Game.apply(edit self, console: Str, event: Event, now: Moment) -> Outcome
       report = (old self).report_of(console, event.stamp, call)
       @is_queried(id) == match (old @plays).row(id) {
         some(earlier) => earlier.is_queried or not earlier.spec_knows_of(team, call)
-        none => (old self).has_lookalike(report)
+        none => (old self).spec_has_lookalike(report)
       }
     } else {
       if @is_queried(id) { (old self).is_queried(id) }
@@ -161,7 +161,7 @@ pub fn Game.apply(edit self, console: Str, event: Event, now: Moment) -> Outcome
   claim if event.action is :play(team, :substitution(swap))
       and result is :held(id)
       and (old @plays).row(id) is none {
-    is_clear = (old self).has_room_for(team, swap) and not (old self).is_in_doubt(team, swap)
+    is_clear = (old self).has_room_for(team, swap) and not (old self).spec_is_in_doubt(team, swap)
     is_out = (old self).has_fouled_out(team, swap.entering)
     (@plays.row(id)?.status == :held(:fouled_out)) == (is_clear and is_out)
       and (@plays.row(id)?.status == :held(:other_account)) == (is_clear and not is_out)
@@ -204,8 +204,8 @@ pub fn Game.apply(edit self, console: Str, event: Event, now: Moment) -> Outcome
     @keeps_statuses_of(old self) and match call {
       :substitution(swap)
         if (old self).allows(team, swap)
-          and not (old self).is_in_doubt(team, swap)
-          and not (old self).is_other_account(team, report) =>
+          and not (old self).spec_is_in_doubt(team, swap)
+          and not (old self).spec_has_other_account(team, report) =>
             result is :recorded(_) and @has_made(old self, team, Substitution { play: id, swap })
       :substitution(_) => result is :held(_) and identical(@courts, old @courts)
       else => result is :recorded(_) and identical(@courts, old @courts)

@@ -5,12 +5,23 @@ fn Game.report_play(edit self, team: Team, report: Report) -> Outcome {
   claim @tallies_follow_plays(old self)
   claim if (old self).is_valid() { @is_valid() }
 
-  id = match @find_same_play(team, report) {
-    :same(id) => id
-    :new(has_lookalike, is_other_account) =>
-      return @add_play(team, report, is_queried: has_lookalike, is_other_account)
+  nearby = @compare_with_nearby(team, report)
+  if nearby.same_play is some(id) { return @join_play(id, team, report) }
+
+  id = @plays.size() + 1
+  var play = Play { team, first: report, is_queried: nearby.has_lookalike }
+  if report.call is :substitution(swap) {
+    match @reason_to_hold(team, swap, nearby) {
+      some(doubt) => play.status = :held(doubt)
+      none => @substitute(team, Substitution { play: id, swap })
+    }
   }
 
+  @insert_play(id, play)
+  if play.status is :held(_) { :held(id) } else { :recorded(id) }
+}
+
+fn Game.join_play(edit self, id: PlayId, team: Team, report: Report) -> Outcome {
   play = @play(id)
   @plays.put(id, play.joined_by(team, report))
   if report.call is :substitution(rival)
@@ -23,81 +34,60 @@ fn Game.report_play(edit self, team: Team, report: Report) -> Outcome {
   if play.status is :held(_) { :held(id) } else { :merged(id) }
 }
 
-// Which play a report is of. A new basket or foul has a lookalike if it may be a slip for a
-// recorded one, and a new substitution may be another account of one that has been made.
-type Found = same(PlayId) | new(has_lookalike: Bool, is_other_account: Bool)
+fn Game.insert_play(edit self, id: PlayId, play: Play) {
+  claim @tallies_follow_plays(old self)
 
-// Of the plays that a report could be, takes the oldest of those that rank best.
-fn Game.find_same_play(self, team: Team, report: Report) -> Found {
-  claim if result is :same(id) { @is_best_match(id, team, report) }
-  claim if result is :new(is_doubtful, clashes) {
-    is_doubtful == @has_lookalike(report)
-      and clashes == @is_other_account(team, report)
-      and every id: PlayId { not @has_match(id, team, report) }
+  @plays.insert(id, play)
+  @add_to_tally(play, 1)
+}
+
+// How a report compares with the plays at its moment. Reading those is most of the cost of filing
+// it, so one pass answers all three questions.
+data Nearby {
+  same_play: PlayId?,       // Of the plays that it could be, the oldest of those that rank best.
+  has_lookalike: Bool,      // Whether it's a basket or a foul that may be a slip for one of them.
+  has_other_account: Bool,  // Whether it's a substitution that overlaps one that has been made.
+}
+
+fn Game.compare_with_nearby(self, team: Team, report: Report) -> Nearby {
+  claim if result.same_play is some(id) { @is_best_match(id, team, report) }
+  claim if result.same_play is none {
+    every id: PlayId { not @has_match(id, team, report) }
   }
 
-  var nearby = @plays_near(report.sent.stamp)
-  if report.last_stop is some(stop) { nearby.append(@plays_near(stop.stamp)) }
-  nearby.sort()
-  nearby.dedup()  // Each play could have been found four times.
+  claim result.has_lookalike == @spec_has_lookalike(report)
+  claim result.has_other_account == @spec_has_other_account(team, report)
 
-  var best: (Int, PlayId)? = none, has_lookalike = false, is_other_account = false
-  for done, id in nearby {
+  var ids = @plays_near(report.sent.stamp)
+  if report.last_stop is some(stop) { ids.append(@plays_near(stop.stamp)) }
+  ids.sort()
+  ids.dedup()  // Each play could have been found four times.
+
+  var best: (Int, PlayId)? = none, has_lookalike = false, has_other_account = false
+  for done, id in ids {
     invariant if best is some((preference, chosen)) {
       @plays.row(chosen) is some(play)
         and play.spec_could_be(team, report)
         and preference == play.spec_rank_for(team, report.call)
     }
 
-    invariant every seen in nearby[..done] {
+    invariant every seen in ids[..done] {
       if @plays.row(seen) is some(play) and play.spec_could_be(team, report) {
         best is some(best_rank) and best_rank <= (play.spec_rank_for(team, report.call), seen)
       }
     }
 
-    invariant has_lookalike == any seen in nearby[..done] { @has_near_match(seen, report) }
-    invariant is_other_account == any seen in nearby[..done] { @has_clash(seen, team, report) }
+    invariant has_lookalike == any seen in ids[..done] { @has_near_match(seen, report) }
+    invariant has_other_account == any seen in ids[..done] { @has_clash(seen, team, report) }
 
     play = @play(id)
     if play.looks_like(report) { has_lookalike = true }
-    if play.is_overlapped_by(team, report) { is_other_account = true }
+    if play.is_overlapped_by(team, report) { has_other_account = true }
     if not play.could_be(team, report) { continue }
     rank = (play.rank_for(team, report.call), id)
     if best is some(best_rank) and best_rank < rank { continue }
     best = rank
   }
 
-  if best is some((_, id)) { :same(id) } else { :new(has_lookalike, is_other_account) }
-}
-
-fn Game.add_play(
-  edit self,
-  team: Team,
-  report: Report,
-  is_queried: Bool,
-  is_other_account: Bool,
-) -> Outcome {
-  proved require if is_queried { report.call is not :substitution(_) }
-  claim @tallies_follow_plays(old self)
-  claim if (old self).is_valid() { @is_valid() }
-
-  id = @plays.size() + 1
-  var play = Play { team, first: report, is_queried }
-  if report.call is :substitution(swap) {
-    if @overlaps_held(team, swap) {
-      play.status = :held(:player_in_doubt)
-    } else if @substitute(team, Substitution { play: id, swap }, is_other_account) is some(doubt) {
-      play.status = :held(doubt)
-    }
-  }
-
-  @insert_play(id, play)
-  if play.status is :held(_) { :held(id) } else { :recorded(id) }
-}
-
-fn Game.insert_play(edit self, id: PlayId, play: Play) {
-  claim @tallies_follow_plays(old self)
-
-  @plays.insert(id, play)
-  @add_to_tally(play, 1)
+  Nearby { same_play: best?.1, has_lookalike, has_other_account }
 }

@@ -96,9 +96,9 @@ fn Game.plays_near(self, stamp: Stamp) -> List<PlayId> {
   nearby
 }
 
-// Making such a substitution would settle the held one without the referee.
-fn Game.overlaps_held(self, team: Team, swap: Swap) -> Bool {
-  claim result == @is_in_doubt(team, swap)
+// Whether a substitution overlaps a held one. Making it would settle that without the referee.
+fn Game.is_in_doubt(self, team: Team, swap: Swap) -> Bool {
+  claim result == @spec_is_in_doubt(team, swap)
 
   @plays.count_by(it => it.held_leaving, (team.name, swap.leaving)) > 0
     or @plays.count_by(it => it.held_entering, (team.name, swap.entering)) > 0

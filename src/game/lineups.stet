@@ -16,21 +16,36 @@ fn Game.name_starters(edit self, team: Team, starters: Lineup) -> Outcome {
   :done
 }
 
-// Makes a substitution, or returns the first reason not to.
-fn Game.substitute(
-  edit self,
-  team: Team,
-  substitution: Substitution,
-  is_other_account: Bool = false,
-) -> Doubt? {
-  var court = @courts.get(team.name) else return :not_on_court
-  if court.substitute(substitution) is some(doubt) { return doubt }
-
-  // This isn't the court's job, since it also replays substitutions that later fouls mustn't undo.
-  if @foul_count(team, substitution.swap.entering) >= foul_limit { return :fouled_out }
-  if is_other_account { return :other_account }
-  @courts.put(team.name, court)
+// Why a new substitution has to wait for the referee. The first reason that applies is given.
+fn Game.reason_to_hold(self, team: Team, swap: Swap, nearby: Nearby) -> Doubt? {
+  if @is_in_doubt(team, swap) { return :player_in_doubt }
+  if @obstacle_to(team, swap) is some(obstacle) { return obstacle.doubt }
+  if nearby.has_other_account { return :other_account }
   none
+}
+
+// What stops even the referee from making a substitution. The first that applies is given.
+fn Game.obstacle_to(self, team: Team, swap: Swap) -> Obstacle? {
+  players = @courts.read(team.name, court => copy court.players) else []
+  if not players.has(swap.leaving) { return :not_on_court }
+  if players.has(swap.entering) { return :already_on_court }
+  if @foul_count(team, swap.entering) >= foul_limit { return :fouled_out }
+  none
+}
+
+// A scorer's substitution is held for an obstacle, and a ruling is refused.
+table Obstacle     | doubt: Doubt      | refusal: Refusal {
+  not_on_court     | :not_on_court     | :not_on_court
+  already_on_court | :already_on_court | :already_on_court
+  fouled_out       | :fouled_out       | :fouled_out
+}
+
+fn Game.substitute(edit self, team: Team, substitution: Substitution) {
+  proved require @has_room_for(team, substitution.swap)
+
+  var court = @courts.get(team.name) else panic("it fits, so the team has starters")
+  court.substitute(substitution)
+  @courts.put(team.name, court)
 }
 
 // The first report of a substitution is acted on at once, since a second may never come. If one
@@ -69,13 +84,9 @@ fn Game.rule(edit self, console: Str, id: PlayId, ruling: Ruling) -> Outcome {
   play = @plays.get(id) else return :refused(:not_held)
   if play.status is not :held(_) { return :refused(:not_held) }
 
-  if ruling is :make(swap)
-      and @substitute(play.team, Substitution { play: id, swap }) is some(doubt) {
-    return :refused(match doubt {
-      :not_on_court => :not_on_court
-      :fouled_out => :fouled_out
-      else => :already_on_court
-    })
+  if ruling is :make(swap) {
+    if @obstacle_to(play.team, swap) is some(obstacle) { return :refused(obstacle.refusal) }
+    @substitute(play.team, Substitution { play: id, swap })
   }
 
   @set_status(id, :ruled(ruling))

@@ -9,8 +9,16 @@ spec fn Game.has_near_match(self, id: PlayId, report: Report) -> Bool {
   @plays.row(id) is some(play) and play.spec_looks_like(report)
 }
 
-spec fn Game.has_lookalike(self, report: Report) -> Bool {
+spec fn Game.spec_has_lookalike(self, report: Report) -> Bool {
   any id: PlayId { @has_near_match(id, report) }
+}
+
+spec fn Game.has_clash(self, id: PlayId, team: Team, report: Report) -> Bool {
+  @plays.row(id) is some(play) and play.spec_is_overlapped_by(team, report)
+}
+
+spec fn Game.spec_has_other_account(self, team: Team, report: Report) -> Bool {
+  any id: PlayId { @has_clash(id, team, report) }
 }
 
 spec fn Game.is_queried(self, id: PlayId) -> Bool {

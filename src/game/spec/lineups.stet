@@ -15,19 +15,11 @@ spec fn Game.holds_account(self, id: PlayId, team: Team, swap: Swap) -> Bool {
 
 // Whether a held substitution may already have taken the same player off, or brought the same one
 // on.
-spec fn Game.is_in_doubt(self, team: Team, swap: Swap) -> Bool {
+spec fn Game.spec_is_in_doubt(self, team: Team, swap: Swap) -> Bool {
   any id: PlayId, held: Swap {
     @holds_account(id, team, held)
       and (held.leaving == swap.leaving or held.entering == swap.entering)
   }
-}
-
-spec fn Game.has_clash(self, id: PlayId, team: Team, report: Report) -> Bool {
-  @plays.row(id) is some(play) and play.spec_is_overlapped_by(team, report)
-}
-
-spec fn Game.is_other_account(self, team: Team, report: Report) -> Bool {
-  any id: PlayId { @has_clash(id, team, report) }
 }
 
 // The substitutions that have been made for a team, in the order that they were made.
