@@ -1,26 +1,67 @@
-// What the claims say about lineups, holds, disputes and rulings. None of this runs.
+// What the claims say about starters and substitutions. None of this runs.
 part of game
 
-spec fn Game.is_held(self, id: PlayId) -> Bool {
-  @plays.row(id) is some(play) and play.status is :held(_)
+// The first starters to be named take the court, and any later ones change nothing.
+spec fn Game.keeps_first_starters(self, step: Step, outcome: Outcome) -> Bool {
+  Step { was, event, .. } = step
+  :starters(team, starters) = event.action else return true
+  if was.courts.row(team.name) is not none { return identical(self, was) }
+  outcome is :done
+    and identical(self, Game { ..was, courts: @courts })
+    and @courts.differs_only_at(was.courts, team.name)
+    and @courts.row(team.name) is some(court)
+    and court.starters == starters
+    and court.players == starters
 }
 
-// Whether the team's play `id` is held, and some console says that it was this substitution.
-spec fn Game.holds_account(self, id: PlayId, team: Team, swap: Swap) -> Bool {
-  @plays.row(id) is some(play)
-    and play.status is :held(_)
-    and play.team == team
-    and play.has_account(swap)
-}
-
-// Whether a held substitution may already have taken the same player off, or brought the same one
-// on.
-spec fn Game.spec_is_in_doubt(self, team: Team, swap: Swap) -> Bool {
-  any id: PlayId, held: Swap {
-    @holds_account(id, team, held)
-      and (held.leaving == swap.leaving or held.entering == swap.entering)
+// A new substitution is made if it fits, its players aren't in doubt, the one who enters hasn't
+// fouled out, and it isn't another account of a made one. Otherwise it's held. No other new play
+// touches a lineup.
+spec fn Game.makes_or_holds_new_substitution(self, step: Step, outcome: Outcome) -> Bool {
+  Step { was, event, .. } = step
+  if event.action is :play(team, call)
+      and outcome is :recorded(id) | :held(id)
+      and was.plays.row(id) is none {
+    step.report is some(report) and @keeps_statuses_of(was) and match call {
+      :substitution(swap)
+        if was.allows(team, swap)
+          and not was.spec_is_in_doubt(team, swap)
+          and not was.spec_has_other_account(team, report) =>
+            outcome is :recorded(_) and @has_made(was, team, Substitution { play: id, swap })
+      :substitution(_) => outcome is :held(_) and identical(@courts, was.courts)
+      else => outcome is :recorded(_) and identical(@courts, was.courts)
+    }
   }
 }
+
+// No player leaves twice at one moment, or enters twice, unless a console has reported both.
+spec fn Step.swaps_nobody_twice_at_one_moment(self, outcome: Outcome) -> Bool {
+  Step { was, event, .. } = self
+  :play(team, :substitution(swap)) = event.action else return true
+  report = @report else return false
+  if outcome is :recorded(_) and was.is_valid() {
+    every made in was.made_for(team) {
+      if was.plays.row(made.play) is some(play) and play.spec_is_open_to(report) {
+        made.swap.leaving != swap.leaving and made.swap.entering != swap.entering
+      }
+    }
+  }
+}
+
+// No new play and no ruling puts a player with five fouls in a lineup.
+spec fn Game.brings_on_nobody_who_is_out(self, step: Step, outcome: Outcome) -> Bool {
+  Step { was, event, .. } = step
+  if event.action is :rule(..)
+      or (outcome is :recorded(id) | :merged(id) | :held(id) and was.plays.row(id) is none) {
+    every team: Team, player: Player {
+      if was.has_fouled_out(team, player) and @is_on_court(team, player) {
+        was.is_on_court(team, player)
+      }
+    }
+  }
+}
+
+// ## The terms that those rules use
 
 // The substitutions that have been made for a team, in the order that they were made.
 spec fn Game.made_for(self, team: Team) -> [Substitution] {
@@ -43,32 +84,6 @@ spec fn Game.lineup_follows_record(self, team: Team) -> Bool {
 
 spec fn Game.lineups_follow_record(self) -> Bool {
   @lineup_follows_record(:home) and @lineup_follows_record(:away)
-}
-
-// Since `was`, this play has been held, and nothing else about it has changed.
-spec fn Game.has_only_held(self, was: Game, id: PlayId) -> Bool {
-  was.plays.row(id) is some(earlier)
-    and @plays.row(id) is some(play)
-    and play.status is :held(_)
-    and identical(play, Play { ..earlier, status: play.status })
-}
-
-// Since `was`, the team's substitutions have become what they'd be if this play had been held from
-// the start. The only other plays to change are those that depended on it, which are held too.
-spec fn Game.has_taken_back(self, was: Game, team: Team, id: PlayId, rival: Swap) -> Bool {
-  is_undone = match was.courts.row(team.name) {
-    none => identical(@courts, was.courts)
-    some(earlier) => @courts.differs_only_at(was.courts, team.name)
-      and @courts.row(team.name) is some(court)
-      and court.starters == earlier.starters
-      and court.made == replay(earlier.starters, earlier.made, id, rival).kept
-  }
-
-  is_undone and every other: PlayId {
-    other == id
-      or identical(@plays.row(other), was.plays.row(other))
-      or (@has_only_held(was, other) and includes(was.made_for(team), other))
-  }
 }
 
 spec fn Game.has_room_for(self, team: Team, swap: Swap) -> Bool {
@@ -103,51 +118,4 @@ spec fn Game.keeps_statuses_of(self, was: Game) -> Bool {
   every id: PlayId {
     if was.plays.row(id) is some(earlier) { @plays.row(id)?.status == earlier.status }
   }
-}
-
-// Whether `rival` names another departing player for a substitution that has had no ruling.
-spec fn Game.is_disputed_by(self, id: PlayId, rival: Swap) -> Bool {
-  @plays.row(id) is some(play)
-    and play.status is not :ruled(_)
-    and play.first.call is :substitution(first)
-    and first.leaving != rival.leaving
-}
-
-spec fn Game.accepts_ruling(self, console: Str, id: PlayId, ruling: Ruling) -> Bool {
-  console == referee
-    and @plays.row(id) is some(play)
-    and play.status is :held(_)
-    and if ruling is :make(swap) { @allows(play.team, swap) }
-}
-
-// Nothing calls this. It proves, in the spec's own terms, that if one console's substitution is
-// made and the next report disagrees with it, then both teams' lineups are as they were before
-// either.
-pub fn disagreement_restores_lineups(
-  edit game: Game,
-  first: (Text, Event),
-  second: (Text, Event),
-  now: Moment,
-) -> ProofOnly<Bool> {
-  claim result
-
-  spec was = game
-  :recorded(id) = game.apply(first.0, first.1, now) else return proof_only(true)
-  if game.apply(second.0, second.1, now) != :held(id) { return proof_only(true) }
-  proof {
-    if was.is_valid()
-        and first.1.action is :play(team, :substitution(swap))
-        and second.1.action is :play(_, :substitution(rival))
-        and was.courts.row(team.name) is some(court) {
-      earlier_ones_stay(court.starters, court.made, id, swap, rival)
-    }
-  }
-
-  proof_only(
-    if was.is_valid() {
-      every team: Team {
-        game.courts.row(team.name)?.players == was.courts.row(team.name)?.players
-      }
-    }
-  )
 }

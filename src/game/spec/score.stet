@@ -1,6 +1,49 @@
 // What the claims say about the score and corrections. None of this runs.
 part of game
 
+// Apart from a correction, only a new basket or foul changes a tally, and only its own team's.
+spec fn Game.scores_only_new_plays(self, step: Step, outcome: Outcome) -> Bool {
+  Step { was, event, .. } = step
+  if event.action is :play(team, call) and outcome is :recorded(_) {
+    (earlier, tally) = if team is :home { (was.home, @home) } else { (was.away, @away) }
+    tally.points == earlier.points + (if call is :basket(_, points) { points } else { 0 })
+      and tally.fouls == earlier.fouls + (if call is :foul(_) { 1 } else { 0 })
+      and if team is :home { @away == was.away } else { @home == was.home }
+  } else {
+    event.action is :correct(..) or (@home == was.home and @away == was.away)
+  }
+}
+
+// Whatever its stamp, a correction is refused only for one of three reasons, and gets the first.
+spec fn Step.refuses_correction_only_for_cause(self, outcome: Outcome) -> Bool {
+  Step { was, console, event, .. } = self
+  :correct(id, correction) = event.action else return true
+  outcome == was.outcome_of_correction(console, id, correction)
+}
+
+// A correction that's done changes just its own play and the tallies, and is added to the end of
+// the record. Nothing else is.
+spec fn Game.makes_and_records_each_correction(self, step: Step, outcome: Outcome) -> Bool {
+  Step { was, event, .. } = step
+  if event.action is :correct(id, correction) and outcome is :done {
+    @has_corrected(was, CorrectionEntry { play: id, stamp: event.stamp, correction })
+  } else {
+    identical(@corrections, was.corrections)
+  }
+}
+
+// Nothing but the referee's correction of it changes what a basket or a foul counts for, or clears
+// its query.
+spec fn Game.leaves_uncorrected_plays_standing(self, step: Step) -> Bool {
+  Step { was, console, event, .. } = step
+  every id: PlayId {
+    (console == referee and event.action is :correct(named, _) and named == id)
+      or @leaves_standing(was, id)
+  }
+}
+
+// ## The terms that those rules use
+
 // Since `was`, the team's tally has changed by just as much as the plays that it adds up.
 pub spec fn Game.tally_follows_plays(self, was: Game, team: Team) -> Bool {
   (earlier, tally) = if team is :home { (was.home, @home) } else { (was.away, @away) }
