@@ -6,7 +6,16 @@ fn Game.report_play(edit self, team: Team, report: Report) -> Outcome {
   claim if (old self).is_valid() { @is_valid() }
 
   nearby = @compare_with_nearby(team, report)
-  if nearby.same_play is some(id) { return @join_play(id, team, report) }
+  match nearby.same_play {
+    some(id) => @join_play(id, team, report)
+    none => @add_play(team, report, nearby)
+  }
+}
+
+fn Game.add_play(edit self, team: Team, report: Report, nearby: Nearby) -> Outcome {
+  proved require if nearby.has_lookalike { report.call is not :substitution(_) }
+  claim @tallies_follow_plays(old self)
+  claim if (old self).is_valid() { @is_valid() }
 
   id = @plays.size() + 1
   var play = Play { team, first: report, is_queried: nearby.has_lookalike }
@@ -22,6 +31,10 @@ fn Game.report_play(edit self, team: Team, report: Report) -> Outcome {
 }
 
 fn Game.join_play(edit self, id: PlayId, team: Team, report: Report) -> Outcome {
+  proved require @has_match(id, team, report)
+  claim @tallies_follow_plays(old self)
+  claim if (old self).is_valid() { @is_valid() }
+
   play = @play(id)
   @plays.put(id, play.joined_by(team, report))
   if report.call is :substitution(rival)
@@ -62,6 +75,11 @@ fn Game.compare_with_nearby(self, team: Team, report: Report) -> Nearby {
   if report.last_stop is some(stop) { ids.append(@plays_near(stop.stamp)) }
   ids.sort()
   ids.dedup()  // Each play could have been found four times.
+
+  // No other play can be at the same moment.
+  prove every id: PlayId {
+    if @plays.row(id) is some(play) and play.spec_is_open_to(report) { ids.has(id) }
+  }
 
   var best: (Int, PlayId)? = none, has_lookalike = false, has_other_account = false
   for done, id in ids {
