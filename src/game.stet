@@ -39,16 +39,11 @@ pub fn Game.new() -> Game { Game {} }
 
 // Each rule that's claimed here is written out in game/spec/, in the file that its heading names.
 pub fn Game.apply(edit self, console: Str, event: Event, now: Moment) -> Outcome {
-  spec step = Step {
-    was: old self,
-    console,
-    event,
-    now,
-    report: if event.action is :play(_, call) {
-      (old self).report_of(console, event.stamp, call)
-    } else {
-      none
-    },
+  spec step = Step { was: old self, console, event, now }
+  spec as_report = if event.action is :play(_, call) {
+    some((old self).report_of(console, event.stamp, call))
+  } else {
+    none
   }
 
   // **The record** (record.stet)
@@ -63,12 +58,12 @@ pub fn Game.apply(edit self, console: Str, event: Event, now: Moment) -> Outcome
   claim @goes_back_only_by_rewind(step, result)
 
   // **Filing a report** (filing.stet)
-  claim @files_each_report_once(step, result)
+  claim @files_each_report_once(step, as_report, result)
   claim @records_new_play_as_reported(step, result)
   claim @adds_nothing_by_merging(step, result)
-  claim step.adds_no_play_that_referee_gave(result)
+  claim step.adds_no_play_that_referee_gave(as_report, result)
   claim @merges_no_rival_substitution(step, result)
-  claim @raises_only_due_queries(step, result)
+  claim @raises_only_due_queries(step, as_report, result)
 
   // **The score and corrections** (score.stet)
   claim @tallies_follow_plays(old self)
@@ -79,8 +74,8 @@ pub fn Game.apply(edit self, console: Str, event: Event, now: Moment) -> Outcome
 
   // **Starters and substitutions** (lineups.stet)
   claim @keeps_first_starters(step, result)
-  claim @makes_or_holds_new_substitution(step, result)
-  claim step.swaps_nobody_twice_at_one_moment(result)
+  claim @makes_or_holds_new_substitution(step, as_report, result)
+  claim step.swaps_nobody_twice_at_one_moment(as_report, result)
   claim @brings_on_nobody_who_is_out(step, result)
 
   // **Holds, disputes and rulings** (holds.stet)

@@ -3,7 +3,7 @@ part of game
 
 // A clock event is `:done` if it's one that the clock accepts, and then it has reached the clock.
 spec fn Game.changes_clock_if_accepted(self, step: Step, outcome: Outcome) -> Bool {
-  Step { was, console, event, now, .. } = step
+  Step { was, console, event, now } = step
   :clock(change) = event.action else return true
   if was.clock.accepts(console, event.stamp, change) {
     outcome is :done and @clock.results_from(was.clock, event.stamp, change, now)

@@ -2,10 +2,15 @@
 part of game
 
 // Each report is filed under exactly one play, which the outcome names.
-spec fn Game.files_each_report_once(self, step: Step, outcome: Outcome) -> Bool {
+spec fn Game.files_each_report_once(
+  self,
+  step: Step,
+  as_report: Report?,
+  outcome: Outcome,
+) -> Bool {
   Step { was, event, .. } = step
   if event.action is :play(team, _) {
-    step.report is some(report)
+    as_report is some(report)
       and outcome is :recorded(id) | :merged(id) | :held(id)
       and @has_filed(was, id, team, report)
   } else {
@@ -40,10 +45,10 @@ spec fn Game.adds_nothing_by_merging(self, step: Step, outcome: Outcome) -> Bool
 
 // A console that hasn't reported a play adds none by saying, at that play's moment, just what the
 // referee ruled or corrected.
-spec fn Step.adds_no_play_that_referee_gave(self, outcome: Outcome) -> Bool {
+spec fn Step.adds_no_play_that_referee_gave(self, as_report: Report?, outcome: Outcome) -> Bool {
   Step { was, event, .. } = self
   :play(team, call) = event.action else return true
-  report = @report else return false
+  report = as_report else return false
   if was.is_valid() {
     every id: PlayId {
       if was.plays.row(id) is some(play)
@@ -65,14 +70,19 @@ spec fn Game.merges_no_rival_substitution(self, step: Step, outcome: Outcome) ->
 
 // A basket's or a foul's report raises a query on its own play, in just two cases. Nothing else
 // raises one.
-spec fn Game.raises_only_due_queries(self, step: Step, outcome: Outcome) -> Bool {
+spec fn Game.raises_only_due_queries(
+  self,
+  step: Step,
+  as_report: Report?,
+  outcome: Outcome,
+) -> Bool {
   Step { was, event, .. } = step
   every id: PlayId {
     if event.action is :play(team, call)
         and call is not :substitution(_)
         and outcome is :recorded(filed) | :merged(filed) | :held(filed)
         and filed == id {
-      step.report is some(report)
+      as_report is some(report)
         and @is_queried(id) == match was.plays.row(id) {
           some(earlier) => earlier.is_queried or not earlier.spec_knows_of(team, call)
           none => was.spec_has_lookalike(report)

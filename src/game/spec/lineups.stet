@@ -17,12 +17,17 @@ spec fn Game.keeps_first_starters(self, step: Step, outcome: Outcome) -> Bool {
 // A new substitution is made if it fits, its players aren't in doubt, the one who enters hasn't
 // fouled out, and it isn't another account of a made one. Otherwise it's held. No other new play
 // touches a lineup.
-spec fn Game.makes_or_holds_new_substitution(self, step: Step, outcome: Outcome) -> Bool {
+spec fn Game.makes_or_holds_new_substitution(
+  self,
+  step: Step,
+  as_report: Report?,
+  outcome: Outcome,
+) -> Bool {
   Step { was, event, .. } = step
   if event.action is :play(team, call)
       and outcome is :recorded(id) | :held(id)
       and was.plays.row(id) is none {
-    step.report is some(report) and @keeps_statuses_of(was) and match call {
+    as_report is some(report) and @keeps_statuses_of(was) and match call {
       :substitution(swap)
         if was.allows(team, swap)
           and not was.spec_is_in_doubt(team, swap)
@@ -35,10 +40,10 @@ spec fn Game.makes_or_holds_new_substitution(self, step: Step, outcome: Outcome)
 }
 
 // No player leaves twice at one moment, or enters twice, unless a console has reported both.
-spec fn Step.swaps_nobody_twice_at_one_moment(self, outcome: Outcome) -> Bool {
+spec fn Step.swaps_nobody_twice_at_one_moment(self, as_report: Report?, outcome: Outcome) -> Bool {
   Step { was, event, .. } = self
   :play(team, :substitution(swap)) = event.action else return true
-  report = @report else return false
+  report = as_report else return false
   if outcome is :recorded(_) and was.is_valid() {
     every made in was.made_for(team) {
       if was.plays.row(made.play) is some(play) and play.spec_is_open_to(report) {

@@ -2,13 +2,7 @@
 part of game
 
 // What goes into one call of `Game.apply`. A rule that takes a step is asked of the game after it.
-spec data Step {
-  was: Game,
-  console: Text,
-  event: Event,
-  now: Moment,
-  report: Report?,  // The event as a report, if it's of a play.
-}
+spec data Step { was: Game, console: Text, event: Event, now: Moment }
 
 // This is true of a new game, and every event keeps it true.
 pub spec fn Game.is_valid(self) -> Bool {
