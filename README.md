@@ -1,37 +1,127 @@
 # Courtside
 
-A TCP server that merges numbered events from basketball scorers' consoles into one game record, and
-sends every console the clock, the score and the players on court. The referee can rewind the clock,
-rules on doubtful substitutions, and corrects baskets and fouls. A player with five fouls can't be sent
-on again. NOTES.md has the finer rules.
+Courtside keeps the record of a basketball game while several people score it at once. Each scorer and the
+referee has a console, which connects to this server over TCP and reports what happens as lines of text.
+The server merges those reports into one record, so that a play counts once however many scorers saw it,
+and it sends every console the clock, the score and the players on court.
+
+When the scorers disagree about a substitution, the server holds it until the referee rules. The referee
+can also rewind the clock to restore time that ran off by mistake, and can correct baskets and fouls.
+
+This page shows [how to run it](#running-it), [a short game](#a-short-game) and
+[what you can rely on](#what-you-can-rely-on). After those come [the protocol](#the-protocol),
+[the finer rules](#the-finer-rules), [the limits](#limits), [the proofs and tests in
+full](#whats-proved-in-full) and [a map of the code](#where-the-code-is).
 
 ## Running it
 
+Build the server, and start it with a token for each console:
+
     stet build
-    TOKENS=referee:referee-0123456789abcdef,ann:ann-0123456789abcdef DATA=data \
-      tmp/main --listen 127.0.0.1:9000
+    export TOKENS=referee:referee-0123456789abcdef,ann:ann-0123456789abcdef,bo:bo-0123456789abcdef
+    DATA=data tmp/main --listen 127.0.0.1:9000
 
 TOKENS gives each console a name, of letters and digits, and a token. The one named `referee` is the
 referee's. Make real tokens from 16 random bytes, and use a network that you trust, since nothing is
 encrypted. DATA is the folder for one game, so use a new one for the next. A game that an older build
-saved opens in this one, but keep a copy if you may need to go back.
+saved opens in this one, but that build may refuse it afterwards, so keep a copy if you may need to go back.
 
-Connect, as with `nc 127.0.0.1 9000`, and type the lines that are marked `>`:
+## A short game
 
-    > HELLO ann-0123456789abcdef
+Here ann and bo keep score, and the referee has a third console. Give each its own terminal, connect it with
+`nc 127.0.0.1 9000` when its turn comes, and send its `HELLO` within ten seconds. Type what follows `ann>` in
+ann's terminal, and so on. The lines below each are the answer there. The other consoles are also sent each
+new `STATE` and `HELD` line.
+
+ann signs in, names the home team's starters and sets up the first period. Each of her events begins with its
+number, and then what her clock showed: the period, the time left and the clock's version.
+
+    ann> HELLO ann-0123456789abcdef
     WELCOME ann next 1
     STATE p0 0:00.0 v0 stopped score 0-0 fouls 0-0 home - away - held 0
-    > 1 p0 0:00 v0 STARTERS home 4,5,6,7,8
+    ann> 1 p0 0:00 v0 STARTERS home 4,5,6,7,8
     ACK 1 done
     STATE p0 0:00.0 v0 stopped score 0-0 fouls 0-0 home 4,5,6,7,8 away - held 0
-    > 3 p1 10:00 v1 SUB home 9 12
-    WAIT 3
-    RESEND 2
-    > 2 p0 0:00 v0 PERIOD 10:00
+    ann> 2 p0 0:00 v0 PERIOD 10:00
     ACK 2 done
-    ACK 3 held 1
-    STATE p1 10:00.0 v1 stopped score 0-0 fouls 0-0 home 4,5,6,7,8 away - held 1
-    HELD 1 home held not_on_court | ann p1 10:00.0 v1 SUB 9 12
+    STATE p1 10:00.0 v1 stopped score 0-0 fouls 0-0 home 4,5,6,7,8 away - held 0
+
+She starts the clock, and stops it at 9:40. Say that the start, her event 3, is lost on the way. The server
+asks for it, and then applies both in order.
+
+    ann> 4 p1 9:40 v1 STOP
+    WAIT 4
+    RESEND 3
+    ann> 3 p1 10:00 v1 START
+    ACK 3 done
+    ACK 4 done
+    STATE p1 9:40.0 v3 stopped score 0-0 fouls 0-0 home 4,5,6,7,8 away - held 0
+
+Both scorers report a foul by home's number 4, a second apart. It counts once, as play 1.
+
+    ann> 5 p1 9:40 v3 FOUL home 4
+    ACK 5 recorded 1
+    STATE p1 9:40.0 v3 stopped score 0-0 fouls 1-0 home 4,5,6,7,8 away - held 0
+    bo> HELLO bo-0123456789abcdef
+    WELCOME bo next 1
+    STATE p1 9:40.0 v3 stopped score 0-0 fouls 1-0 home 4,5,6,7,8 away - held 0
+    bo> 1 p1 9:41 v3 FOUL home 4
+    ACK 1 merged 1
+    STATE p1 9:40.0 v3 stopped score 0-0 fouls 1-0 home 4,5,6,7,8 away - held 0
+
+The clock should have stopped five seconds sooner, so the referee rewinds it. The foul stays.
+
+    referee> HELLO referee-0123456789abcdef
+    WELCOME referee next 1
+    STATE p1 9:40.0 v3 stopped score 0-0 fouls 1-0 home 4,5,6,7,8 away - held 0
+    referee> 1 p1 9:40 v3 REWIND 9:45
+    ACK 1 done
+    STATE p1 9:45.0 v4 stopped score 0-0 fouls 1-0 home 4,5,6,7,8 away - held 0
+
+Number 12 comes on. ann says that 4 left, and bo says that it was 5. So the lineup goes back to what it was,
+and play 2 is held.
+
+    ann> 6 p1 9:45 v4 SUB home 4 12
+    ACK 6 recorded 2
+    STATE p1 9:45.0 v4 stopped score 0-0 fouls 1-0 home 12,5,6,7,8 away - held 0
+    bo> 2 p1 9:45 v4 SUB home 5 12
+    ACK 2 held 2
+    STATE p1 9:45.0 v4 stopped score 0-0 fouls 1-0 home 4,5,6,7,8 away - held 1
+    HELD 2 home held disagreement | ann p1 9:45.0 v4 SUB 4 12 | bo p1 9:45.0 v4 SUB 5 12
+
+The referee rules that 5 left, and then reads the record.
+
+    referee> 2 p1 9:45 v4 RULE 2 5 12
+    ACK 2 done
+    STATE p1 9:45.0 v4 stopped score 0-0 fouls 1-0 home 4,12,6,7,8 away - held 0
+    referee> RECORD
+    PLAY 1 home counted | ann p1 9:40.0 v3 FOUL 4 | bo p1 9:41.0 v3 FOUL 4
+    PLAY 2 home ruled 5 12 | ann p1 9:45.0 v4 SUB 4 12 | bo p1 9:45.0 v4 SUB 5 12
+    REWIND p1 9:45.0 v4 from 9:40.0
+    END
+
+## What you can rely on
+
+These are the main things that are proved, for any events that the consoles send:
+- A resent event counts once. If a console skips a number, its later events wait until that one arrives.
+- Only the referee can rewind the clock, and a rewind changes no play, score or lineup.
+- A report joins a recorded play if [the rule for the same play](#the-same-play) says so, and is otherwise a
+  new play. No report is refused or dropped from the record.
+- The score and the fouls are the sums of the recorded plays. Only the referee can change what a recorded
+  basket or foul counts for.
+- A team with starters has five different players on court. A new substitution is held if its departing
+  player isn't on court, and so is one with no ruling whose reports disagree about who left. A held one
+  doesn't count toward the lineup, and only the referee can release it.
+- No new substitution and no ruling brings on a player who has five fouls.
+- A connection reads nothing of the game until its token has been accepted.
+
+These are only tested:
+- The protocol's lines are read and written correctly, and every console is sent the scoreboard.
+- The rule for the same play recovers the game that was really played. [The limits](#limits) say when it
+  doesn't.
+- An acknowledged event survives a crash or a disk fault, and games that older builds saved still open.
+
+`stet prove --thorough` checks the proofs, and `stet test --thorough --scripts` runs the tests.
 
 ## The protocol
 
@@ -75,7 +165,13 @@ Each message is a line. A console sends `HELLO token` within ten seconds, and af
 
 An outcome is `done`, `recorded play` for a new play, `merged play` for one that another console has
 reported, `held play`, or `refused reason`. `Refusal` in src/event.stet explains each reason. A
-refused event uses up its number. `Doubt` in src/play.stet explains each reason in a `HELD` line.
+refused event uses up its number.
+
+## The finer rules
+
+NOTES.md has the rules that must always hold, and a few rarer ones.
+
+### The same play
 
 **Two reports are at the same moment** if they're within three seconds on the game clock, in one period
 and one run through restored time. A stamp at just a rewind's time, with a later version than the
@@ -94,9 +190,14 @@ as first reported or as its latest `CORRECT` gave it, even once it's struck. A r
 referee ruled joins that substitution, whoever its first report brought on. The play's stamp stays that of
 its first report, and joining never changes what a basket or a foul counts for.
 
+**There are two exceptions.** A report never joins a play that its own console has reported. And it joins a
+ruled or dismissed substitution only if it also repeats the ruling or an earlier report.
+
 **A report that could be several plays** prefers one whose details are just its own as they now stand: as
 its latest `CORRECT` or its ruling gives them, or else as first reported. Next comes one that was first
 reported so, and then any. Within each, the oldest wins. A strike makes no difference.
+
+### Corrections and queries
 
 **The referee can correct any period's baskets and fouls,** and the latest correction stands. One is
 never stale, and is only refused as `not_referee`, `no_play` or `wrong_kind`, in that order. The `PLAY`
@@ -109,10 +210,25 @@ earlier report nor its latest `CORRECT` gave. A new one is queried if, with team
 it could have joined a play that isn't struck. It counts as it otherwise would, and only its next
 `STRIKE` or `CORRECT` clears the query.
 
-**A new substitution is held as `other_account`** if it takes off, or brings on, the same player as one
-that's now counted or ruled, is for the same team and at the same moment, and hasn't been reported by that
-console. A ruled one goes by its ruling. The earlier one stays made, and any other reason for a hold
-comes first.
+### Substitutions
+
+A substitution *fits* if its departing player is on court and its entering player isn't. Two *overlap* if
+they take the same player off, or bring the same one on.
+
+**A new substitution is made on its first report,** unless there's a reason to hold it. Its `HELD` line gives
+the first of these that applies. Other substitutions go on while it waits.
+
+| Reason | Meaning |
+|-|-|
+| `player_in_doubt` | It overlaps any report of a held substitution. |
+| `not_on_court` | The departing player isn't on court, or the team has no starters. |
+| `already_on_court` | The entering player is on court. |
+| `fouled_out` | The entering player has fouled out. |
+| `other_account` | It overlaps one that's now counted or ruled, is for the same team and at the same moment, and hasn't been reported by this console. A ruled one goes by its ruling. The earlier one stays made. |
+
+**A substitution is held as a `disagreement`** if it has had no ruling, and a report joins it that differs on
+who left. If it had been made, it's taken back. So is each later one that no longer fits, or that overlaps
+either report or another that's taken back.
 
 **A player has fouled out** while five or more fouls count for them, over the whole game, as `SHEET`
 counts them. The limit is always five. A fifth foul takes nobody off by itself, so the scorers enter the
@@ -121,6 +237,8 @@ that would bring the player on is held as `fouled_out`, and a `RULE` that would 
 `fouled_out`, if no other reason but `other_account` applies. Both go by the fouls that count when the
 event applies, whatever the stamps say, so a correction that leaves fewer than five lets the player come
 on again. Later fouls never undo a substitution, and `STARTERS` isn't checked.
+
+### The clock
 
 **A clock event is refused as `stale`** if another console has changed the clock since the version
 in its stamp. So when two scorers stop the clock, the first to arrive sets the time. But a rewind
@@ -169,7 +287,9 @@ play stays, and once the time has run out again, `PERIOD` sets the next period u
   it stalls every console when they apply: for about 30 s if four others have done the same, and twice
   that if the stamp stands for two times.
 
-## What's proved
+## What's proved, in full
+
+Most of these are claims on `Game.apply` in src/game.stet, which lists them by topic.
 
 **Numbers** (src/state.stet)
 - The first event under a number is kept as it was sent. Sending that number again changes nothing,
@@ -180,7 +300,7 @@ play stays, and once the time has run out again, `PERIOD` sets the next period u
 - Each event reaches the game once, in its console's order and as it was sent, and its `ACK` has the
   outcome that the game gave it. An event that's refused changes nothing in the game.
 
-**The clock** (src/clock.stet and src/game.stet)
+**The clock** (src/clock.stet and src/game/spec/clock_history.stet)
 - A clock event is `done` just when it isn't stale and makes sense for the clock as it is. A `START`, for
   example, needs a stopped clock with time left. One that's `done` changes the clock as the table says.
 - Only the referee can rewind. A rewind stops the clock at the referee's time, in the period that it
@@ -201,19 +321,17 @@ play stays, and once the time has run out again, `PERIOD` sets the next period u
   rewind that missed just one stop. So nothing that a scorer stamped before a rewind changes it after.
 - No clock event, including a rewind, touches a play, the score or a lineup.
 
-**Plays** (src/play.stet and src/game.stet)
-- No report of a play is refused. It joins a recorded play if any is the same play by the rule above,
-  choosing among them in the order above. Otherwise it's a new play. Which second time a stamp stands
-  for is only tested.
-- That has two exceptions. A report never joins a play that its own console has reported. And it joins
-  a ruled or dismissed substitution only if it also repeats the ruling or an earlier report.
+**Plays** (src/play/spec/same_play.stet and src/game/spec/filing.stet)
+- No report of a play is refused. It joins a recorded play if any is the same play by the rule above and
+  its two exceptions, choosing among them in the order above. Otherwise it's a new play. Which second time
+  a stamp stands for is only tested.
 - A console that hasn't reported a play adds none by reporting, at that play's moment, just what its
   ruling or its latest `CORRECT` gives.
 - A recorded play keeps its first team and all of its reports.
 - A team's score and foul count are always the sums of its plays as they count now. A new basket or
   foul is recorded as it was reported, and adds just that to its team's total.
 
-**Corrections, queries and the sheet** (src/game.stet and src/sheet.stet)
+**Corrections, queries and the sheet** (src/game/spec/score.stet, src/game/spec/filing.stet and src/sheet.stet)
 - A correction is `done`, whatever its stamp, unless one of its three refusals applies, and then it
   gets the first. The play is then struck, or counts as the referee said, and isn't queried.
 - It changes no report, lineup, clock or other play, and is added to the record for good.
@@ -222,10 +340,7 @@ play stays, and once the time has run out again, `PERIOD` sets the next period u
 - The sheet has a player's or a period's totals just when it has a basket or a foul that counts, and
   they're the sums of those plays. They add up to the score and the fouls, by player and by period.
 
-**Lineups** (src/court.stet and src/game.stet)
-
-A substitution *fits* if its departing player is on court and its entering player isn't. Two *overlap* if
-they take the same player off, or bring the same one on.
+**Lineups** (src/court.stet, src/game/spec/lineups.stet and src/game/spec/holds.stet)
 - A team with starters has five different players on court. They're its starters, changed once by each
   counted or ruled substitution in the record, and by no held or dismissed one.
 - A new substitution is made if it fits, its entering player hasn't fouled out, it overlaps no report of
@@ -243,7 +358,7 @@ they take the same player off, or bring the same one on.
   just when it fits and brings on nobody who has fouled out. It settles that play alone, and makes just
   the substitution that it names, or none for a dismissal.
 
-**Fouling out** (src/game.stet and src/sheet.stet)
+**Fouling out** (src/game/spec/lineups.stet, src/game/spec/holds.stet and src/sheet.stet)
 - No new substitution and no ruling brings on a player who has five or more fouls on the sheet when it
   applies. It's held or refused as `fouled_out` just when nothing else but `other_account` is against it.
 - No foul and no correction changes a lineup. A dispute ignores fouls, so it can put such a player back.
@@ -272,7 +387,7 @@ A change isn't saved if it alters a receipt, applies a number out of order, lose
 rewind or a correction, or moves a tally by more or less than its plays. These are `State.rules`, and
 are proved too.
 
-## What's only tested
+## What's only tested, in full
 
 - Reading and writing the protocol's lines, including that `STATE`, `HELD`, `QUERY` and `RECORD` show
   what's saved, that `SHEET` shows the sheet's totals in order, and that `WELCOME` asks again for a
@@ -294,3 +409,18 @@ are proved too.
 - That games saved by older builds open, and take corrections, and a rewind that crosses their latest stop,
   and that their fouls count toward the five. That their records are unchanged, and late reports join them.
 - Consoles that send at the same time, the largest game, and surviving crashes and disk faults.
+- That the short game above runs as it's shown.
+
+## Where the code is
+
+| Path | What's there |
+|-|-|
+| src/main.stet, src/talk.stet | These start the server, and handle each connection. |
+| src/protocol.stet, src/output.stet | These read and write the protocol's lines. |
+| src/event.stet | It has the types for what a console can say. |
+| src/state.stet | It saves each console's events, and gives them to the game once each, in order. |
+| src/game.stet, src/game/ | `Game.apply` passes each event to the part for its job, such as filing a report. |
+| src/report.stet, src/play.stet, src/play/ | These have one play and its reports, and the rule for the same play. |
+| src/clock.stet, src/court.stet, src/sheet.stet | These are the clock, one team's lineup, and the scoresheet. |
+| src/game/spec/, src/play/spec/ | These say what the claims mean, and none of it runs. A function named `spec_f` is what `f` is checked against. |
+| test/ | These scripts run the built server, through harness.py. The other tests are in src/, beside their modules. |
