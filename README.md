@@ -284,8 +284,9 @@ play stays, and once the time has run out again, `PERIOD` sets the next period u
   can start without the events that were there.
 - **A console with a valid token is taken not to be hostile.** One that is can enter false plays, and
   run the clock. If it has thousands of plays wait behind a skipped number, all stamped with one time,
-  it stalls every console when they apply: for about 30 s if four others have done the same, and twice
-  that if the stamp stands for two times.
+  it stalls every console when they apply. After four others had done the same, a fifth console's 5,000 fouls
+  took about 15 s if all five reported the same fouls, and 50 s if each had its own. With a stamp that stands
+  for two times, they took about 20 s and 75 s.
 
 ## What's proved, in full
 
